@@ -1,0 +1,24 @@
+// The hardware that the driver needs: a power switch for each bay, and one current sensor.
+
+pub module
+
+import ./bays { Bay }
+
+pub type Milliamps = u32
+
+// Tells one drive from another.
+pub type DriveId = u64
+
+pub port Shelf {
+  // Which drive is in the bay, if any. It has to answer while the bay has no power.
+  drive_in(bay: Bay) readonly -> DriveId?
+
+  // Whether the bay has power and its drive has reached speed.
+  is_at_speed(bay: Bay) readonly -> Bool
+
+  // All that the supply is delivering at this instant, or none if the sensor can't be read.
+  read_current() readonly -> Milliamps?
+
+  power_on(bay: Bay)
+  power_off(bay: Bay)
+}
