@@ -1,0 +1,66 @@
+// What a drive draws as it spins up, and how that's learned from the shared sensor.
+
+import ./shelf { Milliamps }
+
+// `samples` has one reading for each tick from power-on until the drive is at speed. From then on
+// it draws `running`.
+pub data Profile { samples: List<Milliamps>, running: Milliamps } where samples.size > 0
+
+// What the drive drew when it had had power for `age` ticks.
+pub fn Profile.measured(self, age: Int) -> Milliamps {
+  claim if 1 <= age <= @samples.size { result == @samples[age - 1] }
+  claim if age > @samples.size { result == @running }
+
+  if age <= 0 { 0 } else if age <= @samples.size { @samples[age - 1] } else { @running }
+}
+
+// What's set aside for the drive at that age. Each sample is held for one more tick, so that the
+// sensor gets to see a drive's current fall before another drive is given the difference.
+pub fn Profile.reserved(self, age: Size) -> Milliamps {
+  claim result >= @measured(age) and result >= @measured(age - 1)
+
+  max(@measured(age - 1), @measured(age))
+}
+
+// The age from which only `running` is reserved.
+pub fn Profile.settled_age(self) -> Int { @samples.size + 2 }
+
+pub fn Profile.peak(self) -> Milliamps {
+  var highest = @running
+  for sample in @samples { highest = max(highest, sample) }
+  highest
+}
+
+// A profile in the making. All that the sensor reads above `baseline` is put down to the one drive
+// that's spinning up.
+pub type Measurement {
+  baseline: Milliamps,
+  samples: List<Milliamps> = [],
+  has_gap: Bool = false,
+  ticks_at_speed: Size = 0,
+}
+
+pub fn Measurement.new(baseline: Milliamps) -> Measurement { Measurement { baseline } }
+
+// `reading` is none if this tick's can't be put down to the drive.
+pub fn Measurement.record(edit self, reading: Milliamps?, is_at_speed: Bool) {
+  if reading is some(total) {
+    @samples.push(total.saturating_sub(@baseline))
+  } else {
+    @has_gap = true
+  }
+
+  @ticks_at_speed = if is_at_speed { @ticks_at_speed + 1 } else { 0 }
+}
+
+// The running current is read a tick after the drive reaches speed, once its motor has eased off.
+pub fn Measurement.is_finished(self) -> Bool { @ticks_at_speed >= 2 }
+
+// Returns none if a reading was missed, since the peak may have been that one.
+pub fn Measurement.profile(self) -> Profile? {
+  require @is_finished()
+
+  if @has_gap { return none }
+  last = @samples.size - 1
+  Profile { samples: @samples[..last], running: @samples[last] }
+}

@@ -1,0 +1,23 @@
+const hump = Profile { samples: [1, 9, 5], running: 2 }
+
+expect List.filled_by(7, age => hump.measured(age)) == [0, 1, 9, 5, 2, 2, 2]
+expect List.filled_by(7, age => hump.reserved(age)) == [0, 1, 9, 9, 5, 2, 2]
+expect hump.settled_age() == 5 and hump.peak() == 9
+
+test "a measurement is what's read above the baseline, until a tick after the drive is at speed" {
+  var measurement = Measurement.new(100)
+  measurement.record(98, false)  // Noise can put a reading below the baseline.
+  measurement.record(190, true)
+  measurement.record(180, false)
+  measurement.record(150, true)
+  expect not measurement.is_finished()
+  measurement.record(120, true)
+  expect measurement.profile() == Profile { samples: [0, 90, 80, 50], running: 20 }
+}
+
+test "a measurement with a gap gives no profile" {
+  var measurement = Measurement.new(0)
+  measurement.record(none, false)
+  for _ in 0..2 { measurement.record(20, true) }
+  expect measurement.profile() is none
+}
