@@ -1,0 +1,25 @@
+import ./shelf { Milliamps }
+
+pub type Timeout = u16 where it > 0
+
+// Time is counted in ticks. The defaults suit 3.5-inch disks on a 12 V rail, at four ticks a
+// second.
+pub data Config {
+  // The most that the supply can deliver.
+  limit: Milliamps,
+  // Starts are planned to stay this far under the limit, to allow for noise and for busy drives.
+  margin: Milliamps = 250,
+  // The most that an unknown drive may draw. Take it from the hungriest drive's label.
+  unknown_current: Milliamps = 3_000,
+  // A drive that isn't at speed after this many ticks loses its power.
+  timeout_ticks: Timeout = 120,
+  // How many drives may start ahead of a waiting group, apart from those that earlier groups need.
+  max_overtakes: Size = 8,
+}
+
+// The most that the predicted total may be.
+pub fn Config.budget(self) -> Int {
+  claim result <= @limit
+
+  Int(@limit) - @margin
+}

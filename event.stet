@@ -1,0 +1,18 @@
+import ./bays { Bay }
+
+// Why a drive's power was cut.
+pub table Fault | description: Str {
+  no_speed      | "didn't reach speed"
+}
+
+// Something that happened during a tick.
+pub type Event =
+  // A drive was put in, taken out or replaced.
+  | changed(Bay)
+  | started(Bay)
+  | at_speed(Bay)
+  // The drive has a new profile.
+  | learned(Bay)
+  // Its power was cut, and stays off until it's retried or replaced.
+  | failed(Bay, Fault)
+  | stopped(Bay)

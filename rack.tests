@@ -1,0 +1,105 @@
+import ./simulator { SimulatedDrive, SimulatedShelf }
+
+const quick_profile = Profile { samples: [150, 2_000, 2_000, 1_200, 400], running: 400 }
+
+fn quick(id: DriveId) -> SimulatedDrive {
+  SimulatedDrive { id, wake_ticks: 1, peak_ticks: 2, taper_ticks: 2 }
+}
+
+// A rack on a shelf that has three quick drives, and fans that draw 500 mA.
+type Rig { shelf: SimulatedShelf, rack: Rack }
+
+fn Rig.new(limit: Milliamps = 20_000) -> Rig {
+  var shelf = SimulatedShelf.new(other_load: 500)
+  for bay in 0..3 { shelf.insert(bay, quick(u64(bay))) }
+  rack = with Shelf = edit shelf { Rack.new(Config { limit, margin: 0, timeout_ticks: 10 }) }
+  var rig = Rig { shelf, rack }
+  _ = rig.run(1)
+  rig
+}
+
+fn Rig.run(edit self, ticks: Size) -> List<Event> {
+  var events = List<Event>()
+  for _ in 0..ticks {
+    @shelf.advance()
+    with Shelf = edit @shelf { @rack.observe(edit events) }
+  }
+
+  events
+}
+
+fn Rig.start(edit self, bay: Bay) -> Bool {
+  with Shelf = edit @shelf { @rack.try_start(bay) }
+}
+
+fn Rig.stop(edit self, bay: Bay) -> Bool {
+  with Shelf = edit @shelf { @rack.try_stop(bay) }
+}
+
+test "unknown drives are measured one at a time, each above what's already running" {
+  var rig = Rig.new()
+  expect rig.start(0) and not rig.start(1)
+  expect rig.run(6) == [:at_speed(0), :learned(0)]
+  expect not rig.start(1)  // It needs a quiet tick for its baseline.
+  _ = rig.run(1)
+  expect rig.start(1)
+  expect not rig.stop(0)
+  expect rig.run(6) == [:at_speed(1), :learned(1)]
+  expect rig.rack.slots[0].profile == quick_profile and rig.rack.slots[1].profile == quick_profile
+  expect rig.stop(0) and rig.shelf.powered == Bays.of([1])
+}
+
+test "an unknown drive needs room for the worst case, and an empty bay never starts" {
+  var tight = Rig.new(limit: 3_499), enough = Rig.new(limit: 3_500)
+  expect not tight.start(0)
+  expect not enough.start(9) and enough.start(0)
+}
+
+test "a stuck drive loses power at the timeout, and stays off until its fault is cleared" {
+  var rig = Rig.new()
+  rig.shelf.insert(0, SimulatedDrive { ..quick(0), is_stuck: true })
+  expect rig.start(0)
+  expect rig.run(9) == [] and rig.shelf.powered.has(0)
+  expect rig.run(1) == [:failed(0, :no_speed)] and rig.shelf.powered.is_empty()
+  _ = rig.run(5)
+  expect not rig.start(0)
+  rig.rack.clear_fault(0)
+  expect rig.start(0)
+}
+
+test "a drive that reaches speed on the last tick keeps its power" {
+  var rig = Rig.new()
+  rig.shelf.insert(0, SimulatedDrive { ..quick(0), peak_ticks: 7 })
+  expect rig.start(0)
+  expect rig.run(11) == [:at_speed(0), :learned(0)]
+}
+
+test "a drive that's swapped into a live bay is switched off, and is unknown" {
+  var rig = Rig.new()
+  expect rig.start(0)
+  _ = rig.run(7)
+  rig.shelf.insert(0, quick(99))
+  expect rig.run(1) == [:changed(0)]
+  expect rig.shelf.powered.is_empty() and rig.rack.slots[0].profile is none
+}
+
+test "nothing is learned if another drive is pulled, or the sensor fails, during a measurement" {
+  var rig = Rig.new()
+  expect rig.start(2)
+  _ = rig.run(7)
+  expect rig.start(1)
+  if each(true, false) { rig.shelf.remove(2) } else { rig.shelf.is_sensor_broken = true }
+  _ = rig.run(1)
+  rig.shelf.is_sensor_broken = false
+  expect rig.run(5) == [:at_speed(1)] and rig.rack.slots[1].profile is none
+}
+
+test "a new rack leaves running drives on, and switches off one that's partway up" {
+  var rig = Rig.new()
+  expect rig.start(0)
+  _ = rig.run(7)
+  expect rig.start(1)
+  rack = with Shelf = edit rig.shelf { Rack.new(rig.rack.config) }
+  expect rig.shelf.powered == Bays.of([0])
+  expect rack.bays_where(slot => slot.has_power()) == Bays.of([0])
+}
