@@ -16,7 +16,8 @@ pub fn Profile.measured(self, age: Int) -> Milliamps {
 
 // What's set aside for the drive at that age. Each sample is held for one more tick, so that the
 // sensor gets to see a drive's current fall before another drive is given the difference.
-pub fn Profile.reserved(self, age: Size) -> Milliamps {
+pub fn Profile.reserved(self, age: Int) -> Milliamps {
+  require age >= 0
   claim result >= @measured(age) and result >= @measured(age - 1)
 
   max(@measured(age - 1), @measured(age))

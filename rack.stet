@@ -9,7 +9,15 @@ import ./event { Event, Fault }
 import ./profile { Measurement, Profile }
 import ./shelf { DriveId, Milliamps, Shelf }
 
-pub type State = empty | off | measuring(Measurement) | running | failed(Fault)
+pub type State =
+  | empty
+  | off
+  // An unknown drive is spinning up.
+  | measuring(Measurement)
+  // A known drive is spinning up, and is predicted to follow this profile.
+  | spinning(Profile)
+  | running
+  | failed(Fault)
 
 pub data Slot {
   drive: DriveId?,
@@ -24,9 +32,22 @@ fn Slot.new(drive: DriveId?) -> Slot {
   Slot { drive, state: if drive is none { :empty } else { :off } }
 }
 
-pub fn Slot.is_starting(self) -> Bool { @state is :measuring(_) }
+pub fn Slot.is_starting(self) -> Bool { @state is :measuring(_) | :spinning(_) }
 
 pub fn Slot.has_power(self) -> Bool { @is_starting() or @state is :running }
+
+// A known drive that has outlasted its profile could do anything next.
+fn Slot.is_unpredictable(self) -> Bool {
+  @state is :measuring(_) or (@state is :spinning(profile) and @age >= profile.samples.size)
+}
+
+// What's reserved for this bay's spin-up, that many ticks from now.
+fn Slot.reserved(self, ahead: Size) -> Milliamps {
+  if @state is :spinning(profile) { profile.reserved(@age + ahead) } else { 0 }
+}
+
+// A profile, and the drive that it belongs to.
+pub data Learned { bay: Bay, drive: DriveId, profile: Profile }
 
 // How far the latest reading can be trusted.
 pub type Sensing =
@@ -42,7 +63,11 @@ pub type Rack {
   pub readonly slots: [Slot; bay_count],
   pub readonly now: Size = 0,
   pub readonly sensing: Sensing = :stale,
-  // The current that no spinning drive's profile accounts for. It's predicted to stay as it is.
+  // The last reading with no known drive spinning up, plus the running current of those that have
+  // reached speed since.
+  steady: Int = 0,
+  // The current that no spinning drive's profile accounts for, which is predicted to stay as it is.
+  // It's `steady`, or more if the sensor says so.
   pub readonly base: Int = 0,
 }
   // A drive that's being measured is the only one that's spinning up.
@@ -53,8 +78,9 @@ pub type Rack {
   }
 
 // Drives that are already at speed keep running. Any other may be partway through a spin-up that
-// can't be predicted, so it's switched off.
-pub fn Rack.new(config: Config) -> Rack {
+// can't be predicted, so it's switched off. A profile is only used if its drive is still in the
+// same bay.
+pub fn Rack.new(config: Config, learned: [Learned] = []) -> Rack {
   var slots: [Slot; bay_count] = arrays.filled_by(_ => Slot.new(none))
   for bay in 0..bay_count {
     slots[bay] = Slot.new(Shelf.drive_in(bay))
@@ -65,7 +91,19 @@ pub fn Rack.new(config: Config) -> Rack {
     }
   }
 
+  for entry in learned {
+    if slots[entry.bay].drive == entry.drive { slots[entry.bay].profile = entry.profile }
+  }
+
   Rack { config, slots }
+}
+
+pub fn Rack.learned(self) -> List<Learned> {
+  Bays.whole_shelf().iter().filter_map(bay => Learned {
+    bay,
+    drive: try @slots[bay].drive,
+    profile: try @slots[bay].profile,
+  })
 }
 
 pub fn Rack.bays_where(self, matches: fn(Slot) -> Bool) -> Bays {
@@ -76,14 +114,34 @@ pub fn Rack.is_busy(self) -> Bool { @slots.any(slot => slot.is_starting()) }
 
 fn Rack.is_measuring(self) -> Bool { @slots.any(slot => slot.state is :measuring(_)) }
 
+pub fn Rack.is_unpredictable(self) -> Bool { @slots.any(slot => slot.is_unpredictable()) }
+
+// The total that's predicted for that many ticks from now, if nothing more starts.
+fn Rack.predicted(self, ahead: Size) -> Int {
+  @base + @slots.sum(slot => Int(slot.reserved(ahead)))
+}
+
 // Begins a tick, by reading the sensor and each bay.
 pub fn Rack.observe(edit self, edit events: List<Event>) {
   @now += 1
   reading = Shelf.read_current()
   @sensing = if reading is none { :stale } else if @is_busy() { :busy } else { :quiet }
+  was_steady = not @slots.any(slot => slot.state is :spinning(_))
   for bay in 0..bay_count { @notice_change(bay, edit events) }
   for bay in 0..bay_count { @follow(bay, reading, edit events) }
-  if reading is some(total) { @base = total }
+  if reading is some(total) {
+    if was_steady { @steady = total }
+    @base = max(@steady, total - @explained())
+  }
+}
+
+// How much of this tick's reading the spinning drives' profiles account for.
+fn Rack.explained(self) -> Int {
+  @slots.sum(slot => if slot.state is :spinning(profile) {
+    Int(profile.measured(slot.age))
+  } else {
+    0
+  })
 }
 
 fn Rack.notice_change(edit self, bay: Bay, edit events: List<Event>) {
@@ -101,9 +159,17 @@ fn Rack.follow(edit self, bay: Bay, reading: Milliamps?, edit events: List<Event
   is_at_speed = Shelf.is_at_speed(bay)
   if not is_at_speed and @slots[bay].age >= @config.timeout_ticks {
     @give_up(bay, :no_speed, edit events)
+  } else if @slots[bay].state is :spinning(profile) {
+    if is_at_speed { @finish(bay, profile.running, edit events) }
   } else {
     @measure(bay, if @sensing is :stale { none } else { reading }, is_at_speed, edit events)
   }
+}
+
+fn Rack.finish(edit self, bay: Bay, running: Milliamps, edit events: List<Event>) {
+  @steady += running
+  @slots[bay].state = :running
+  events.push(:at_speed(bay))
 }
 
 fn Rack.measure(
@@ -138,10 +204,22 @@ fn Rack.give_up(edit self, bay: Bay, fault: Fault, edit events: List<Event>) {
 }
 
 pub fn Rack.can_start(self, bay: Bay) -> Bool {
-  @slots[bay].state is :off
-    and @sensing is :quiet
-    and not @is_busy()
-    and @base + @config.unknown_current <= @config.budget()
+  if @slots[bay].state is not :off or @sensing is :stale or @is_unpredictable() { return false }
+  if @slots[bay].profile is some(profile) { return @has_room_for(profile) }
+  @sensing is :quiet and not @is_busy() and @base + @config.unknown_current <= @config.budget()
+}
+
+// This looks past the drive's own spin-up, since its running current has to fit under the peaks of
+// slower drives.
+fn Rack.has_room_for(self, profile: Profile) -> Bool {
+  var horizon = profile.settled_age()
+  for slot in @slots {
+    if slot.state is :spinning(other) { horizon = max(horizon, other.settled_age() - slot.age) }
+  }
+
+  every ahead in 1..=horizon {
+    @predicted(ahead) + profile.reserved(ahead) <= @config.budget()
+  }
 }
 
 // Starts the drive if that's safe, and returns whether it did.
@@ -149,7 +227,12 @@ pub fn Rack.try_start(edit self, bay: Bay) -> Bool {
   if not @can_start(bay) { return false }
   Shelf.power_on(bay)
   edit slot = @slots[bay]
-  slot.state = :measuring(Measurement.new(u32(@base)))
+  slot.state = if slot.profile is some(profile) {
+    :spinning(profile)
+  } else {
+    :measuring(Measurement.new(u32(@base)))
+  }
+
   slot.started_at = @now
   slot.age = 0
   true

@@ -9,13 +9,20 @@ fn quick(id: DriveId) -> SimulatedDrive {
 // A rack on a shelf that has three quick drives, and fans that draw 500 mA.
 type Rig { shelf: SimulatedShelf, rack: Rack }
 
-fn Rig.new(limit: Milliamps = 20_000) -> Rig {
+fn Rig.new(limit: Milliamps = 20_000, learned: [Learned] = []) -> Rig {
   var shelf = SimulatedShelf.new(other_load: 500)
   for bay in 0..3 { shelf.insert(bay, quick(u64(bay))) }
-  rack = with Shelf = edit shelf { Rack.new(Config { limit, margin: 0, timeout_ticks: 10 }) }
+  rack = with Shelf = edit shelf {
+    Rack.new(Config { limit, margin: 0, timeout_ticks: 10 }, learned)
+  }
+
   var rig = Rig { shelf, rack }
   _ = rig.run(1)
   rig
+}
+
+fn Rig.with_known_drives(limit: Milliamps = 20_000) -> Rig {
+  Rig.new(limit, List.filled_by(3, bay => Learned { bay, drive: u64(bay), profile: quick_profile }))
 }
 
 fn Rig.run(edit self, ticks: Size) -> List<Event> {
@@ -102,4 +109,61 @@ test "a new rack leaves running drives on, and switches off one that's partway u
   rack = with Shelf = edit rig.shelf { Rack.new(rig.rack.config) }
   expect rig.shelf.powered == Bays.of([0])
   expect rack.bays_where(slot => slot.has_power()) == Bays.of([0])
+}
+
+test "known drives start together if their peaks fit, to the milliamp" {
+  var tight = Rig.with_known_drives(limit: 4_499), enough = Rig.with_known_drives(limit: 4_500)
+  expect tight.start(0) and not tight.start(1)
+  expect enough.start(0) and enough.start(1) and not enough.start(2)
+  expect enough.run(5) == [:at_speed(0), :at_speed(1)]
+  expect enough.shelf.highest_current == 4_500 and enough.rack.base == 1_300
+}
+
+test "a drive wakes while the one before it is tapering off" {
+  var rig = Rig.with_known_drives(limit: 3_700)
+  expect rig.start(0)
+  _ = rig.run(2)
+  expect not rig.start(1)
+  _ = rig.run(1)
+  expect rig.start(1)
+}
+
+test "a quick drive's running current has to fit under a slow drive's late peak" {
+  late_peak = Profile { samples: List.filled(8, u32(0)) + [2_500], running: 0 }
+  var rig = Rig.new(3_399, [
+    Learned { bay: 0, drive: 0, profile: late_peak },
+    Learned { bay: 1, drive: 1, profile: quick_profile },
+  ])
+  expect rig.rack.can_start(1)
+  expect rig.start(0) and not rig.start(1)
+}
+
+test "a saved profile is dropped if its bay has another drive, which then overlaps with nothing" {
+  kept = Learned { bay: 0, drive: 0, profile: quick_profile }
+  var rig = Rig.new(learned: [kept, Learned { bay: 1, drive: 77, profile: quick_profile }])
+  expect rig.rack.learned() == [kept]
+  first = each(0, 1)
+  expect rig.start(first) and not rig.start(1 - first)
+  _ = rig.run(2)
+  expect not rig.start(1 - first)
+}
+
+test "nothing starts without a reading, or while a drive is later than its profile" {
+  var rig = Rig.with_known_drives()
+  rig.shelf.insert(0, SimulatedDrive { ..quick(0), peak_ticks: 3 })
+  expect rig.start(0)
+  rig.shelf.is_sensor_broken = true
+  _ = rig.run(1)
+  expect not rig.start(1)
+  rig.shelf.is_sensor_broken = false
+  expect rig.run(4) == [] and not rig.start(1)
+  expect rig.run(1) == [:at_speed(0)] and rig.start(1)
+}
+
+test "current that no profile explains counts against the next start" {
+  var rig = Rig.with_known_drives(limit: 4_500)
+  expect rig.start(0)
+  rig.shelf.other_load += 1
+  _ = rig.run(1)
+  expect not rig.start(1)
 }
