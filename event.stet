@@ -3,6 +3,7 @@ import ./bays { Bay }
 // Why a drive's power was cut.
 pub table Fault | description: Str {
   no_speed      | "didn't reach speed"
+  overload      | "overloaded the supply by itself"
 }
 
 // Something that happened during a tick.
@@ -13,6 +14,8 @@ pub type Event =
   | at_speed(Bay)
   // The drive has a new profile.
   | learned(Bay)
+  // Its power was cut to protect the supply. It will be started again.
+  | postponed(Bay)
   // Its power was cut, and stays off until it's retried or replaced.
   | failed(Bay, Fault)
   | stopped(Bay)

@@ -23,6 +23,8 @@ pub data Slot {
   drive: DriveId?,
   state: State,
   profile: Profile? = none,
+  // The highest peak in any profile of this drive that has been forgotten.
+  former_peak: Milliamps = 0,
   started_at: Size = 0,
   // How many ticks its latest spin-up took, or has taken so far.
   age: Size = 0,
@@ -35,6 +37,15 @@ fn Slot.new(drive: DriveId?) -> Slot {
 pub fn Slot.is_starting(self) -> Bool { @state is :measuring(_) | :spinning(_) }
 
 pub fn Slot.has_power(self) -> Bool { @is_starting() or @state is :running }
+
+// The most that the drive is taken to draw while it has no profile.
+pub fn Slot.worst_case(self, config: Config) -> Milliamps {
+  max(config.unknown_current, @former_peak)
+}
+
+fn Slot.forget_profile(edit self) {
+  if @profile.take() is some(profile) { @former_peak = max(@former_peak, profile.peak()) }
+}
 
 // A known drive that has outlasted its profile could do anything next.
 fn Slot.is_unpredictable(self) -> Bool {
@@ -132,7 +143,11 @@ pub fn Rack.observe(edit self, edit events: List<Event>) {
   if reading is some(total) {
     if was_steady { @steady = total }
     @base = max(@steady, total - @explained())
+  } else {
+    @base = max(@steady, @base)
   }
+
+  @shed_load(edit events)
 }
 
 // How much of this tick's reading the spinning drives' profiles account for.
@@ -160,15 +175,19 @@ fn Rack.follow(edit self, bay: Bay, reading: Milliamps?, edit events: List<Event
   if not is_at_speed and @slots[bay].age >= @config.timeout_ticks {
     @give_up(bay, :no_speed, edit events)
   } else if @slots[bay].state is :spinning(profile) {
-    if is_at_speed { @finish(bay, profile.running, edit events) }
+    if is_at_speed { @finish(bay, profile, edit events) }
   } else {
     @measure(bay, if @sensing is :stale { none } else { reading }, is_at_speed, edit events)
   }
 }
 
-fn Rack.finish(edit self, bay: Bay, running: Milliamps, edit events: List<Event>) {
-  @steady += running
-  @slots[bay].state = :running
+// A drive that took over a quarter longer than its profile has changed, and is measured again next
+// time.
+fn Rack.finish(edit self, bay: Bay, profile: Profile, edit events: List<Event>) {
+  @steady += profile.running
+  edit slot = @slots[bay]
+  slot.state = :running
+  if 4 * slot.age > 5 * profile.samples.size { slot.forget_profile() }
   events.push(:at_speed(bay))
 }
 
@@ -190,6 +209,24 @@ fn Rack.measure(
   }
 }
 
+// Undoes the latest starts until the next tick is predicted to be within the limit.
+fn Rack.shed_load(edit self, edit events: List<Event>) {
+  while @predicted(1) > @config.limit {
+    starting = @bays_where(slot => slot.is_starting()).iter().list()
+    newest = starting.max_by(bay => @slots[bay].started_at) else return
+
+    // If the reading is stale, it may be high because of a drive that has since been switched off.
+    if @slots[newest].state is :measuring(_) and @sensing is not :stale {
+      @give_up(newest, :overload, edit events)
+    } else {
+      // Without this, a drive whose profile is too low could be started and postponed forever.
+      if starting.size == 1 { @slots[newest].forget_profile() }
+      @switch_off(newest)
+      events.push(:postponed(newest))
+    }
+  }
+}
+
 fn Rack.switch_off(edit self, bay: Bay) {
   Shelf.power_off(bay)
   @slots[bay].state = :off
@@ -199,14 +236,16 @@ fn Rack.switch_off(edit self, bay: Bay) {
 fn Rack.give_up(edit self, bay: Bay, fault: Fault, edit events: List<Event>) {
   @switch_off(bay)
   @slots[bay].state = :failed(fault)
-  @slots[bay].profile = none
+  @slots[bay].forget_profile()
   events.push(:failed(bay, fault))
 }
 
 pub fn Rack.can_start(self, bay: Bay) -> Bool {
   if @slots[bay].state is not :off or @sensing is :stale or @is_unpredictable() { return false }
   if @slots[bay].profile is some(profile) { return @has_room_for(profile) }
-  @sensing is :quiet and not @is_busy() and @base + @config.unknown_current <= @config.budget()
+  @sensing is :quiet
+    and not @is_busy()
+    and @base + @slots[bay].worst_case(@config) <= @config.budget()
 }
 
 // This looks past the drive's own spin-up, since its running current has to fit under the peaks of

@@ -167,3 +167,29 @@ test "current that no profile explains counts against the next start" {
   _ = rig.run(1)
   expect not rig.start(1)
 }
+
+test "a start that relied on a stuck drive easing off is undone before it overloads the supply" {
+  var rig = Rig.with_known_drives(limit: 3_700)
+  rig.shelf.insert(0, SimulatedDrive { ..quick(0), is_stuck: true })
+  expect rig.start(0)
+  _ = rig.run(3)
+  expect rig.start(1)
+  expect rig.run(7) == [:postponed(1), :failed(0, :no_speed)]
+  expect rig.shelf.highest_current == 2_650
+  expect rig.rack.slots[0].profile is none and rig.rack.slots[1].profile == quick_profile
+}
+
+test "a drive that overloads the supply alone is measured again, and then fails" {
+  var rig = Rig.with_known_drives(limit: 4_000)
+  rig.shelf.insert(0, SimulatedDrive { ..quick(0), peak: 5_000 })
+  expect rig.start(0) and rig.run(3) == [:postponed(0)]
+  expect rig.start(0) and rig.run(2) == [:failed(0, :overload)]
+  expect rig.shelf.powered.is_empty()
+}
+
+test "a drive that has slowed down loses its profile, but its peak is remembered" {
+  hungry = Profile { samples: [150, 5_000, 400], running: 400 }
+  var rig = Rig.new(learned: [Learned { bay: 0, drive: 0, profile: hungry }])
+  expect rig.start(0) and rig.run(5) == [:at_speed(0)]
+  expect rig.rack.learned() == [] and rig.rack.slots[0].worst_case(rig.rack.config) == 5_000
+}
