@@ -1,0 +1,86 @@
+// The groups of drives that requests are waiting for, and how often each has been overtaken.
+
+import ./bays { Bay, Bays }
+
+pub data Group { bays: Bays, requests: Size = 1, overtakes: Size = 0 }
+
+// The groups are in the order of their first requests.
+pub type Queue { pub readonly max_overtakes: Size, pub readonly groups: List<Group> = [] }
+  // No group has been overtaken more often than is allowed.
+  claim every group in @groups { group.overtakes <= @max_overtakes }
+
+pub fn Queue.new(max_overtakes: Size) -> Queue { Queue { max_overtakes } }
+
+// Requests for the same bays share a group, which keeps its place and its count.
+pub fn Queue.add(edit self, bays: Bays) {
+  claim @groups.size >= old @groups.size
+  claim every at, group in old @groups {
+    @groups[at].bays == group.bays and @groups[at].overtakes == group.overtakes
+  }
+
+  if @groups.find_where(group => group.bays == bays) is some(at) {
+    @groups[at].requests += 1
+  } else {
+    @groups.push(Group { bays })
+  }
+}
+
+// Withdraws one request for exactly these bays. Returns false if there was none.
+pub fn Queue.cancel(edit self, bays: Bays) -> Bool {
+  at = @groups.find_where(group => group.bays == bays) else return false
+  @groups[at].requests -= 1
+  if @groups[at].requests == 0 { @groups.remove(at) }
+  true
+}
+
+pub fn Queue.retain(edit self, keep: fn(Group) -> Bool) { @groups.retain(group => keep(group)) }
+
+// The bays that any request is waiting for.
+pub fn Queue.needed(self) -> Bays {
+  var needed = Bays.empty()
+  for group in @groups { needed = needed.union(group.bays) }
+  needed
+}
+
+// A start overtakes a group that still has a drive switched off, unless it's for that group or an
+// earlier one.
+spec fn overtakes(groups: [Group], at: Int, bay: Bay, off: Bays) -> Bool {
+  0 <= at < groups.size
+    and groups[at].bays.has_any(off)
+    and every earlier in 0..=at { not groups[earlier].bays.has(bay) }
+}
+
+// How many groups came before the first one that needs this bay.
+pub fn Queue.groups_ahead_of(self, bay: Bay) -> Size {
+  claim result <= @groups.size
+  claim every at in 0..result { not @groups[at].bays.has(bay) }
+  claim if result < @groups.size { @groups[result].bays.has(bay) }
+
+  @groups.find_where(group => group.bays.has(bay)) else @groups.size
+}
+
+// Counts this bay's start against each group that it overtakes, or returns false if one of those
+// can't be overtaken again. `off` has the drives that are switched off.
+pub fn Queue.admit(edit self, bay: Bay, off: Bays) -> Bool {
+  claim result == every at, group in old @groups {
+    if overtakes(old @groups, at, bay, off) { group.overtakes < @max_overtakes }
+  }
+
+  claim @groups.size == old @groups.size
+  claim every at, group in old @groups {
+    @groups[at].bays == group.bays
+      and @groups[at].overtakes
+        == group.overtakes + Int(result and overtakes(old @groups, at, bay, off))
+  }
+
+  ahead = @groups_ahead_of(bay)
+  for at in 0..ahead {
+    if @groups[at].bays.has_any(off) and @groups[at].overtakes >= @max_overtakes { return false }
+  }
+
+  for at in 0..ahead {
+    if @groups[at].bays.has_any(off) { @groups[at].overtakes += 1 }
+  }
+
+  true
+}
