@@ -1,0 +1,165 @@
+// Chooses a start time for each drive that's waiting. A plan only proposes: the rack and the queue
+// each check a start before it's made.
+
+import ./bays { Bay, Bays }
+import ./headroom { Curve, Headroom }
+import ./profile { Profile }
+import ./queue { Queue }
+import ./rack { Rack }
+
+// `delay` is in ticks from now.
+pub data Start { bay: Bay, delay: Size }
+
+// A waiting drive that's in neither field can't be given a time yet.
+pub data Plan {
+  // Starts that fall on the same tick are to be made in this order.
+  starts: List<Start> = [],
+  // These don't fit, however long they wait, unless the load falls.
+  no_room: Bays = Bays.empty(),
+}
+
+// Plans the drives that the queue's groups need, and then fits the rest of `wanted` around them.
+pub fn plan(rack: Rack, queue: Queue, wanted: Bays) -> Plan {
+  waiting = rack.bays_where(slot => slot.state is :off).intersection(wanted.union(queue.needed()))
+  if waiting.is_empty() or rack.is_unpredictable() { return Plan {} }
+
+  favored = plan_in(:favored, rack, queue, waiting)
+  stranded = favored.first_stranded(queue) else return favored
+
+  // The running current of those who overtake a group could leave it no room at all.
+  fair = plan_in(:arrival, rack, queue, waiting)
+  if fair.first_stranded(queue) is some(at) and at <= stranded { favored } else { fair }
+}
+
+fn Plan.first_stranded(self, queue: Queue) -> Size? {
+  queue.groups.find_where(group => group.bays.has_any(@no_room))
+}
+
+type Order = favored | arrival
+
+fn plan_in(order: Order, rack: Rack, queue: Queue, waiting: Bays) -> Plan {
+  var draft = Draft.new(rack, queue, waiting)
+  while draft.next_group(order) is some(bays) { draft.place_all(bays) }
+  draft.place_all(waiting)
+  take draft.plan
+}
+
+// A plan in the making. A start never moves once it's placed, so a drive can only use the gaps that
+// more favored ones leave.
+type Draft {
+  rack: read Rack,
+  queue: read Queue,
+  plan: Plan = Plan {},
+  headroom: Headroom,
+  // How many more times each of the queue's groups may be overtaken.
+  allowances: List<Int>,
+  // The drives that have no start, and those of them that have yet to be tried.
+  unplaced: Bays,
+  untried: Bays,
+  // In how many ticks the last spin-up so far will end.
+  busy_for: Int,
+}
+
+fn Draft.new(rack: Rack, queue: Queue, waiting: Bays) -> Draft {
+  var headroom = Headroom.new(rack.config.budget() - rack.base), busy_for = 0
+  for slot in rack.slots {
+    :spinning(profile) = slot.state else continue
+    headroom.reserve(Curve.of(profile), -slot.age)
+    busy_for = max(busy_for, profile.samples.size - slot.age)
+  }
+
+  allowances = queue.groups.map(group => queue.max_overtakes - group.overtakes)
+  Draft { rack, queue, headroom, allowances, unplaced: waiting, untried: waiting, busy_for }
+}
+
+// The favored group has the most requests for each drive that it has left to start. It only passes
+// earlier groups if all those drives may, since part of a group serves nobody.
+fn Draft.next_group(self, order: Order) -> Bays? {
+  var best: Bays? = none
+  var best_requests = 0, best_drives = 1, allowance = Int.max_value()
+  for at, group in @queue.groups {
+    drives = group.bays.intersection(@untried).count()
+    if drives == 0 { continue }
+    if order is :arrival { return group.bays }
+    if drives <= allowance and group.requests * best_drives > best_requests * drives {
+      (best, best_requests, best_drives) = (group.bays, group.requests, drives)
+    }
+
+    allowance = min(allowance, @allowances[at])
+    if allowance == 0 { break }
+  }
+
+  best
+}
+
+// The largest surges go first, since each drive that's running leaves less room for the next.
+fn Draft.place_all(edit self, bays: Bays) {
+  var by_surge = bays.intersection(@untried).iter().map(bay => (-surge(@rack, bay), bay))
+  by_surge.sort()
+  for (_, bay) in by_surge {
+    if @untried.has(bay) { @place(bay) }
+  }
+}
+
+fn surge(rack: Rack, bay: Bay) -> Int {
+  profile = rack.slots[bay].profile else return rack.slots[bay].worst_case(rack.config)
+  profile.peak() - profile.running
+}
+
+fn Draft.place(edit self, bay: Bay) {
+  @untried.remove(bay)
+  earliest = @earliest_turn(bay) else return
+  rack = @rack
+  if rack.slots[bay].profile is some(profile) {
+    @place_known(bay, profile, earliest)
+  } else {
+    @place_unknown(bay)
+  }
+}
+
+// A drive has to let each earlier group go first that can't be overtaken again. This is none if one
+// of those has a drive with no start.
+fn Draft.earliest_turn(self, bay: Bay) -> Size? {
+  var first = Bays.empty()
+  for at in 0..@queue.groups_ahead_of(bay) {
+    if @allowances[at] == 0 { first = first.union(@queue.groups[at].bays) }
+  }
+
+  if first.has_any(@unplaced) { return none }
+  var earliest: Size = if @rack.sensing is :stale { 1 } else { 0 }
+  for start in @plan.starts {
+    if first.has(start.bay) { earliest = max(earliest, start.delay) }
+  }
+
+  earliest
+}
+
+fn Draft.place_known(edit self, bay: Bay, profile: Profile, earliest: Size) {
+  curve = Curve.of(profile)
+  delay = @headroom.first_fit(curve, earliest) else return @plan.no_room.add(bay)
+  @headroom.reserve(curve, delay)
+  @busy_for = max(@busy_for, delay + profile.samples.size)
+  @add_start(bay, delay)
+}
+
+// An unknown drive follows a quiet tick. Nothing can be planned after it, as nobody knows how long
+// it will take.
+fn Draft.place_unknown(edit self, bay: Bay) {
+  if @rack.slots[bay].worst_case(@rack.config) > @headroom.settled { return @plan.no_room.add(bay) }
+  @add_start(bay, if @busy_for == 0 and @rack.sensing is :quiet { 0 } else { @busy_for + 1 })
+  @untried = Bays.empty()
+}
+
+fn Draft.add_start(edit self, bay: Bay, delay: Size) {
+  var still_off = copy @unplaced
+  for start in @plan.starts {
+    if start.delay > delay { still_off.add(start.bay) }
+  }
+
+  for at in 0..@queue.groups_ahead_of(bay) {
+    @allowances[at] -= Int(@queue.groups[at].bays.has_any(still_off))
+  }
+
+  @unplaced.remove(bay)
+  @plan.starts.push(Start { bay, delay })
+}
