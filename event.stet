@@ -1,4 +1,4 @@
-import ./bays { Bay }
+import ./bays { Bay, Bays }
 
 // Why a drive's power was cut.
 pub table Fault | description: Str {
@@ -19,3 +19,9 @@ pub type Event =
   // Its power was cut, and stays off until it's retried or replaced.
   | failed(Bay, Fault)
   | stopped(Bay)
+  // The supply can't start this drive on top of what's running. It starts if the load falls.
+  | no_room(Bay)
+  // All of this group is at speed. That answers every request that was waiting for it.
+  | served(Bays)
+  // The group's requests are dropped, because the second set of bays are empty or have failed.
+  | refused(Bays, Bays)

@@ -261,9 +261,9 @@ fn Rack.has_room_for(self, profile: Profile) -> Bool {
   }
 }
 
-// Starts the drive if that's safe, and returns whether it did.
-pub fn Rack.try_start(edit self, bay: Bay) -> Bool {
-  if not @can_start(bay) { return false }
+pub fn Rack.start(edit self, bay: Bay) {
+  proved require @can_start(bay)
+
   Shelf.power_on(bay)
   edit slot = @slots[bay]
   slot.state = if slot.profile is some(profile) {
@@ -274,7 +274,6 @@ pub fn Rack.try_start(edit self, bay: Bay) -> Bool {
 
   slot.started_at = @now
   slot.age = 0
-  true
 }
 
 // Stops a running drive, unless that would shift a measurement's baseline. Returns whether it did.

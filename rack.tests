@@ -36,7 +36,9 @@ fn Rig.run(edit self, ticks: Size) -> List<Event> {
 }
 
 fn Rig.start(edit self, bay: Bay) -> Bool {
-  with Shelf = edit @shelf { @rack.try_start(bay) }
+  if not @rack.can_start(bay) { return false }
+  with Shelf = edit @shelf { @rack.start(bay) }
+  true
 }
 
 fn Rig.stop(edit self, bay: Bay) -> Bool {

@@ -6,6 +6,7 @@ import random
 
 import ./bays { Bay, Bays, bay_count }
 import ./shelf { DriveId, Milliamps, Shelf }
+import ./spinup { Driver, Event }
 
 // A drive wakes its electronics, holds its motor at the peak, and tapers off as it nears speed.
 pub data SimulatedDrive {
@@ -67,6 +68,21 @@ pub fn SimulatedShelf.advance(edit self) {
   for bay in @powered.iter() { @ages[bay] += 1 }
   @sensor_error = @rng.below(2 * Int(@noise) + 1) - @noise
   @highest_current = max(@highest_current, @current())
+}
+
+// Lets one tick pass, and runs the driver's tick on this shelf.
+pub fn SimulatedShelf.step(edit self, edit driver: Driver) -> List<Event> {
+  @advance()
+  with Shelf = edit self { driver.tick() }
+}
+
+// Steps until the driver has done all that it can, which it never has without a sensor.
+pub fn SimulatedShelf.run(edit self, edit driver: Driver) -> List<Event> {
+  require not @is_sensor_broken
+
+  var events = @step(edit driver)
+  while not driver.is_idle() { events.append(@step(edit driver)) }
+  events
 }
 
 // What the supply is really delivering.
