@@ -57,11 +57,12 @@ pub fn Measurement.record(edit self, reading: Milliamps?, is_at_speed: Bool) {
 // The running current is read a tick after the drive reaches speed, once its motor has eased off.
 pub fn Measurement.is_finished(self) -> Bool { @ticks_at_speed >= 2 }
 
-// Returns none if a reading was missed, since the peak may have been that one.
+// Returns none if a reading was missed, since the peak may have been that one. It also does if the
+// drive seems to run on nothing, since then the other load fell and hid part of its current.
 pub fn Measurement.profile(self) -> Profile? {
   require @is_finished()
 
-  if @has_gap { return none }
   last = @samples.size - 1
+  if @has_gap or @samples[last] == 0 { return none }
   Profile { samples: @samples[..last], running: @samples[last] }
 }

@@ -21,3 +21,9 @@ test "a measurement with a gap gives no profile" {
   for _ in 0..2 { measurement.record(20, true) }
   expect measurement.profile() is none
 }
+
+test "a measurement that ends below its baseline gives no profile" {
+  var measurement = Measurement.new(100)
+  for reading in [u32(150), 90] { measurement.record(reading, true) }
+  expect measurement.profile() is none
+}

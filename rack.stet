@@ -286,3 +286,8 @@ pub fn Rack.try_stop(edit self, bay: Bay) -> Bool {
 pub fn Rack.clear_fault(edit self, bay: Bay) {
   if @slots[bay].state is :failed(_) { @slots[bay].state = :off }
 }
+
+pub fn Rack.forget(edit self, bay: Bay) {
+  @slots[bay].profile = none
+  @slots[bay].former_peak = 0
+}

@@ -75,6 +75,10 @@ pub fn Driver.spin_down(edit self, group: Bays) fails InUse {
 // Lets a drive that failed be started again.
 pub fn Driver.retry(edit self, bay: Bay) { @rack.clear_fault(bay) }
 
+// Makes a drive unknown again. One sensor can't tell a hungry drive from a load that rose while it
+// was measured, so try this if a drive has no room that should have.
+pub fn Driver.forget(edit self, bay: Bay) { @rack.forget(bay) }
+
 // Reads the shelf, switches the bays that are due, and returns what happened.
 pub fn Driver.tick(edit self) -> List<Event> uses shelf.Shelf {
   var events = List<Event>()

@@ -1,0 +1,235 @@
+// Runs random shelves through random histories. A referee checks the rules in NOTES.md from the
+// outside, by watching the simulated hardware.
+
+import random
+
+import ../bays { Bay, Bays }
+import ../shelf { DriveId, Shelf }
+import ../simulator { SimulatedDrive, SimulatedShelf }
+import ../spinup { Config, Driver, Event }
+
+data Request { bays: List<Bay>, overtakes: Int = 0 }
+
+type Trial {
+  rng: random.Rng,
+  config: Config,
+  shelf: SimulatedShelf,
+  driver: Driver,
+  drives: List<SimulatedDrive?>,
+  // The rest is the referee's own record.
+  waiting: List<Request> = [],
+  seen_at_speed: Set<DriveId> = Set(),
+  ticks_spinning: [Int; 24] = [0; 24],
+}
+
+fn random_drive(edit rng: random.Rng) -> SimulatedDrive {
+  SimulatedDrive {
+    id: rng.next(),
+    peak: u32(800 + rng.below(2_200)),
+    running: u32(200 + rng.below(300)),
+    wake_ticks: u16(rng.below(5)),
+    peak_ticks: u16(1 + rng.below(6)),
+    taper_ticks: u16(1 + rng.below(6)),
+  }
+}
+
+// Half the drives are known to begin with, if the supply can start them.
+fn Trial.new(seed: u32, noise: u32) -> Trial {
+  var rng = random.new(seed)
+  config = Config {
+    limit: u32(5_000 + rng.below(9_000)),
+    margin: noise,
+    timeout_ticks: 20,
+    max_overtakes: rng.below(5),
+  }
+
+  var shelf = SimulatedShelf.new(500, noise, seed)
+  driver = with Shelf = edit shelf { Driver.new(config) }
+  var trial = Trial { rng, config, shelf, driver, drives: List.filled(24, none) }
+  for bay in 0..24 { trial.put(bay, random_drive(edit trial.rng)) }
+  trial.driver.spin_up(Bays.whole_shelf().filter(bay => bay < 12))
+  trial.settle()
+  trial.driver.spin_down(Bays.whole_shelf())
+  trial
+}
+
+fn Trial.put(edit self, bay: Bay, drive: SimulatedDrive?) {
+  @drives[bay] = drive
+  if drive is some(present) { @shelf.insert(bay, present) } else { @shelf.remove(bay) }
+}
+
+fn Trial.settle(edit self) {
+  for _ in 0..2_000 {
+    @step()
+    if @driver.is_idle() { return }
+  }
+
+  panic("the driver never came to rest")
+}
+
+// What a caller does, and the mishaps that the driver can see coming.
+fn Trial.act(edit self) {
+  bay = @rng.below(24)
+  bays = List.filled_by(1 + @rng.below(4), _ => Bay(@rng.below(if bay < 18 { 12 } else { 24 })))
+  is_off = not @shelf.powered.has(bay)
+  match @rng.below(60) {
+    0..=7 => {
+      @driver.request(Bays.of(bays))
+      @waiting.push(Request { bays })
+    }
+    8..=19 => {
+      is_needed = @waiting.any(request => request.bays.has(bays[0]))
+      if is_needed {
+        expect @driver.spin_down(Bays.of(bays[..1])) fails _
+      } else {
+        @driver.spin_down(Bays.of(bays[..1]))
+      }
+    }
+    20 => @driver.spin_up(Bays.of(bays))
+    21 => @cancel_oldest()
+    22..=29 => @driver.retry(bay)
+    30 => @put(bay, none)
+    31..=45 => if is_off and @drives[bay] is none { @put(bay, random_drive(edit @rng)) }
+    46..=49 => if is_off and @drives[bay] is some(drive) {
+      @put(bay, SimulatedDrive { ..drive, is_stuck: not drive.is_stuck })
+    }
+    else => {}
+  }
+}
+
+// The mishaps that it can't see coming, and that may overload the supply.
+fn Trial.sabotage(edit self) {
+  bay = @rng.below(24)
+  @shelf.is_sensor_broken = @rng.chance(0.02)
+  match @rng.below(100) {
+    0 => @put(bay, random_drive(edit @rng))
+    1..=2 => @shelf.other_load = u32(@rng.below(3_000))
+    3..=8 => if not @shelf.powered.has(bay) and @drives[bay] is some(drive) {
+      @put(bay, SimulatedDrive {
+        ..drive,
+        peak: drive.peak + 900,
+        peak_ticks: drive.peak_ticks + 2,
+      })
+    }
+    else => {}
+  }
+}
+
+fn Trial.cancel_oldest(edit self) {
+  oldest = @waiting.first() else return
+  group = Bays.of(oldest.bays)
+  for _ in 0..@waiting.count(request => Bays.of(request.bays) == group) {
+    expect @driver.cancel(group)
+  }
+
+  @answer(group)
+}
+
+fn Trial.answer(edit self, group: Bays) {
+  expect @waiting.any(request => Bays.of(request.bays) == group)
+  @waiting.retain(request => Bays.of(request.bays) != group)
+}
+
+fn Trial.is_up(self, bay: Bay) -> Bool {
+  @drives[bay] is not none and @shelf.powered.has(bay) and not @shelf.spinning_up().has(bay)
+}
+
+fn Trial.step(edit self) {
+  before = @shelf.powered
+  events = @shelf.step(edit @driver)
+  started = events.filter_map(event => if event is :started(bay) { bay } else { none })
+  expect @shelf.powered.difference(before) == Bays.of(started)
+  @check_answers(events)
+  @check_overtakes(started)
+  @check_spin_ups()
+}
+
+fn Trial.check_answers(edit self, events: [Event]) {
+  for event in events {
+    if event is :served(group) {
+      expect group.iter().all(bay => @is_up(bay))
+      @answer(group)
+    } else if event is :refused(group, unusable) {
+      expect group.has_any(unusable) and not @shelf.powered.has_any(unusable)
+      @answer(group)
+    }
+  }
+}
+
+fn Trial.check_overtakes(edit self, started: [Bay]) {
+  for at, bay in started {
+    for edit request in @waiting {
+      if request.bays.has(bay) { break }
+      if request.bays.any(own => not @shelf.powered.has(own) or started[at..].has(own)) {
+        request.overtakes += 1
+      }
+
+      expect request.overtakes <= @config.max_overtakes
+    }
+  }
+}
+
+fn Trial.check_spin_ups(edit self) {
+  spinning = @shelf.spinning_up()
+  for bay in 0..24 {
+    @ticks_spinning[bay] = if spinning.has(bay) { @ticks_spinning[bay] + 1 } else { 0 }
+    expect @ticks_spinning[bay] <= @config.timeout_ticks
+    if not @shelf.powered.has(bay) { continue }
+    drive = @drives[bay] else panic("an empty bay has power")
+    if not spinning.has(bay) {
+      @seen_at_speed.add(drive.id)
+    } else if spinning.count() > 1 {
+      expect @seen_at_speed.has(drive.id)
+    }
+  }
+}
+
+// At rest, a request is only left waiting if the supply is too small for the oldest one.
+fn Trial.finish(edit self) {
+  @settle()
+  while @waiting.first() is some(oldest) {
+    spare = Int(@config.limit) - @shelf.current() - 4 * @config.margin
+    expect oldest.bays.any(
+      bay => not @is_up(bay)
+        and @drives[bay] is some(drive)
+        and max(drive.peak, @config.unknown_current) > spare
+    )
+    @cancel_oldest()
+    @settle()
+  }
+}
+
+test "the rules hold, and the supply is never overloaded, as drives stick and are replaced" (
+  seed: u32,
+) {
+  var trial = Trial.new(seed, noise: 0)
+  for _ in 0..500 {
+    trial.act()
+    trial.step()
+  }
+
+  trial.finish()
+  expect trial.shelf.highest_current <= trial.config.limit
+}
+
+fn run_with_sabotage(seed: u32) {
+  var trial = Trial.new(seed, noise: 30)
+  for _ in 0..500 {
+    trial.act()
+    trial.sabotage()
+    trial.step()
+  }
+
+  // A load that rose during a measurement leaves a profile too high, until its owner has it
+  // forgotten.
+  trial.shelf.is_sensor_broken = false
+  trial.settle()
+  for bay in 0..24 { trial.driver.forget(bay) }
+  trial.finish()
+}
+
+test "the other rules hold with a bad sensor, a shifting load, wear and live swaps" (seed: u32) {
+  run_with_sabotage(seed)
+}
+
+test "a drive that was measured as the load rose can be recovered" { run_with_sabotage(2_097_153) }
