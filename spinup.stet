@@ -12,6 +12,7 @@ import ./planner { Plan }
 import ./profile
 import ./queue { Queue }
 import ./rack { Rack }
+import ./timetable
 import ./shelf
 
 pub type Timeout = config.Timeout
@@ -21,6 +22,9 @@ pub type Event = event.Event
 pub type Fault = event.Fault
 pub type Learned = rack.Learned
 pub type Profile = profile.Profile
+pub type Row = timetable.Row
+pub type Status = timetable.Status
+pub type Timetable = timetable.Timetable
 
 // These bays can't be stopped, because requests are waiting for them.
 pub data InUse { bays: Bays }
@@ -96,6 +100,11 @@ pub fn Driver.tick(edit self) -> List<Event> uses shelf.Shelf {
 
 // Whether the last tick found no drive spinning up, and none that it could start.
 pub fn Driver.is_idle(self) -> Bool { @rack.sensing is :quiet and not @rack.is_busy() }
+
+// What has happened, and what the last tick planned. Each tick plans afresh.
+pub fn Driver.timetable(self) -> Timetable {
+  timetable.of(@rack, @plan, @wanted.union(@queue.needed()))
+}
 
 fn Driver.answer_requests(edit self, edit events: List<Event>) {
   running = @rack.bays_where(slot => slot.state is :running)

@@ -1,3 +1,5 @@
+import random
+
 import ./shelf { Shelf }
 import ./simulator { SimulatedDrive, SimulatedShelf }
 
@@ -105,4 +107,67 @@ test "a stream of popular requests passes a large group exactly as often as is a
   }
 
   expect order[max_overtakes..max_overtakes + 4] == [0, 1, 2, 3]
+}
+
+test "the timetable shows what has happened and what's planned" {
+  var shelf = shelf_of(7)
+  var driver = driver_for(edit shelf, Config { limit: 5_000, timeout_ticks: 40 })
+  driver.spin_up(Bays.of([0, 1, 2, 3]))
+  _ = shelf.run(edit driver)
+
+  shelf = shelf_of(7)
+  shelf.insert(0, SimulatedDrive { id: 0, is_stuck: true })
+  driver = driver_for(edit shelf, Config { limit: 4_000, timeout_ticks: 40 }, driver.learned())
+  driver.spin_up(Bays.of([0, 1]))
+  _ = shelf.run(edit driver)
+  driver.spin_up(Bays.of([2, 3, 4]))
+  for _ in 0..10 { _ = shelf.step(edit driver) }
+  driver.request(Bays.of([5]))
+  expect "{driver.timetable()}" == """
+    bay  start    end
+      0      1     41  ##########..............................  cut: didn't reach speed
+      1     42     74  ..........#########.....................  running
+      2     76    108  ..................###------.............  spinning up
+      3     99    131  ........................---------.......  planned
+      4      -      -  ........................................  no room
+      5      -      -  ........................................  waiting
+      6      -      -  ........................................  off
+    """
+}
+
+test "a drive that was already running has no times" {
+  var shelf = shelf_of(1)
+  with Shelf = edit shelf { Shelf.power_on(0) }
+  for _ in 0..40 { shelf.advance() }
+  expect driver_for(edit shelf, Config { limit: 9_000 }).timetable().rows
+    == [Row { bay: 0, status: :running }]
+}
+
+fn mixed_shelf(seed: u32) -> SimulatedShelf {
+  var rng = random.new(seed), shelf = SimulatedShelf.new()
+  for bay in 0..24 {
+    (peak, running) = (u32(900 + rng.below(2_000)), u32(100 + rng.below(300)))
+    (wake_ticks, peak_ticks) = (u16(rng.below(12)), u16(rng.below(12)))
+    shelf.insert(bay, SimulatedDrive { id: u64(bay), peak, running, wake_ticks, peak_ticks })
+  }
+
+  shelf
+}
+
+test "drives that keep to their profiles keep to the first timetable" (seed: u32, extra: u8) {
+  settings = Config { limit: 13_000 + 50 * u32(extra) }
+  var shelf = mixed_shelf(seed)
+  var driver = driver_for(edit shelf, settings)
+  driver.spin_up(everything)
+  _ = shelf.run(edit driver)
+
+  shelf = mixed_shelf(seed)
+  driver = driver_for(edit shelf, settings, driver.learned())
+  driver.spin_up(everything)
+  driver.request(everything.filter(bay => bay % 2 == 0))
+  _ = shelf.step(edit driver)
+  planned = driver.timetable().rows
+  _ = shelf.run(edit driver)
+  expect driver.timetable().rows == planned.map(row => Row { ..row, status: :running })
+  expect shelf.highest_current <= settings.limit - settings.margin
 }
