@@ -129,25 +129,60 @@ pub fn Rack.is_unpredictable(self) -> Bool { @slots.any(slot => slot.is_unpredic
 
 // The total that's predicted for that many ticks from now, if nothing more starts.
 fn Rack.predicted(self, ahead: Size) -> Int {
+  claim if ahead > 0 { result >= @total_ahead(ahead) }
+
   @base + @slots.sum(slot => Int(slot.reserved(ahead)))
+}
+
+spec fn Rack.is_due(self, bay: Bay) -> Bool {
+  @slots[bay].is_starting() and @slots[bay].age + 1 >= @config.timeout_ticks
+}
+
+spec fn is_up_or_cut(bay: Bay) -> Bool {
+  Shelf.is_at_speed(bay) returned true or Shelf.power_off(bay) called
 }
 
 // Begins a tick, by reading the sensor and each bay.
 pub fn Rack.observe(edit self, edit events: List<Event>) {
+  // Once its time is up, a drive keeps its power only if it says that it's at speed.
+  claim every bay in 0..bay_count {
+    if (old self).is_due(bay) { is_up_or_cut(bay) }
+  }
+
   @now += 1
   reading = Shelf.read_current()
   @sensing = if reading is none { :stale } else if @is_busy() { :busy } else { :quiet }
   was_steady = not @slots.any(slot => slot.state is :spinning(_))
-  for bay in 0..bay_count { @notice_change(bay, edit events) }
-  for bay in 0..bay_count { @follow(bay, reading, edit events) }
+  for bay in 0..bay_count {
+    invariant every other in 0..bay_count {
+      if (old self).is_due(other) { @is_due(other) or is_up_or_cut(other) }
+    }
+
+    @notice_change(bay, edit events)
+  }
+
+  for bay in 0..bay_count {
+    invariant every other in 0..bay_count {
+      if (old self).is_due(other) { (other >= bay and @is_due(other)) or is_up_or_cut(other) }
+    }
+
+    @follow(bay, reading, edit events)
+  }
+
+  @update_base(reading, was_steady)
+  @shed_load(edit events)
+}
+
+fn Rack.update_base(edit self, reading: Milliamps?, was_steady: Bool) {
+  // However wrong the profiles are, the prediction never sets out from less than the sensor reads.
+  claim if reading is some(total) { @total_ahead(0) >= total }
+
   if reading is some(total) {
     if was_steady { @steady = total }
     @base = max(@steady, total - @explained())
   } else {
     @base = max(@steady, @base)
   }
-
-  @shed_load(edit events)
 }
 
 // How much of this tick's reading the spinning drives' profiles account for.
@@ -160,6 +195,18 @@ fn Rack.explained(self) -> Int {
 }
 
 fn Rack.notice_change(edit self, bay: Bay, edit events: List<Event>) {
+  claim any Shelf.drive_in(asked) returned found { asked == bay and found == @slots[bay].drive }
+
+  // A replacement inherits neither the old drive's profile nor its power.
+  claim if @slots[bay].drive != old @slots[bay].drive {
+    @slots[bay].profile is none
+      and not @slots[bay].has_power()
+      and (Shelf.power_off(bay) called or not (old @slots)[bay].has_power())
+  }
+
+  claim if (old self).is_due(bay) { @is_due(bay) or is_up_or_cut(bay) }
+  claim every other in 0..bay_count { other == bay or @is_due(other) == (old self).is_due(other) }
+
   drive = Shelf.drive_in(bay)
   if drive == @slots[bay].drive { return }
   if @slots[bay].has_power() { @switch_off(bay) }
@@ -169,6 +216,9 @@ fn Rack.notice_change(edit self, bay: Bay, edit events: List<Event>) {
 
 // Takes a drive that's spinning up one tick further.
 fn Rack.follow(edit self, bay: Bay, reading: Milliamps?, edit events: List<Event>) {
+  claim if (old self).is_due(bay) { is_up_or_cut(bay) }
+  claim every other in 0..bay_count { other == bay or @is_due(other) == (old self).is_due(other) }
+
   if not @slots[bay].is_starting() { return }
   @slots[bay].age += 1
   is_at_speed = Shelf.is_at_speed(bay)
@@ -240,6 +290,19 @@ fn Rack.give_up(edit self, bay: Bay, fault: Fault, edit events: List<Event>) {
   events.push(:failed(bay, fault))
 }
 
+// The claims below use these, which share no code with the prediction that they check.
+spec fn draw(profile: Profile, age: Int) -> Int {
+  profile.samples.get(age - 1) else profile.running
+}
+
+spec fn draw_ahead(slot: Slot, ahead: Int) -> Int {
+  if slot.state is :spinning(profile) { draw(profile, slot.age + ahead) } else { 0 }
+}
+
+spec fn Rack.total_ahead(self, ahead: Int) -> Int {
+  @base + @slots.sum(slot => draw_ahead(slot, ahead))
+}
+
 pub fn Rack.can_start(self, bay: Bay) -> Bool {
   if @slots[bay].state is not :off or @sensing is :stale or @is_unpredictable() { return false }
   if @slots[bay].profile is some(profile) { return @has_room_for(profile) }
@@ -251,9 +314,25 @@ pub fn Rack.can_start(self, bay: Bay) -> Bool {
 // This looks past the drive's own spin-up, since its running current has to fit under the peaks of
 // slower drives.
 fn Rack.has_room_for(self, profile: Profile) -> Bool {
+  claim if result {
+    every ahead: Size {
+      ahead == 0 or @total_ahead(ahead) + draw(profile, ahead) <= @config.budget()
+    }
+  }
+
   var horizon = profile.settled_age()
-  for slot in @slots {
+  for bay, slot in @slots {
+    invariant horizon > profile.samples.size
+    invariant every done in @slots[..bay] {
+      if done.state is :spinning(other) { done.age + horizon > other.samples.size }
+    }
+
     if slot.state is :spinning(other) { horizon = max(horizon, other.settled_age() - slot.age) }
+  }
+
+  // Past the horizon, nothing changes.
+  prove every ahead: Size {
+    if ahead >= horizon { @total_ahead(ahead) == @total_ahead(horizon) }
   }
 
   every ahead in 1..=horizon {
@@ -263,6 +342,24 @@ fn Rack.has_room_for(self, profile: Profile) -> Bool {
 
 pub fn Rack.start(edit self, bay: Bay) {
   proved require @can_start(bay)
+
+  claim before Shelf.power_on(switched) { switched == bay }
+  claim Shelf.power_on(bay) called and @slots[bay].age == 0
+
+  // At every coming tick, the predicted total with this drive is within the limit, less the margin.
+  claim if old @slots[bay].profile is some(profile) {
+    @slots[bay].state == :spinning(profile) and every ahead: Size {
+      ahead == 0
+        or (old self).total_ahead(ahead) + draw(profile, ahead) <= @config.limit - @config.margin
+    }
+  }
+
+  // An unknown drive has room for the worst case, and is measured, so by the type's claim it's
+  // alone.
+  claim if old @slots[bay].profile is none {
+    @slots[bay].state is :measuring(_)
+      and @base + @config.unknown_current <= @config.limit - @config.margin
+  }
 
   Shelf.power_on(bay)
   edit slot = @slots[bay]

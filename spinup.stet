@@ -12,6 +12,7 @@ import ./planner { Plan }
 import ./profile
 import ./queue { Queue }
 import ./rack { Rack }
+import ./shelf { Shelf }
 import ./timetable
 import ./shelf
 
@@ -85,6 +86,10 @@ pub fn Driver.forget(edit self, bay: Bay) { @rack.forget(bay) }
 
 // Reads the shelf, switches the bays that are due, and returns what happened.
 pub fn Driver.tick(edit self) -> List<Event> uses shelf.Shelf {
+  // Power only comes on through the rack's checks, and after the queue has counted the start.
+  claim never uses Shelf.power_on except [Rack.start]
+  claim before Rack.start(_, bay) { last Queue.admit(_, bay, _) returned true }
+
   var events = List<Event>()
   @rack.observe(edit events)
   for bay in @stopping.iter() {
