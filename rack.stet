@@ -144,6 +144,9 @@ spec fn is_up_or_cut(bay: Bay) -> Bool {
 
 // Begins a tick, by reading the sensor and each bay.
 pub fn Rack.observe(edit self, edit events: List<Event>) {
+  claim every bay in 0..bay_count { Rack.notice_change(_, bay, _) called }
+  claim any Shelf.read_current() returned sensed { Rack.update_base(_, sensed, _) called }
+
   // Once its time is up, a drive keeps its power only if it says that it's at speed.
   claim every bay in 0..bay_count {
     if (old self).is_due(bay) { is_up_or_cut(bay) }
@@ -153,13 +156,7 @@ pub fn Rack.observe(edit self, edit events: List<Event>) {
   reading = Shelf.read_current()
   @sensing = if reading is none { :stale } else if @is_busy() { :busy } else { :quiet }
   was_steady = not @slots.any(slot => slot.state is :spinning(_))
-  for bay in 0..bay_count {
-    invariant every other in 0..bay_count {
-      if (old self).is_due(other) { @is_due(other) or is_up_or_cut(other) }
-    }
-
-    @notice_change(bay, edit events)
-  }
+  for bay in 0..bay_count { @notice_change(bay, edit events) }
 
   for bay in 0..bay_count {
     invariant every other in 0..bay_count {

@@ -86,9 +86,13 @@ pub fn Driver.forget(edit self, bay: Bay) { @rack.forget(bay) }
 
 // Reads the shelf, switches the bays that are due, and returns what happened.
 pub fn Driver.tick(edit self) -> List<Event> uses shelf.Shelf {
+  claim Rack.observe called
+
   // Power only comes on through the rack's checks, and after the queue has counted the start.
   claim never uses Shelf.power_on except [Rack.start]
-  claim before Rack.start(_, bay) { last Queue.admit(_, bay, _) returned true }
+  claim before Rack.start(_, bay) {
+    Rack.observe called and last Queue.admit(_, bay, _) returned true
+  }
 
   var events = List<Event>()
   @rack.observe(edit events)
