@@ -11,3 +11,17 @@
 3. Later requests overtake my waiting group no more than the number of times that I set.
 4. A drive that doesn't reach speed in time loses its power.
 5. I'm told that my group is ready only when all its drives have reached speed, and no request is forgotten.
+
+## Other rules
+- The favored group is the one with the most requests for each drive that it has left to start, and the earlier one wins a tie. Within a group, the largest surge goes first. Drives that no request needs fill the gaps, which counts as overtaking.
+- Groups go in order of arrival if the favored order is seen to leave an earlier one no room. Requests may leave no room for a drive that only `spin_up` asked for.
+- Requests for the same bays are one group, with one place in the queue and one answer.
+- A group is refused as soon as any of its bays is empty or has failed. Drives that were already started for a refused or canceled group keep running.
+- Nothing starts on a tick when the sensor fails or a bay loses power, or while a known drive is later than its profile.
+- An unknown drive waits for one quiet tick, and counts as at speed one tick after it says so. Stops wait until it's measured.
+- A measurement is dropped if a reading is missed, a powered drive is pulled, or it ends with no current above its baseline. Any other change of load goes into the profile.
+- If the next tick is predicted to pass the limit, the latest starts are undone and tried again later. An unknown drive that's alone when the limit is passed fails instead.
+- A drive is measured again after it fails, takes over a quarter longer than its profile, or is the last one undone. It's then allowed its old peak, if that's above `unknown_current`. A drive that's taken out, or moved to another bay, is unknown.
+- A failed drive stays off until it's retried or replaced.
+- A drive that has reached speed is no longer watched, and is never cut to relieve the supply. Turn off the drives' own standby timers, since the driver can't schedule a spin-up that it doesn't cause.
+- A new driver leaves drives that are at speed running, and switches off every other bay.
