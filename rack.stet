@@ -1,8 +1,6 @@
 // Keeps track of each bay, and is the only code that switches power. It decides whether a drive may
 // start, and leaves it to others to say which one should.
 
-import arrays
-
 import ./bays { Bay, Bays, bay_count }
 import ./config { Config }
 import ./event { Event, Fault }
@@ -92,7 +90,7 @@ pub type Rack {
 // can't be predicted, so it's switched off. A profile is only used if its drive is still in the
 // same bay.
 pub fn Rack.new(config: Config, learned: [Learned] = []) -> Rack {
-  var slots: [Slot; bay_count] = arrays.filled_by(_ => Slot.new(none))
+  var slots = [Slot.new(none); bay_count]
   for bay in 0..bay_count {
     slots[bay] = Slot.new(Shelf.drive_in(bay))
     if slots[bay].state is :off and Shelf.is_at_speed(bay) {
