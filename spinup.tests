@@ -171,3 +171,13 @@ test "drives that keep to their profiles keep to the first timetable" (seed: u32
   expect driver.timetable().rows == planned.map(row => Row { ..row, status: :running })
   expect shelf.highest_current <= settings.limit - settings.margin
 }
+
+test "a drive that's being measured has no end yet, and an empty shelf has no rows" {
+  var shelf = shelf_of(0)
+  var driver = driver_for(edit shelf, Config { limit: 9_000 })
+  expect "{driver.timetable()}" == "bay  start    end"
+  shelf.insert(0, SimulatedDrive { id: 0 })
+  driver.spin_up(everything)
+  for _ in 0..4 { _ = shelf.step(edit driver) }
+  expect "{driver.timetable()}".ends_with("  0      1      -  ###{".".repeat(37)}  spinning up")
+}
