@@ -172,12 +172,9 @@ fn Rack.update_base(edit self, reading: Milliamps?, was_steady: Bool) {
   // However wrong the profiles are, the prediction never sets out from less than the sensor reads.
   claim if reading is some(total) { @total_ahead(0) >= total }
 
-  if reading is some(total) {
-    if was_steady { @steady = total }
-    @base = max(@steady, total - @explained())
-  } else {
-    @base = max(@steady, @base)
-  }
+  total = reading else return
+  if was_steady { @steady = total }
+  @base = max(@steady, total - @explained())
 }
 
 // How much of this tick's reading the spinning drives' profiles account for.
@@ -230,6 +227,7 @@ fn Rack.follow(edit self, bay: Bay, reading: Milliamps?, edit events: List<Event
 // time.
 fn Rack.finish(edit self, bay: Bay, profile: Profile, edit events: List<Event>) {
   @steady += profile.running
+  @base += profile.running  // There may be no reading to show it.
   edit slot = @slots[bay]
   slot.state = :running
   if 4 * slot.age > 5 * profile.samples.size { slot.forget_profile() }

@@ -195,3 +195,31 @@ test "a drive that has slowed down loses its profile, but its peak is remembered
   expect rig.start(0) and rig.run(5) == [:at_speed(0)]
   expect rig.rack.learned() == [] and rig.rack.slots[0].worst_case(rig.rack.config) == 5_000
 }
+
+test "current that no profile explains still counts while the sensor is down" {
+  var rig = Rig.with_known_drives()
+  expect rig.start(0)
+  rig.shelf.other_load += 700
+  _ = rig.run(1)
+  rig.shelf.is_sensor_broken = true
+  expect rig.run(3) == [] and rig.rack.base == 1_200
+  expect rig.run(1) == [:at_speed(0)] and rig.rack.base == rig.shelf.current()
+}
+
+test "a start is undone in time though another drive reached speed while the sensor was down" {
+  late_peak = Profile { samples: [150, 150, 150, 2_000, 2_000, 1_200, 400], running: 400 }
+  var rig = Rig.new(3_700, [
+    Learned { bay: 0, drive: 0, profile: quick_profile },
+    Learned { bay: 1, drive: 1, profile: late_peak },
+  ])
+  rig.shelf.insert(1, SimulatedDrive { ..quick(1), wake_ticks: 3 })
+  expect rig.start(0)
+  _ = rig.run(3)
+  expect rig.start(1)
+  rig.shelf.other_load += 900
+  expect rig.run(1) == []
+  rig.shelf.is_sensor_broken = true
+  events = rig.run(3)
+  expect rig.shelf.highest_current <= 3_700
+  expect events == [:at_speed(0), :postponed(1)]
+}
