@@ -53,6 +53,11 @@ For real hardware, provide the five operations in shelf.stet. The driver has no 
 
 On a full shelf, a tick takes about 2 µs with 24 requests waiting, and 0.35 ms with 10,000 (bench/main.stet).
 
+## The real current can pass the limit
+The driver keeps its *prediction* within the limit. The real current can go over if a drive strays from its profile or is pushed into a live bay, if the other load rises, or if the sensor misreads. The driver sees that at its next reading, and only then undoes starts. It sees nothing between ticks, or while the sensor is down.
+
+**Drives that are merely slower are enough,** since their peaks run into the time that was given to others. Take 24 of the simulator's default drives on 14,000 mA, and let each need 37 ticks in place of the 32 that were learned. The current reaches 14,300 mA, and 8 starts are undone. With a `margin` of 750 in place of 250, it stays at 13,700 mA, but no margin is proved to be enough. So set `limit` below the current that trips your supply.
+
 ## What's proved
 The planner only proposes starts. Each is checked as the driver runs, and it's proved that a tick can't switch a bay on without those checks, and that they give the first three of these.
 - With a known drive added, the predicted total is within the limit, less the margin, at every coming tick. An unknown drive has room for `unknown_current`.
@@ -63,6 +68,6 @@ The planner only proposes starts. Each is checked as the driver runs, and it's p
 - At its timeout, a drive either says that it's at speed or is switched off.
 
 ## What's only tested
-- **The real current,** as against the predicted one. In random histories with stuck and replaced drives, it never passes the limit. It can if a drive draws more or sooner than its profile says, or is pushed into a live bay, or if the other load jumps or the sensor fails. Starts are then undone at the next reading.
+- **The real current,** as against the predicted one. In random histories with stuck and replaced drives, it never passes the limit.
 - **Planning:** that drives do start, in the favored order, and keep to the timetable. Each start is the earliest that fits around those planned before it, which is compared with a plain search. The order is greedy, so a shorter timetable may exist.
 - Learning and restoring profiles, answering requests, and the chart. Indexes and sums are checked at run time.

@@ -181,3 +181,36 @@ test "a drive that's being measured has no end yet, and an empty shelf has no ro
   for _ in 0..4 { _ = shelf.step(edit driver) }
   expect "{driver.timetable()}".ends_with("  0      1      -  ###{".".repeat(37)}  spinning up")
 }
+
+// The simulator's default drives are measured, and then each takes 37 ticks in place of 32. Returns
+// the highest current, and how many starts were undone.
+fn boot_slower_drives(margin: u32) -> (Int, Int) {
+  settings = Config { limit: 14_000, margin }
+  var shelf = SimulatedShelf.new(), slower = SimulatedShelf.new()
+  for bay in 0..24 {
+    drive = SimulatedDrive { id: u64(bay) }
+    shelf.insert(bay, drive)
+    slower.insert(bay, SimulatedDrive { ..drive, wake_ticks: 7, peak_ticks: 14, taper_ticks: 16 })
+  }
+
+  var driver = driver_for(edit shelf, settings)
+  driver.spin_up(everything)
+  _ = shelf.run(edit driver)
+
+  driver = driver_for(edit slower, settings, driver.learned())
+  driver.spin_up(everything)
+  var undone = 0
+  while not driver.is_idle() {
+    undone += slower.step(edit driver).count(happened => happened is :postponed(_))
+    expect slower.current() <= settings.limit  // An overload ends at the tick that reads it.
+  }
+
+  expect slower.powered == everything
+  (slower.highest_current, undone)
+}
+
+// README.md quotes these numbers.
+test "slower drives pass the limit until the next reading, unless the margin covers them" {
+  expect boot_slower_drives(margin: 250) == (14_300, 8)
+  expect boot_slower_drives(margin: 750) == (13_700, 3)
+}
