@@ -24,6 +24,8 @@ pub data Slot {
   // The highest peak in any profile of this drive that has been forgotten.
   former_peak: Milliamps = 0,
   started_at: Size = 0,
+  // Puts the starts of one tick in order.
+  start_number: Size = 0,
   // How many ticks its latest spin-up took, or has taken so far.
   age: Size = 0,
 }
@@ -71,6 +73,7 @@ pub type Rack {
   pub readonly config: Config,
   pub readonly slots: [Slot; bay_count],
   pub readonly now: Size = 0,
+  start_count: Size = 0,
   pub readonly sensing: Sensing = :stale,
   // The last reading with no known drive spinning up, plus the running current of those that have
   // reached speed since.
@@ -256,7 +259,7 @@ fn Rack.measure(
 fn Rack.shed_load(edit self, edit events: List<Event>) {
   while @predicted(1) > @config.limit {
     starting = @bays_where(slot => slot.is_starting()).iter().list()
-    newest = starting.max_by(bay => @slots[bay].started_at) else return
+    newest = starting.max_by(bay => @slots[bay].start_number) else return
 
     // If the reading is stale, it may be high because of a drive that has since been switched off.
     if @slots[newest].state is :measuring(_) and @sensing is not :stale {
@@ -355,6 +358,7 @@ pub fn Rack.start(edit self, bay: Bay) {
   }
 
   Shelf.power_on(bay)
+  @start_count += 1
   edit slot = @slots[bay]
   slot.state = if slot.profile is some(profile) {
     :spinning(profile)
@@ -363,6 +367,7 @@ pub fn Rack.start(edit self, bay: Bay) {
   }
 
   slot.started_at = @now
+  slot.start_number = @start_count
   slot.age = 0
 }
 

@@ -214,3 +214,19 @@ test "slower drives pass the limit until the next reading, unless the margin cov
   expect boot_slower_drives(margin: 250) == (14_300, 8)
   expect boot_slower_drives(margin: 750) == (13_700, 3)
 }
+
+test "of two starts on one tick, the later request's is undone" {
+  (first, second) = each((0, 1), (1, 0))
+  var shelf = shelf_of(2)
+  var driver = driver_for(edit shelf, Config { limit: 5_000, max_overtakes: 0 })
+  driver.spin_up(everything)
+  _ = shelf.run(edit driver)
+  driver.spin_down(everything)
+  _ = shelf.run(edit driver)
+
+  driver.request(Bays.of([first]))
+  driver.request(Bays.of([second]))
+  expect shelf.step(edit driver) == [:started(first), :started(second)]
+  shelf.other_load += 1_000
+  expect shelf.run(edit driver).first() == :postponed(second)
+}
