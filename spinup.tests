@@ -230,3 +230,19 @@ test "of two starts on one tick, the later request's is undone" {
   shelf.other_load += 1_000
   expect shelf.run(edit driver).first() == :postponed(second)
 }
+
+test "a drive that was measured as the load rose can be recovered" {
+  var shelf = shelf_of(1)
+  var driver = driver_for(edit shelf, Config { limit: 5_000, unknown_current: 2_000 })
+  driver.spin_up(everything)
+  expect shelf.step(edit driver) == [:started(0)]
+  shelf.other_load += 2_000
+  expect shelf.run(edit driver) == [:at_speed(0), :learned(0)]
+  driver.spin_down(everything)
+  expect shelf.run(edit driver) == [:stopped(0)]
+
+  driver.request(Bays.of([0]))
+  expect shelf.run(edit driver) == [:no_room(0)]
+  driver.forget(0)
+  expect shelf.run(edit driver).last() == :served(Bays.of([0]))
+}

@@ -5,57 +5,42 @@ import random
 
 import ../bays { Bay, Bays }
 import ../shelf { DriveId, Shelf }
-import ../simulator { SimulatedDrive, SimulatedShelf }
 import ../spinup { Config, Driver, Event }
+import ./hardware { Drive, Hardware, random_drive }
+
+const noise = 30
 
 data Request { bays: List<Bay>, overtakes: Int = 0 }
 
 type Trial {
   rng: random.Rng,
   config: Config,
-  shelf: SimulatedShelf,
+  shelf: Hardware,
   driver: Driver,
-  drives: List<SimulatedDrive?>,
   // The rest is the referee's own record.
   waiting: List<Request> = [],
   seen_at_speed: Set<DriveId> = Set(),
   ticks_spinning: [Int; 24] = [0; 24],
 }
 
-fn random_drive(edit rng: random.Rng) -> SimulatedDrive {
-  SimulatedDrive {
-    id: rng.next(),
-    peak: u32(800 + rng.below(2_200)),
-    running: u32(200 + rng.below(300)),
-    wake_ticks: u16(rng.below(5)),
-    peak_ticks: u16(1 + rng.below(6)),
-    taper_ticks: u16(1 + rng.below(6)),
-  }
-}
-
 // Half the drives are known to begin with, if the supply can start them.
-fn Trial.new(seed: u32, noise: u32) -> Trial {
+fn Trial.new(seed: u32, margin: u32) -> Trial {
   var rng = random.new(seed)
   config = Config {
     limit: u32(5_000 + rng.below(9_000)),
-    margin: noise,
+    margin,
     timeout_ticks: 20,
     max_overtakes: rng.below(5),
   }
 
-  var shelf = SimulatedShelf.new(500, noise, seed)
+  var shelf = Hardware {}
   driver = with Shelf = edit shelf { Driver.new(config) }
-  var trial = Trial { rng, config, shelf, driver, drives: List.filled(24, none) }
-  for bay in 0..24 { trial.put(bay, random_drive(edit trial.rng)) }
+  var trial = Trial { rng, config, shelf, driver }
+  for bay in 0..24 { trial.shelf.put(bay, random_drive(edit trial.rng)) }
   trial.driver.spin_up(Bays.whole_shelf().filter(bay => bay < 12))
   trial.settle()
   trial.driver.spin_down(Bays.whole_shelf())
   trial
-}
-
-fn Trial.put(edit self, bay: Bay, drive: SimulatedDrive?) {
-  @drives[bay] = drive
-  if drive is some(present) { @shelf.insert(bay, present) } else { @shelf.remove(bay) }
 }
 
 fn Trial.settle(edit self) {
@@ -88,10 +73,11 @@ fn Trial.act(edit self) {
     20 => @driver.spin_up(Bays.of(bays))
     21 => @cancel_oldest()
     22..=29 => @driver.retry(bay)
-    30 => @put(bay, none)
-    31..=45 => if is_off and @drives[bay] is none { @put(bay, random_drive(edit @rng)) }
-    46..=49 => if is_off and @drives[bay] is some(drive) {
-      @put(bay, SimulatedDrive { ..drive, is_stuck: not drive.is_stuck })
+    30 => @shelf.put(bay, none)
+    31..=45 => if is_off and @shelf.drives[bay] is none { @shelf.put(bay, random_drive(edit @rng)) }
+    46..=49 => if is_off and @shelf.drives[bay] is some(drive) {
+      stuck_at: Size? = if drive.stuck_at is none { @rng.below(drive.curve.size) } else { none }
+      @shelf.put(bay, Drive { ..drive, stuck_at })
     }
     else => {}
   }
@@ -100,19 +86,24 @@ fn Trial.act(edit self) {
 // The mishaps that it can't see coming, and that may overload the supply.
 fn Trial.sabotage(edit self) {
   bay = @rng.below(24)
-  @shelf.is_sensor_broken = @rng.chance(0.02)
+  @shelf.sensor_error = if @rng.chance(0.02) { none } else { @rng.between(-noise, noise) }
   match @rng.below(100) {
-    0 => @put(bay, random_drive(edit @rng))
-    1..=2 => @shelf.other_load = u32(@rng.below(3_000))
-    3..=8 => if not @shelf.powered.has(bay) and @drives[bay] is some(drive) {
-      @put(bay, SimulatedDrive {
-        ..drive,
-        peak: drive.peak + 900,
-        peak_ticks: drive.peak_ticks + 2,
-      })
+    0 => @shelf.put(bay, random_drive(edit @rng))
+    1..=2 => @shelf.other_load = @rng.below(3_000)
+    3..=8 => if not @shelf.powered.has(bay) and @shelf.drives[bay] is some(drive) {
+      @shelf.put(bay, worn(drive, edit @rng))
     }
     else => {}
   }
+}
+
+// A worn drive lingers at one point of its curve, and may be hungrier too.
+fn worn(drive: Drive, edit rng: random.Rng) -> Drive {
+  extra = u32(900 * rng.below(2))
+  var curve = drive.curve.map(amount => amount + extra)
+  at = rng.below(curve.size)
+  for _ in 0..2 { curve.insert(at, curve[at]) }
+  Drive { ..drive, curve }
 }
 
 fn Trial.cancel_oldest(edit self) {
@@ -130,13 +121,10 @@ fn Trial.answer(edit self, group: Bays) {
   @waiting.retain(request => Bays.of(request.bays) != group)
 }
 
-fn Trial.is_up(self, bay: Bay) -> Bool {
-  @drives[bay] is not none and @shelf.powered.has(bay) and not @shelf.spinning_up().has(bay)
-}
-
 fn Trial.step(edit self) {
   before = @shelf.powered
-  events = @shelf.step(edit @driver)
+  @shelf.advance()
+  events = with Shelf = edit @shelf { @driver.tick() }
   started = events.filter_map(event => if event is :started(bay) { bay } else { none })
   expect @shelf.powered.difference(before) == Bays.of(started)
   @check_answers(events)
@@ -147,7 +135,7 @@ fn Trial.step(edit self) {
 fn Trial.check_answers(edit self, events: [Event]) {
   for event in events {
     if event is :served(group) {
-      expect group.iter().all(bay => @is_up(bay))
+      expect group.iter().all(bay => @shelf.is_up(bay))
       @answer(group)
     } else if event is :refused(group, unusable) {
       expect group.has_any(unusable) and not @shelf.powered.has_any(unusable)
@@ -170,12 +158,12 @@ fn Trial.check_overtakes(edit self, started: [Bay]) {
 }
 
 fn Trial.check_spin_ups(edit self) {
-  spinning = @shelf.spinning_up()
+  spinning = @shelf.powered.filter(bay => not @shelf.is_up(bay))
   for bay in 0..24 {
     @ticks_spinning[bay] = if spinning.has(bay) { @ticks_spinning[bay] + 1 } else { 0 }
     expect @ticks_spinning[bay] <= @config.timeout_ticks
     if not @shelf.powered.has(bay) { continue }
-    drive = @drives[bay] else panic("an empty bay has power")
+    drive = @shelf.drives[bay] else panic("an empty bay has power")
     if not spinning.has(bay) {
       @seen_at_speed.add(drive.id)
     } else if spinning.count() > 1 {
@@ -190,9 +178,9 @@ fn Trial.finish(edit self) {
   while @waiting.first() is some(oldest) {
     spare = Int(@config.limit) - @shelf.current() - 4 * @config.margin
     expect oldest.bays.any(
-      bay => not @is_up(bay)
-        and @drives[bay] is some(drive)
-        and max(drive.peak, @config.unknown_current) > spare
+      bay => not @shelf.is_up(bay)
+        and @shelf.drives[bay] is some(drive)
+        and max(drive.peak(), @config.unknown_current) > spare
     )
     @cancel_oldest()
     @settle()
@@ -202,7 +190,7 @@ fn Trial.finish(edit self) {
 test "the rules hold, and the supply is never overloaded, as drives stick and are replaced" (
   seed: u32,
 ) {
-  var trial = Trial.new(seed, noise: 0)
+  var trial = Trial.new(seed, margin: 0)
   for _ in 0..500 {
     trial.act()
     trial.step()
@@ -213,7 +201,7 @@ test "the rules hold, and the supply is never overloaded, as drives stick and ar
 }
 
 fn run_with_sabotage(seed: u32) {
-  var trial = Trial.new(seed, noise: 30)
+  var trial = Trial.new(seed, margin: noise)
   for _ in 0..500 {
     trial.act()
     trial.sabotage()
@@ -222,7 +210,7 @@ fn run_with_sabotage(seed: u32) {
 
   // A load that rose during a measurement leaves a profile too high, until its owner has it
   // forgotten.
-  trial.shelf.is_sensor_broken = false
+  trial.shelf.sensor_error = 0
   trial.settle()
   for bay in 0..24 { trial.driver.forget(bay) }
   trial.finish()
@@ -231,5 +219,3 @@ fn run_with_sabotage(seed: u32) {
 test "the other rules hold with a bad sensor, a shifting load, wear and live swaps" (seed: u32) {
   run_with_sabotage(seed)
 }
-
-test "a drive that was measured as the load rose can be recovered" { run_with_sabotage(2_097_153) }
