@@ -78,6 +78,8 @@ pub type Rack {
   // The last reading with no known drive spinning up, plus the running current of those that have
   // reached speed since.
   steady: Int = 0,
+  // How much more the drives that reached speed on this tick will draw on the next.
+  settling: Int = 0,
   // The current that no spinning drive's profile accounts for, which is predicted to stay as it is.
   // It's `steady`, or more if the sensor says so.
   pub readonly base: Int = 0,
@@ -154,6 +156,7 @@ pub fn Rack.observe(edit self, edit events: List<Event>) {
   }
 
   @now += 1
+  @settling = 0
   reading = Shelf.read_current()
   @sensing = if reading is none { :stale } else if @is_busy() { :busy } else { :quiet }
   was_steady = not @slots.any(slot => slot.state is :spinning(_))
@@ -177,7 +180,7 @@ fn Rack.update_base(edit self, reading: Milliamps?, was_steady: Bool) {
 
   total = reading else return
   if was_steady { @steady = total }
-  @base = max(@steady, total - @explained())
+  @base = max(@steady, total - @explained() + @settling)
 }
 
 // How much of this tick's reading the spinning drives' profiles account for.
@@ -231,6 +234,7 @@ fn Rack.follow(edit self, bay: Bay, reading: Milliamps?, edit events: List<Event
 fn Rack.finish(edit self, bay: Bay, profile: Profile, edit events: List<Event>) {
   @steady += profile.running
   @base += profile.running  // There may be no reading to show it.
+  @settling += profile.running.saturating_sub(profile.measured(@slots[bay].age))
   edit slot = @slots[bay]
   slot.state = :running
   if 4 * slot.age > 5 * profile.samples.size { slot.forget_profile() }

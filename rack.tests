@@ -223,3 +223,20 @@ test "a start is undone in time though another drive reached speed while the sen
   expect rig.shelf.highest_current <= 3_700
   expect events == [:at_speed(0), :postponed(1)]
 }
+
+test "a stuck drive doesn't hide that another draws more once it has reached speed" {
+  gentle = Profile { samples: [150, 150, 150, 150], running: 400 }
+  var rig = Rig.new(4_899, [
+    Learned { bay: 0, drive: 0, profile: quick_profile },
+    Learned { bay: 1, drive: 1, profile: gentle },
+    Learned { bay: 2, drive: 2, profile: quick_profile },
+  ])
+  rig.shelf.insert(0, SimulatedDrive { ..quick(0), is_stuck: true })
+  rig.shelf.insert(1, SimulatedDrive { id: 1, wake_ticks: 4, peak_ticks: 0, taper_ticks: 0 })
+  expect rig.start(0) and rig.start(1)
+  _ = rig.run(3)
+  expect rig.start(2)
+  events = rig.run(2)
+  expect rig.shelf.highest_current <= 4_899
+  expect events == [:at_speed(1), :postponed(2)]
+}
