@@ -52,6 +52,11 @@ fn Slot.is_unpredictable(self) -> Bool {
   @state is :measuring(_) or (@state is :spinning(profile) and @age >= profile.samples.size)
 }
 
+// How much of this tick's reading the profile of this bay's spin-up accounts for.
+fn Slot.explained(self) -> Milliamps {
+  if @state is :spinning(profile) { profile.measured(@age) } else { 0 }
+}
+
 // What's reserved for this bay's spin-up, that many ticks from now.
 fn Slot.reserved(self, ahead: Size) -> Milliamps {
   if @state is :spinning(profile) { profile.reserved(@age + ahead) } else { 0 }
@@ -171,7 +176,7 @@ pub fn Rack.observe(edit self, edit events: List<Event>) {
   }
 
   @update_base(reading, was_steady)
-  @shed_load(edit events)
+  @shed_load(reading, edit events)
 }
 
 fn Rack.update_base(edit self, reading: Milliamps?, was_steady: Bool) {
@@ -183,14 +188,7 @@ fn Rack.update_base(edit self, reading: Milliamps?, was_steady: Bool) {
   @base = max(@steady, total - @explained() + @settling)
 }
 
-// How much of this tick's reading the spinning drives' profiles account for.
-fn Rack.explained(self) -> Int {
-  @slots.sum(slot => if slot.state is :spinning(profile) {
-    Int(profile.measured(slot.age))
-  } else {
-    0
-  })
-}
+fn Rack.explained(self) -> Int { @slots.sum(slot => Int(slot.explained())) }
 
 fn Rack.notice_change(edit self, bay: Bay, edit events: List<Event>) {
   claim any Shelf.drive_in(asked) returned found { asked == bay and found == @slots[bay].drive }
@@ -260,7 +258,8 @@ fn Rack.measure(
 }
 
 // Undoes the latest starts until the next tick is predicted to be within the limit.
-fn Rack.shed_load(edit self, edit events: List<Event>) {
+fn Rack.shed_load(edit self, reading: Milliamps?, edit events: List<Event>) {
+  is_overloaded = reading is some(total) and total > @config.limit
   while @predicted(1) > @config.limit {
     starting = @bays_where(slot => slot.is_starting()).iter().list()
     newest = starting.max_by(bay => @slots[bay].start_number) else return
@@ -271,6 +270,10 @@ fn Rack.shed_load(edit self, edit events: List<Event>) {
     } else {
       // Without this, a drive whose profile is too low could be started and postponed forever.
       if starting.size == 1 { @slots[newest].forget_profile() }
+
+      // This drive may be drawing less than its profile says, and another more, so its current
+      // isn't free until the sensor sees it go. In an overload, that would undo every start.
+      if not is_overloaded { @base += @slots[newest].explained() }
       @switch_off(newest)
       events.push(:postponed(newest))
     }

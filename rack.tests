@@ -240,3 +240,20 @@ test "a stuck drive doesn't hide that another draws more once it has reached spe
   expect rig.shelf.highest_current <= 4_899
   expect events == [:at_speed(1), :postponed(2)]
 }
+
+test "undoing the start of a dead motor isn't taken to free the current in its profile" {
+  flat = Profile { samples: List.filled(8, u32(1_000)), running: 400 }
+  late_peak = Profile { samples: List.filled(4, u32(150)) + quick_profile.samples, running: 400 }
+  var rig = Rig.new(4_000, [
+    Learned { bay: 0, drive: 0, profile: quick_profile },
+    Learned { bay: 1, drive: 1, profile: late_peak },
+    Learned { bay: 2, drive: 2, profile: flat },
+  ])
+  rig.shelf.insert(0, SimulatedDrive { ..quick(0), is_stuck: true })
+  rig.shelf.insert(1, SimulatedDrive { ..quick(1), wake_ticks: 5 })
+  rig.shelf.insert(2, SimulatedDrive { ..quick(2), peak: 150, is_stuck: true })
+  expect rig.start(0) and rig.start(1) and rig.start(2)
+  events = rig.run(6)
+  expect rig.shelf.highest_current <= 4_000
+  expect events == [:postponed(2), :postponed(1)]
+}

@@ -182,15 +182,15 @@ test "a drive that's being measured has no end yet, and an empty shelf has no ro
   expect "{driver.timetable()}".ends_with("  0      1      -  ###{".".repeat(37)}  spinning up")
 }
 
-// The simulator's default drives are measured, and then each takes 37 ticks in place of 32. Returns
-// the highest current, and how many starts were undone.
-fn boot_slower_drives(margin: u32) -> (Int, Int) {
+// The simulator's default drives are measured, and then each wakes later, and peaks and tapers for
+// longer. Returns the highest current, and how many starts were undone.
+fn boot_slower_drives(wake_ticks: u16, margin: u32 = 250) -> (Int, Int) {
   settings = Config { limit: 14_000, margin }
   var shelf = SimulatedShelf.new(), slower = SimulatedShelf.new()
   for bay in 0..24 {
     drive = SimulatedDrive { id: u64(bay) }
     shelf.insert(bay, drive)
-    slower.insert(bay, SimulatedDrive { ..drive, wake_ticks: 7, peak_ticks: 14, taper_ticks: 16 })
+    slower.insert(bay, SimulatedDrive { ..drive, wake_ticks, peak_ticks: 14, taper_ticks: 16 })
   }
 
   var driver = driver_for(edit shelf, settings)
@@ -210,9 +210,12 @@ fn boot_slower_drives(margin: u32) -> (Int, Int) {
 }
 
 // README.md quotes these numbers.
-test "slower drives pass the limit until the next reading, unless the margin covers them" {
-  expect boot_slower_drives(margin: 250) == (14_300, 8)
-  expect boot_slower_drives(margin: 750) == (13_700, 3)
+test "slower drives can pass the limit until the next reading, even with a wider margin" {
+  expect boot_slower_drives(wake_ticks: 7) == (13_750, 7)
+  expect boot_slower_drives(wake_ticks: 7, margin: 750) == (13_550, 3)
+  expect boot_slower_drives(wake_ticks: 8) == (14_200, 10)
+  expect boot_slower_drives(wake_ticks: 8, margin: 500) == (13_550, 8)
+  expect boot_slower_drives(wake_ticks: 9, margin: 500) == (14_050, 5)
 }
 
 test "of two starts on one tick, the later request's is undone" {
