@@ -4,8 +4,8 @@
 import random
 
 import ../bays { Bay, Bays }
-import ../shelf { DriveId, Shelf }
-import ../spinup { Config, Driver, Event }
+import ../shelf { Shelf }
+import ../spinup { Config, Driver, Event, Learned, Profile }
 import ./hardware { Drive, Hardware, random_drive }
 
 const noise = 30
@@ -19,11 +19,13 @@ type Trial {
   driver: Driver,
   // The rest is the referee's own record.
   waiting: List<Request> = [],
-  seen_at_speed: Set<DriveId> = Set(),
+  // A drive is known by a saved profile, or once the driver has taken it from rest to speed.
+  known: Bays,
+  started_unknown: Bays = Bays.empty(),
   ticks_spinning: [Int; 24] = [0; 24],
 }
 
-// Half the drives are known to begin with, if the supply can start them.
+// Some histories begin on a used shelf. The others begin by measuring half the drives.
 fn Trial.new(seed: u32, margin: u32) -> Trial {
   var rng = random.new(seed)
   config = Config {
@@ -34,13 +36,60 @@ fn Trial.new(seed: u32, margin: u32) -> Trial {
   }
 
   var shelf = Hardware {}
-  driver = with Shelf = edit shelf { Driver.new(config) }
-  var trial = Trial { rng, config, shelf, driver }
-  for bay in 0..24 { trial.shelf.put(bay, random_drive(edit trial.rng)) }
-  trial.driver.spin_up(Bays.whole_shelf().filter(bay => bay < 12))
-  trial.settle()
-  trial.driver.spin_down(Bays.whole_shelf())
+  for bay in 0..24 { shelf.put(bay, random_drive(edit rng)) }
+  is_used = rng.chance(0.6)
+  if is_used { leave_drives_on(edit shelf, edit rng) }
+  saved: List<Learned> = if is_used { saved_profiles(shelf, edit rng) } else { [] }
+  known = Bays.whole_shelf()
+    .filter(bay => saved.any(entry => entry.bay == bay and shelf.drives[bay]?.id == entry.drive))
+
+  driver = with Shelf = edit shelf { Driver.new(config, saved) }
+  var trial = Trial { rng, config, shelf, driver, known }
+  if not is_used {
+    trial.driver.spin_up(Bays.whole_shelf().filter(bay => bay < 12))
+    trial.settle()
+    trial.driver.spin_down(Bays.whole_shelf())
+  } else if trial.rng.chance(0.5) {
+    trial.driver.spin_up(Bays.whole_shelf())
+  }
+
   trial
+}
+
+// Each is running or partway up. The smallest supply can run eight of them.
+fn leave_drives_on(edit shelf: Hardware, edit rng: random.Rng) {
+  for _ in 0..rng.below(9) {
+    bay = rng.below(24)
+    shelf.powered.add(bay)
+    shelf.ages[bay] = rng.below(30)
+  }
+}
+
+// Most drives have their exact profiles. The rest of the entries name a drive that's now in another
+// bay, or is gone.
+fn saved_profiles(shelf: Hardware, edit rng: random.Rng) -> List<Learned> {
+  var saved = List<Learned>()
+  for bay in 0..24 {
+    present = shelf.drives[if rng.chance(0.8) { bay } else { rng.below(24) }] else continue
+    for drive in [present, random_drive(edit rng)] {
+      profile = Profile { samples: drive.curve, running: drive.running }
+      saved.push(Learned { bay, drive: drive.id, profile })
+    }
+  }
+
+  rng.shuffle(edit saved)
+  saved
+}
+
+// A new driver takes over with the old one's profiles, whatever the shelf is doing.
+fn Trial.restart(edit self) {
+  @driver = with Shelf = edit @shelf { Driver.new(@config, @driver.learned()) }
+  @waiting.clear()
+}
+
+fn Trial.replace(edit self, bay: Bay, drive: Drive?) {
+  @shelf.put(bay, drive)
+  @known.remove(bay)
 }
 
 fn Trial.settle(edit self) {
@@ -73,12 +122,13 @@ fn Trial.act(edit self) {
     20 => @driver.spin_up(Bays.of(bays))
     21 => @cancel_oldest()
     22..=29 => @driver.retry(bay)
-    30 => @shelf.put(bay, none)
-    31..=45 => if is_off and @shelf.drives[bay] is none { @shelf.put(bay, random_drive(edit @rng)) }
+    30 => @replace(bay, none)
+    31..=45 => if is_off and @shelf.drives[bay] is none { @replace(bay, random_drive(edit @rng)) }
     46..=49 => if is_off and @shelf.drives[bay] is some(drive) {
       stuck_at: Size? = if drive.stuck_at is none { @rng.below(drive.curve.size) } else { none }
       @shelf.put(bay, Drive { ..drive, stuck_at })
     }
+    50 => if @rng.chance(0.2) { @restart() }
     else => {}
   }
 }
@@ -88,7 +138,7 @@ fn Trial.sabotage(edit self) {
   bay = @rng.below(24)
   @shelf.sensor_error = if @rng.chance(0.02) { none } else { @rng.between(-noise, noise) }
   match @rng.below(100) {
-    0 => @shelf.put(bay, random_drive(edit @rng))
+    0 => @replace(bay, random_drive(edit @rng))
     1..=2 => @shelf.other_load = @rng.below(3_000)
     3..=8 => if not @shelf.powered.has(bay) and @shelf.drives[bay] is some(drive) {
       @shelf.put(bay, worn(drive, edit @rng))
@@ -129,7 +179,7 @@ fn Trial.step(edit self) {
   expect @shelf.powered.difference(before) == Bays.of(started)
   @check_answers(events)
   @check_overtakes(started)
-  @check_spin_ups()
+  @check_spin_ups(started)
 }
 
 fn Trial.check_answers(edit self, events: [Event]) {
@@ -157,17 +207,19 @@ fn Trial.check_overtakes(edit self, started: [Bay]) {
   }
 }
 
-fn Trial.check_spin_ups(edit self) {
+fn Trial.check_spin_ups(edit self, started: [Bay]) {
+  @started_unknown = @started_unknown.union(Bays.of(started).difference(@known))
   spinning = @shelf.powered.filter(bay => not @shelf.is_up(bay))
   for bay in 0..24 {
     @ticks_spinning[bay] = if spinning.has(bay) { @ticks_spinning[bay] + 1 } else { 0 }
     expect @ticks_spinning[bay] <= @config.timeout_ticks
     if not @shelf.powered.has(bay) { continue }
-    drive = @shelf.drives[bay] else panic("an empty bay has power")
+    expect @shelf.drives[bay] is not none
     if not spinning.has(bay) {
-      @seen_at_speed.add(drive.id)
+      if @started_unknown.has(bay) { @known.add(bay) }
+      @started_unknown.remove(bay)
     } else if spinning.count() > 1 {
-      expect @seen_at_speed.has(drive.id)
+      expect @known.has(bay)
     }
   }
 }
