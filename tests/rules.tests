@@ -22,6 +22,7 @@ type Trial {
   // A drive is known by a saved profile, or once the driver has taken it from rest to speed.
   known: Bays,
   started_unknown: Bays = Bays.empty(),
+  failed: Bays = Bays.empty(),
   ticks_spinning: [Int; 24] = [0; 24],
 }
 
@@ -85,11 +86,13 @@ fn saved_profiles(shelf: Hardware, edit rng: random.Rng) -> List<Learned> {
 fn Trial.restart(edit self) {
   @driver = with Shelf = edit @shelf { Driver.new(@config, @driver.learned()) }
   @waiting.clear()
+  @failed = Bays.empty()
 }
 
 fn Trial.replace(edit self, bay: Bay, drive: Drive?) {
   @shelf.put(bay, drive)
   @known.remove(bay)
+  @failed.remove(bay)
 }
 
 fn Trial.settle(edit self) {
@@ -107,10 +110,7 @@ fn Trial.act(edit self) {
   bays = List.filled_by(1 + @rng.below(4), _ => Bay(@rng.below(if bay < 18 { 12 } else { 24 })))
   is_off = not @shelf.powered.has(bay)
   match @rng.below(60) {
-    0..=7 => {
-      @driver.request(Bays.of(bays))
-      @waiting.push(Request { bays })
-    }
+    0..=7 => @request(bays)
     8..=19 => {
       is_needed = @waiting.any(request => request.bays.has(bays[0]))
       if is_needed {
@@ -121,7 +121,10 @@ fn Trial.act(edit self) {
     }
     20 => @driver.spin_up(Bays.of(bays))
     21 => @cancel_oldest()
-    22..=29 => @driver.retry(bay)
+    22..=29 => {
+      @driver.retry(bay)
+      @failed.remove(bay)
+    }
     30 => @replace(bay, none)
     31..=45 => if is_off and @shelf.drives[bay] is none { @replace(bay, random_drive(edit @rng)) }
     46..=49 => if is_off and @shelf.drives[bay] is some(drive) {
@@ -129,6 +132,9 @@ fn Trial.act(edit self) {
       @shelf.put(bay, Drive { ..drive, stuck_at })
     }
     50 => if @rng.chance(0.2) { @restart() }
+    51..=54 => if @rng.choice(@waiting) is some(request) { @request(request.bays) }
+    55..=57 => if @rng.choice(@waiting) is some(request) { @cancel(Bays.of(request.bays)) }
+    58 => @cancel(Bays.of(bays))
     else => {}
   }
 }
@@ -156,14 +162,22 @@ fn worn(drive: Drive, edit rng: random.Rng) -> Drive {
   Drive { ..drive, curve }
 }
 
+fn Trial.request(edit self, bays: [Bay]) {
+  @driver.request(Bays.of(bays))
+  @waiting.push(Request { bays })
+}
+
+// The newest request goes, so the oldest keeps its place and its count.
+fn Trial.cancel(edit self, group: Bays) {
+  newest = @waiting.find_last_where(request => Bays.of(request.bays) == group)
+  expect @driver.cancel(group) == (newest is not none)
+  if newest is some(at) { @waiting.remove(at) }
+}
+
 fn Trial.cancel_oldest(edit self) {
   oldest = @waiting.first() else return
   group = Bays.of(oldest.bays)
-  for _ in 0..@waiting.count(request => Bays.of(request.bays) == group) {
-    expect @driver.cancel(group)
-  }
-
-  @answer(group)
+  for _ in 0..@waiting.count(request => Bays.of(request.bays) == group) { @cancel(group) }
 }
 
 fn Trial.answer(edit self, group: Bays) {
@@ -184,15 +198,30 @@ fn Trial.step(edit self) {
 
 fn Trial.check_answers(edit self, events: [Event]) {
   for event in events {
-    if event is :served(group) {
+    if event is :failed(bay, _) {
+      @failed.add(bay)
+    } else if event is :served(group) {
       expect group.iter().all(bay => @shelf.is_up(bay))
       @answer(group)
     } else if event is :refused(group, unusable) {
       expect group.has_any(unusable) and not @shelf.powered.has_any(unusable)
+      expect unusable == group.filter(bay => @is_unusable(bay))
       @answer(group)
     }
   }
+
+  // No answer is overdue. A drive that's being measured takes a tick longer than its curve.
+  for request in @waiting {
+    expect not request.bays.any(bay => @is_unusable(bay))
+    expect request.bays.any(
+      bay => not @shelf.is_up(bay) or @shelf.drives[bay]?.curve.size == @shelf.ages[bay]
+    )
+  }
+
+  expect not @shelf.powered.has_any(@failed)
 }
+
+fn Trial.is_unusable(self, bay: Bay) -> Bool { @shelf.drives[bay] is none or @failed.has(bay) }
 
 fn Trial.check_overtakes(edit self, started: [Bay]) {
   for at, bay in started {
@@ -224,6 +253,20 @@ fn Trial.check_spin_ups(edit self, started: [Bay]) {
   }
 }
 
+// If every drive did as it did when it was healthy, no start would have to be undone.
+fn Trial.check_new_starts_fit(self) {
+  if not @shelf.powered.iter().any(bay => @shelf.ages[bay] == 0) { return }
+  var future = copy @shelf
+  for edit place in future.drives {
+    if edit place is some(drive) { drive.stuck_at = none }
+  }
+
+  for _ in 0..=@config.timeout_ticks {
+    future.advance()
+    expect future.current() <= @config.limit - @config.margin
+  }
+}
+
 // At rest, a request is only left waiting if the supply is too small for the oldest one.
 fn Trial.finish(edit self) {
   @settle()
@@ -246,6 +289,7 @@ test "the rules hold, and the supply is never overloaded, as drives stick and ar
   for _ in 0..500 {
     trial.act()
     trial.step()
+    trial.check_new_starts_fit()
   }
 
   trial.finish()
