@@ -84,7 +84,7 @@ pub type Rack {
   // reached speed since.
   steady: Int = 0,
   // How much more the drives that reached speed on this tick will draw on the next.
-  settling: Int = 0,
+  settling: Size = 0,
   // The current that no spinning drive's profile accounts for, which is predicted to stay as it is.
   // It's `steady`, or more if the sensor says so.
   pub readonly base: Int = 0,
@@ -126,6 +126,8 @@ pub fn Rack.learned(self) -> List<Learned> {
 }
 
 pub fn Rack.bays_where(self, matches: fn(Slot) -> Bool) -> Bays {
+  claim every bay in 0..bay_count { result.has(bay) == matches(@slots[bay]) }
+
   Bays.whole_shelf().filter(bay => matches(@slots[bay]))
 }
 
