@@ -8,14 +8,33 @@ pub data Group { bays: Bays, requests: Size = 1, overtakes: Size = 0 }
 pub type Queue { pub readonly max_overtakes: Size, pub readonly groups: List<Group> = [] }
   // No group has been overtaken more often than is allowed.
   claim every group in @groups { group.overtakes <= @max_overtakes }
+  // A group is known by its bays, and somebody is waiting for it.
+  claim every later in 0..@groups.size {
+    every at in 0..later { @groups[at].bays != @groups[later].bays }
+  }
+  claim every group in @groups { group.requests > 0 }
 
 pub fn Queue.new(max_overtakes: Size) -> Queue { Queue { max_overtakes } }
+
+// Whether each group that's still waiting has been overtaken at least as often as it had before.
+pub spec fn Queue.keeps_counts_of(self, earlier: Queue) -> Bool {
+  every group in @groups {
+    every was in earlier.groups { was.bays != group.bays or was.overtakes <= group.overtakes }
+  }
+}
 
 // Requests for the same bays share a group, which keeps its place and its count.
 pub fn Queue.add(edit self, bays: Bays) {
   claim @groups.size >= old @groups.size
   claim every at, group in old @groups {
     @groups[at].bays == group.bays and @groups[at].overtakes == group.overtakes
+  }
+
+  claim if (old @groups).find_where(group => group.bays == bays) is some(at) {
+    was = (old @groups)[at]
+    @groups == (old @groups).with_item_at(at, Group { ..was, requests: was.requests + 1 })
+  } else {
+    @groups == old @groups + [Group { bays, requests: 1, overtakes: 0 }]
   }
 
   if @groups.find_where(group => group.bays == bays) is some(at) {
@@ -27,13 +46,30 @@ pub fn Queue.add(edit self, bays: Bays) {
 
 // Withdraws one request for exactly these bays. Returns false if there was none.
 pub fn Queue.cancel(edit self, bays: Bays) -> Bool {
+  // A group keeps its place and its count until its last request goes, and no other is touched.
+  claim if (old @groups).find_where(group => group.bays == bays) is some(at) {
+    was = (old @groups)[at]
+    result
+      and if was.requests > 1 {
+        @groups == (old @groups).with_item_at(at, Group { ..was, requests: was.requests - 1 })
+      } else {
+        @groups == (old @groups).without(at)
+      }
+  } else {
+    not result and @groups == old @groups
+  }
+
   at = @groups.find_where(group => group.bays == bays) else return false
   @groups[at].requests -= 1
   if @groups[at].requests == 0 { @groups.remove(at) }
   true
 }
 
-pub fn Queue.retain(edit self, keep: fn(Group) -> Bool) { @groups.retain(group => keep(group)) }
+pub fn Queue.retain(edit self, keep: fn(Group) -> Bool) {
+  claim @groups == (old @groups).filter(group => keep(group))
+
+  @groups.retain(group => keep(group))
+}
 
 // The bays that any request is waiting for.
 pub fn Queue.needed(self) -> Bays {
@@ -69,6 +105,7 @@ pub fn Queue.admit(edit self, bay: Bay, off: Bays) -> Bool {
   claim @groups.size == old @groups.size
   claim every at, group in old @groups {
     @groups[at].bays == group.bays
+      and @groups[at].requests == group.requests
       and @groups[at].overtakes
         == group.overtakes + Int(result and overtakes(old @groups, at, bay, off))
   }

@@ -36,3 +36,10 @@ test "a group stays until its last request is canceled" {
   expect queue.cancel(Bays.of([0])) and queue.needed() == Bays.of([1])
   expect not queue.cancel(Bays.of([0]))
 }
+
+test "asking again and withdrawing that request gives no overtakes back" {
+  var queue = queue_of(1, [[0], [1]])
+  expect queue.admit(1, all_off)
+  queue.add(Bays.of([0]))
+  expect queue.cancel(Bays.of([0])) and not queue.admit(1, all_off)
+}

@@ -5,7 +5,7 @@
 
 pub module
 
-import ./bays { Bay, Bays }
+import ./bays { Bay, Bays, bay_count }
 import ./config
 import ./event
 import ./planner { Plan }
@@ -44,10 +44,17 @@ pub unique type Driver {
   plan: Plan = Plan {},
   reported_no_room: Bays = Bays.empty(),
 }
+  // The limits that the proofs speak of are the caller's, for as long as the driver lasts.
+  claim @queue.max_overtakes == @rack.config.max_overtakes
+  claim every method { @rack.config == old @rack.config }
+  // Nothing gives a waiting group's overtakes back, so it can't be overtaken without end.
+  claim every method { @queue.keeps_counts_of(old @queue) }
 
 // Takes charge of the shelf. Pass what `learned` returned in an earlier run, so that its drives
 // don't have to be measured again.
 pub fn Driver.new(settings: Config, learned: [Learned] = []) -> Driver uses shelf.Shelf {
+  claim result.rack.config == settings
+
   Driver { rack: Rack.new(settings, learned), queue: Queue.new(settings.max_overtakes) }
 }
 
@@ -90,6 +97,7 @@ pub fn Driver.tick(edit self) -> List<Event> uses shelf.Shelf {
 
   // Power only comes on through the rack's checks, and after the queue has counted the start.
   claim never uses Shelf.power_on except [Rack.start]
+  claim never uses Rack.start except [Driver.start]
   claim before Rack.start(_, bay) {
     Rack.observe called and last Queue.admit(_, bay, _) returned true
   }
@@ -131,6 +139,20 @@ fn Driver.answer_requests(edit self, edit events: List<Event>) {
 }
 
 fn Driver.start(edit self, bay: Bay, edit events: List<Event>) {
+  spec groups = old @queue.groups
+  spec slots = old @rack.slots
+
+  // A start counts against each group that has a drive switched off, unless that group or an
+  // earlier one needs it.
+  claim @queue.groups.size == groups.size and every at, group in groups {
+    is_overtaken = @rack.slots[bay].state != slots[bay].state
+      and (any own in 0..bay_count { group.bays.has(own) and slots[own].state is :off })
+      and every earlier in 0..=at { not groups[earlier].bays.has(bay) }
+    @queue.groups[at].bays == group.bays
+      and @queue.groups[at].requests == group.requests
+      and @queue.groups[at].overtakes == group.overtakes + Int(is_overtaken)
+  }
+
   off = @rack.bays_where(slot => slot.state is :off)
   if not @rack.can_start(bay) or not @queue.admit(bay, off) { return }
   @rack.start(bay)
