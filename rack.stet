@@ -34,9 +34,17 @@ fn Slot.new(drive: DriveId?) -> Slot {
   Slot { drive, state: if drive is none { :empty } else { :off } }
 }
 
-pub fn Slot.is_starting(self) -> Bool { @state is :measuring(_) | :spinning(_) }
+pub fn Slot.is_starting(self) -> Bool {
+  claim result == (@state is not :empty | :off | :running | :failed(_))
 
-pub fn Slot.has_power(self) -> Bool { @is_starting() or @state is :running }
+  @state is :measuring(_) | :spinning(_)
+}
+
+pub fn Slot.has_power(self) -> Bool {
+  claim result == (@state is not :empty | :off | :failed(_))
+
+  @is_starting() or @state is :running
+}
 
 // The most that the drive is taken to draw while it has no profile.
 pub fn Slot.worst_case(self, config: Config) -> Milliamps {
@@ -95,11 +103,37 @@ pub type Rack {
       if @slots[bay].state is :measuring(_) and @slots[other].is_starting() { other == bay }
     }
   }
+  // Only a reading of the shelf takes a spin-up further, or finds a drive at speed.
+  claim every pub method except [observe] {
+    every bay, was in old @slots {
+      if was.is_starting() or @slots[bay].state is :running {
+        @slots[bay].state == was.state and @slots[bay].age == was.age
+      }
+    }
+  }
 
 // Drives that are already at speed keep running. Any other may be partway through a spin-up that
 // can't be predicted, so it's switched off. A profile is only used if its drive is still in the
 // same bay.
 pub fn Rack.new(config: Config, learned: [Learned] = []) -> Rack {
+  claim every bay, slot in result.slots {
+    if slot.has_power() {
+      slot.state is :running and Shelf.is_at_speed(bay) returned true
+    } else {
+      Shelf.power_off(bay) called
+    }
+  }
+
+  claim every bay, slot in result.slots {
+    if slot.profile is some(profile) {
+      any entry in learned {
+        entry.bay == bay and entry.drive == slot.drive and entry.profile == profile
+      }
+    } else {
+      every entry in learned { entry.bay != bay or entry.drive != slot.drive }
+    }
+  }
+
   var slots = [Slot.new(none); bay_count]
   for bay in 0..bay_count {
     slots[bay] = Slot.new(Shelf.drive_in(bay))
@@ -152,6 +186,30 @@ spec fn is_up_or_cut(bay: Bay) -> Bool {
   Shelf.is_at_speed(bay) returned true or Shelf.power_off(bay) called
 }
 
+// A drive that has power is the one that had it before. It's either a tick further on in its
+// spin-up, or has said that it's at speed. One that has lost power was really switched off.
+spec fn has_moved_on(bay: Bay, was: Slot, now: Slot) -> Bool {
+  if now.is_starting() {
+    is_same_spin_up =
+      now.state == was.state or (now.state is :measuring(_) and was.state is :measuring(_))
+    now.drive == was.drive and is_same_spin_up and now.age == was.age + 1
+  } else if now.state is :running {
+    now.drive == was.drive and (was.state is :running or Shelf.is_at_speed(bay) returned true)
+  } else {
+    not was.has_power() or Shelf.power_off(bay) called
+  }
+}
+
+// A profile stays with its drive, and a new one only comes from a measurement.
+spec fn has_own_profile(was: Slot, now: Slot) -> Bool {
+  now.profile is none
+    or (now.drive == was.drive and (now.profile == was.profile or was.state is :measuring(_)))
+}
+
+spec fn is_kept_or_cut(bay: Bay, was: Slot, now: Slot) -> Bool {
+  now == was or (not now.has_power() and has_moved_on(bay, was, now) and has_own_profile(was, now))
+}
+
 // Begins a tick, by reading the sensor and each bay.
 pub fn Rack.observe(edit self, edit events: List<Event>) {
   claim every bay in 0..bay_count { Rack.notice_change(_, bay, _) called }
@@ -162,17 +220,32 @@ pub fn Rack.observe(edit self, edit events: List<Event>) {
     if (old self).is_due(bay) { is_up_or_cut(bay) }
   }
 
+  claim every bay in 0..bay_count { has_moved_on(bay, (old @slots)[bay], @slots[bay]) }
+  claim every bay in 0..bay_count { has_own_profile((old @slots)[bay], @slots[bay]) }
+
   @now += 1
   @settling = 0
   reading = Shelf.read_current()
   @sensing = if reading is none { :stale } else if @is_busy() { :busy } else { :quiet }
   was_steady = not @slots.any(slot => slot.state is :spinning(_))
-  for bay in 0..bay_count { @notice_change(bay, edit events) }
+  for bay in 0..bay_count {
+    invariant every other in bay..bay_count { @slots[other] == (old @slots)[other] }
+    invariant every other in 0..bay { is_kept_or_cut(other, (old @slots)[other], @slots[other]) }
+
+    @notice_change(bay, edit events)
+  }
 
   for bay in 0..bay_count {
     invariant every other in 0..bay_count {
       if (old self).is_due(other) { (other >= bay and @is_due(other)) or is_up_or_cut(other) }
     }
+
+    invariant every other in bay..bay_count {
+      is_kept_or_cut(other, (old @slots)[other], @slots[other])
+    }
+
+    invariant every other in 0..bay { has_moved_on(other, (old @slots)[other], @slots[other]) }
+    invariant every other in 0..bay { has_own_profile((old @slots)[other], @slots[other]) }
 
     @follow(bay, reading, edit events)
   }
@@ -202,8 +275,8 @@ fn Rack.notice_change(edit self, bay: Bay, edit events: List<Event>) {
       and (Shelf.power_off(bay) called or not (old @slots)[bay].has_power())
   }
 
-  claim if (old self).is_due(bay) { @is_due(bay) or is_up_or_cut(bay) }
-  claim every other in 0..bay_count { other == bay or @is_due(other) == (old self).is_due(other) }
+  claim is_kept_or_cut(bay, (old @slots)[bay], @slots[bay])
+  claim every other in 0..bay_count { other == bay or @slots[other] == (old @slots)[other] }
 
   drive = Shelf.drive_in(bay)
   if drive == @slots[bay].drive { return }
@@ -215,7 +288,9 @@ fn Rack.notice_change(edit self, bay: Bay, edit events: List<Event>) {
 // Takes a drive that's spinning up one tick further.
 fn Rack.follow(edit self, bay: Bay, reading: Milliamps?, edit events: List<Event>) {
   claim if (old self).is_due(bay) { is_up_or_cut(bay) }
-  claim every other in 0..bay_count { other == bay or @is_due(other) == (old self).is_due(other) }
+  claim has_moved_on(bay, (old @slots)[bay], @slots[bay])
+  claim has_own_profile((old @slots)[bay], @slots[bay])
+  claim every other in 0..bay_count { other == bay or @slots[other] == (old @slots)[other] }
 
   if not @slots[bay].is_starting() { return }
   @slots[bay].age += 1
@@ -261,8 +336,12 @@ fn Rack.measure(
 
 // Undoes the latest starts until the next tick is predicted to be within the limit.
 fn Rack.shed_load(edit self, reading: Milliamps?, edit events: List<Event>) {
+  claim every bay in 0..bay_count { is_kept_or_cut(bay, (old @slots)[bay], @slots[bay]) }
+
   is_overloaded = reading is some(total) and total > @config.limit
   while @predicted(1) > @config.limit {
+    invariant every bay in 0..bay_count { is_kept_or_cut(bay, (old @slots)[bay], @slots[bay]) }
+
     starting = @bays_where(slot => slot.is_starting()).iter().list()
     newest = starting.max_by(bay => @slots[bay].start_number) else return
 
@@ -382,6 +461,8 @@ pub fn Rack.start(edit self, bay: Bay) {
 
 // Stops a running drive, unless that would shift a measurement's baseline. Returns whether it did.
 pub fn Rack.try_stop(edit self, bay: Bay) -> Bool {
+  claim @slots == old @slots or (Shelf.power_off(bay) called and @slots[bay].state is :off)
+
   if @slots[bay].state is not :running or @is_measuring() { return false }
   @switch_off(bay)
   true
