@@ -25,3 +25,8 @@ pub type Event =
   | served(Bays)
   // The group's requests are dropped, because the second set of bays are empty or have failed.
   | refused(Bays, Bays)
+
+// The events that answer requests.
+pub spec fn answers(events: [Event]) -> [Event] {
+  events.filter(event => event is :served(_) | :refused(_, _))
+}

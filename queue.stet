@@ -16,6 +16,10 @@ pub type Queue { pub readonly max_overtakes: Size, pub readonly groups: List<Gro
 
 pub fn Queue.new(max_overtakes: Size) -> Queue { Queue { max_overtakes } }
 
+pub spec fn Queue.requests_for(self, bays: Bays) -> Int {
+  @groups.sum(group => if group.bays == bays { group.requests } else { 0 })
+}
+
 // Whether each group that's still waiting has been overtaken at least as often as it had before.
 pub spec fn Queue.keeps_counts_of(self, earlier: Queue) -> Bool {
   every group in @groups {

@@ -3,7 +3,7 @@
 
 import ./bays { Bay, Bays, bay_count }
 import ./config { Config }
-import ./event { Event, Fault }
+import ./event { Event, Fault, answers }
 import ./profile { Measurement, Profile }
 import ./shelf { DriveId, Milliamps, Shelf }
 
@@ -187,7 +187,7 @@ spec fn is_up_or_cut(bay: Bay) -> Bool {
 }
 
 // A drive that has power is the one that had it before. It's either a tick further on in its
-// spin-up, or has said that it's at speed. One that has lost power was really switched off.
+// spin-up, or has said that it's at speed.
 spec fn has_moved_on(bay: Bay, was: Slot, now: Slot) -> Bool {
   if now.is_starting() {
     is_same_spin_up =
@@ -196,7 +196,7 @@ spec fn has_moved_on(bay: Bay, was: Slot, now: Slot) -> Bool {
   } else if now.state is :running {
     now.drive == was.drive and (was.state is :running or Shelf.is_at_speed(bay) returned true)
   } else {
-    not was.has_power() or Shelf.power_off(bay) called
+    true
   }
 }
 
@@ -206,8 +206,15 @@ spec fn has_own_profile(was: Slot, now: Slot) -> Bool {
     or (now.drive == was.drive and (now.profile == was.profile or was.state is :measuring(_)))
 }
 
-spec fn is_kept_or_cut(bay: Bay, was: Slot, now: Slot) -> Bool {
-  now == was or (not now.has_power() and has_moved_on(bay, was, now) and has_own_profile(was, now))
+spec fn is_kept_or_cut(was: Slot, now: Slot) -> Bool {
+  now == was or (not now.has_power() and has_own_profile(was, now))
+}
+
+// Each bay that has lost its power in the record was really switched off.
+spec fn cuts_were_made(was: [Slot; bay_count], now: [Slot; bay_count]) -> Bool {
+  every bay in 0..bay_count {
+    if was[bay].has_power() and not now[bay].has_power() { Shelf.power_off(bay) called }
+  }
 }
 
 // Begins a tick, by reading the sensor and each bay.
@@ -222,6 +229,8 @@ pub fn Rack.observe(edit self, edit events: List<Event>) {
 
   claim every bay in 0..bay_count { has_moved_on(bay, (old @slots)[bay], @slots[bay]) }
   claim every bay in 0..bay_count { has_own_profile((old @slots)[bay], @slots[bay]) }
+  claim cuts_were_made(old @slots, @slots)
+  claim answers(events) == answers(old events)
 
   @now += 1
   @settling = 0
@@ -230,7 +239,9 @@ pub fn Rack.observe(edit self, edit events: List<Event>) {
   was_steady = not @slots.any(slot => slot.state is :spinning(_))
   for bay in 0..bay_count {
     invariant every other in bay..bay_count { @slots[other] == (old @slots)[other] }
-    invariant every other in 0..bay { is_kept_or_cut(other, (old @slots)[other], @slots[other]) }
+    invariant every other in 0..bay { is_kept_or_cut((old @slots)[other], @slots[other]) }
+    invariant cuts_were_made(old @slots, @slots)
+    invariant answers(events) == answers(old events)
 
     @notice_change(bay, edit events)
   }
@@ -240,12 +251,12 @@ pub fn Rack.observe(edit self, edit events: List<Event>) {
       if (old self).is_due(other) { (other >= bay and @is_due(other)) or is_up_or_cut(other) }
     }
 
-    invariant every other in bay..bay_count {
-      is_kept_or_cut(other, (old @slots)[other], @slots[other])
-    }
+    invariant every other in bay..bay_count { is_kept_or_cut((old @slots)[other], @slots[other]) }
 
     invariant every other in 0..bay { has_moved_on(other, (old @slots)[other], @slots[other]) }
     invariant every other in 0..bay { has_own_profile((old @slots)[other], @slots[other]) }
+    invariant cuts_were_made(old @slots, @slots)
+    invariant answers(events) == answers(old events)
 
     @follow(bay, reading, edit events)
   }
@@ -275,8 +286,10 @@ fn Rack.notice_change(edit self, bay: Bay, edit events: List<Event>) {
       and (Shelf.power_off(bay) called or not (old @slots)[bay].has_power())
   }
 
-  claim is_kept_or_cut(bay, (old @slots)[bay], @slots[bay])
+  claim is_kept_or_cut((old @slots)[bay], @slots[bay])
   claim every other in 0..bay_count { other == bay or @slots[other] == (old @slots)[other] }
+  claim cuts_were_made(old @slots, @slots)
+  claim answers(events) == answers(old events)
 
   drive = Shelf.drive_in(bay)
   if drive == @slots[bay].drive { return }
@@ -291,6 +304,8 @@ fn Rack.follow(edit self, bay: Bay, reading: Milliamps?, edit events: List<Event
   claim has_moved_on(bay, (old @slots)[bay], @slots[bay])
   claim has_own_profile((old @slots)[bay], @slots[bay])
   claim every other in 0..bay_count { other == bay or @slots[other] == (old @slots)[other] }
+  claim cuts_were_made(old @slots, @slots)
+  claim answers(events) == answers(old events)
 
   if not @slots[bay].is_starting() { return }
   @slots[bay].age += 1
@@ -336,11 +351,15 @@ fn Rack.measure(
 
 // Undoes the latest starts until the next tick is predicted to be within the limit.
 fn Rack.shed_load(edit self, reading: Milliamps?, edit events: List<Event>) {
-  claim every bay in 0..bay_count { is_kept_or_cut(bay, (old @slots)[bay], @slots[bay]) }
+  claim every bay in 0..bay_count { is_kept_or_cut((old @slots)[bay], @slots[bay]) }
+  claim cuts_were_made(old @slots, @slots)
+  claim answers(events) == answers(old events)
 
   is_overloaded = reading is some(total) and total > @config.limit
   while @predicted(1) > @config.limit {
-    invariant every bay in 0..bay_count { is_kept_or_cut(bay, (old @slots)[bay], @slots[bay]) }
+    invariant every bay in 0..bay_count { is_kept_or_cut((old @slots)[bay], @slots[bay]) }
+    invariant cuts_were_made(old @slots, @slots)
+    invariant answers(events) == answers(old events)
 
     starting = @bays_where(slot => slot.is_starting()).iter().list()
     newest = starting.max_by(bay => @slots[bay].start_number) else return

@@ -7,7 +7,7 @@ pub module
 
 import ./bays { Bay, Bays, bay_count }
 import ./config
-import ./event
+import ./event { answers }
 import ./planner { Plan }
 import ./profile
 import ./queue { Queue }
@@ -49,6 +49,8 @@ pub unique type Driver {
   claim every method { @rack.config == old @rack.config }
   // Nothing gives a waiting group's overtakes back, so it can't be overtaken without end.
   claim every method { @queue.keeps_counts_of(old @queue) }
+  // These few say exactly what they do to the waiting requests, and no other touches them.
+  claim every pub method except [request, cancel, tick] { @queue.groups == old @queue.groups }
 
 // Takes charge of the shelf. Pass what `learned` returned in an earlier run, so that its drives
 // don't have to be measured again.
@@ -63,12 +65,23 @@ pub fn Driver.learned(self) -> List<Learned> { @rack.learned() }
 // Asks for a group of drives. A later tick answers with `:served` or `:refused`, and the drives of
 // a served group run until they're spun down.
 pub fn Driver.request(edit self, group: Bays) {
+  claim every bays: Bays {
+    @queue.requests_for(bays) == (old @queue).requests_for(bays) + Int(bays == group)
+  }
+
   @queue.add(group)
   @stopping = @stopping.difference(group)
 }
 
 // Withdraws one request for exactly this group. Returns false if none was waiting.
-pub fn Driver.cancel(edit self, group: Bays) -> Bool { @queue.cancel(group) }
+pub fn Driver.cancel(edit self, group: Bays) -> Bool {
+  claim result == ((old @queue).requests_for(group) > 0)
+  claim every bays: Bays {
+    @queue.requests_for(bays) == (old @queue).requests_for(bays) - Int(result and bays == group)
+  }
+
+  @queue.cancel(group)
+}
 
 // Starts these drives with the current that requests leave over, and keeps them running.
 pub fn Driver.spin_up(edit self, group: Bays) {
@@ -91,6 +104,44 @@ pub fn Driver.retry(edit self, bay: Bay) { @rack.clear_fault(bay) }
 // was measured, so try this if a drive has no room that should have.
 pub fn Driver.forget(edit self, bay: Bay) { @rack.forget(bay) }
 
+spec fn is_unusable(state: rack.State) -> Bool { state is :empty | :failed(_) }
+
+// A group is served if all of it is running, and refused for the bays that can't run.
+spec fn is_right_answer(answer: Event, group: Bays, slots: [rack.Slot; bay_count]) -> Bool {
+  match answer {
+    :served(bays) => bays == group and every bay in 0..bay_count {
+      if group.has(bay) { slots[bay].state is :running }
+    }
+    :refused(bays, unusable) => bays == group
+      and group.has_any(unusable)
+      and every bay in 0..bay_count {
+        unusable.has(bay) == (group.has(bay) and is_unusable(slots[bay].state))
+      }
+    else => false
+  }
+}
+
+spec fn has_to_wait(group: Bays, slots: [rack.Slot; bay_count]) -> Bool {
+  (any bay in 0..bay_count { group.has(bay) and slots[bay].state is not :running })
+    and every bay in 0..bay_count { not (group.has(bay) and is_unusable(slots[bay].state)) }
+}
+
+// Each answer is true, and is for a group that was waiting.
+spec fn Driver.answered_rightly(self, asked: Queue, given: [Event]) -> Bool {
+  every answer in given {
+    any group in asked.groups { is_right_answer(answer, group.bays, @rack.slots) }
+  }
+}
+
+// Each group was answered, or else still waits with all its requests. None waits needlessly.
+spec fn Driver.forgot_nobody(self, asked: Queue, given: [Event]) -> Bool {
+  (every group in @queue.groups { has_to_wait(group.bays, @rack.slots) })
+    and every was in asked.groups {
+      (any answer in given { is_right_answer(answer, was.bays, @rack.slots) })
+        or any group in @queue.groups { group.bays == was.bays and group.requests == was.requests }
+    }
+}
+
 // Reads the shelf, switches the bays that are due, and returns what happened.
 pub fn Driver.tick(edit self) -> List<Event> uses shelf.Shelf {
   claim Rack.observe called
@@ -102,15 +153,29 @@ pub fn Driver.tick(edit self) -> List<Event> uses shelf.Shelf {
     Rack.observe called and last Queue.admit(_, bay, _) returned true
   }
 
+  claim @answered_rightly(old @queue, answers(result))
+  claim @forgot_nobody(old @queue, answers(result))
+  claim answers(result).size + @queue.groups.size == old @queue.groups.size
+
   var events = List<Event>()
   @rack.observe(edit events)
   for bay in @stopping.iter() {
+    invariant answers(events).is_empty()
+
     if @rack.try_stop(bay) { events.push(:stopped(bay)) }
   }
 
   @answer_requests(edit events)
+  spec given = answers(events)
   @plan = planner.plan(@rack, @queue, @wanted)
-  for start in @plan.starts.filter(start => start.delay == 0) { @start(start.bay, edit events) }
+  for start in @plan.starts.filter(start => start.delay == 0) {
+    invariant answers(events) == given
+    invariant @answered_rightly(old @queue, given)
+    invariant @forgot_nobody(old @queue, given)
+
+    @start(start.bay, edit events)
+  }
+
   @report_no_room(edit events)
   events
 }
@@ -124,6 +189,11 @@ pub fn Driver.timetable(self) -> Timetable {
 }
 
 fn Driver.answer_requests(edit self, edit events: List<Event>) {
+  claim if answers(old events).is_empty() { @answered_rightly(old @queue, answers(events)) }
+  claim @forgot_nobody(old @queue, answers(events))
+  claim answers(events).size - answers(old events).size
+    == old @queue.groups.size - @queue.groups.size
+
   running = @rack.bays_where(slot => slot.state is :running)
   unusable = @rack.bays_where(slot => slot.state is :empty | :failed(_))
   for group in @queue.groups {
@@ -153,6 +223,12 @@ fn Driver.start(edit self, bay: Bay, edit events: List<Event>) {
       and @queue.groups[at].overtakes == group.overtakes + Int(is_overtaken)
   }
 
+  claim answers(events) == answers(old events)
+  claim every other in 0..bay_count {
+    @rack.slots[other] == slots[other]
+      or (other == bay and slots[bay].state is :off and @rack.slots[bay].is_starting())
+  }
+
   off = @rack.bays_where(slot => slot.state is :off)
   if not @rack.can_start(bay) or not @queue.admit(bay, off) { return }
   @rack.start(bay)
@@ -162,6 +238,8 @@ fn Driver.start(edit self, bay: Bay, edit events: List<Event>) {
 
 // This waits for the shelf to be quiet, since until then the prediction may be too high.
 fn Driver.report_no_room(edit self, edit events: List<Event>) {
+  claim answers(events) == answers(old events)
+
   if not @is_idle() { return }
   for bay in @plan.no_room.difference(@reported_no_room).iter() { events.push(:no_room(bay)) }
   @reported_no_room = @plan.no_room
