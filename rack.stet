@@ -30,6 +30,8 @@ pub data Slot {
   age: Size = 0,
 }
 
+pub type Slots = [Slot; bay_count]
+
 fn Slot.new(drive: DriveId?) -> Slot {
   Slot { drive, state: if drive is none { :empty } else { :off } }
 }
@@ -84,7 +86,7 @@ pub type Sensing =
 
 pub type Rack {
   pub readonly config: Config,
-  pub readonly slots: [Slot; bay_count],
+  pub readonly slots: Slots,
   pub readonly now: Size = 0,
   start_count: Size = 0,
   pub readonly sensing: Sensing = :stale,
@@ -110,6 +112,10 @@ pub type Rack {
         @slots[bay].state == was.state and @slots[bay].age == was.age
       }
     }
+  }
+  // Nor does anything else move the prediction's base, or make a stale reading good.
+  claim every pub method except [observe] {
+    @base == old @base and (@sensing == old @sensing or @sensing is :stale)
   }
 
 // Drives that are already at speed keep running. Any other may be partway through a spin-up that
@@ -174,6 +180,7 @@ pub fn Rack.is_unpredictable(self) -> Bool { @slots.any(slot => slot.is_unpredic
 // The total that's predicted for that many ticks from now, if nothing more starts.
 fn Rack.predicted(self, ahead: Size) -> Int {
   claim if ahead > 0 { result >= @total_ahead(ahead) }
+  claim if ahead == 1 { result == @total_ahead(0) + @rise_ahead() }
 
   @base + @slots.sum(slot => Int(slot.reserved(ahead)))
 }
@@ -211,7 +218,7 @@ spec fn is_kept_or_cut(was: Slot, now: Slot) -> Bool {
 }
 
 // Each bay that has lost its power in the record was really switched off.
-spec fn cuts_were_made(was: [Slot; bay_count], now: [Slot; bay_count]) -> Bool {
+spec fn cuts_were_made(was: Slots, now: Slots) -> Bool {
   every bay in 0..bay_count {
     if was[bay].has_power() and not now[bay].has_power() { Shelf.power_off(bay) called }
   }
@@ -232,6 +239,23 @@ pub fn Rack.observe(edit self, edit events: List<Event>) {
   claim cuts_were_made(old @slots, @slots)
   claim answers(events) == answers(old events)
 
+  claim any Shelf.read_current() returned sensed {
+    if sensed is some(total) {
+      @sensing is :stale or @total_ahead(0) >= total
+    } else {
+      // The prediction keeps all that it had, and gains each drive that has reached speed.
+      @sensing is :stale and @base >= old @base + running_gained(old @slots, @slots, bay_count)
+    }
+  }
+
+  // A supply that's within its limit stays so for another tick, as long as no drive's current rises
+  // by more than its profile does. Otherwise every start is undone.
+  claim any Shelf.read_current() returned sensed {
+    if sensed is some(total) and total <= @config.limit and @slots.any(slot => slot.is_starting()) {
+      total + @rise_ahead() + rise_at_speed(old @slots, @slots, bay_count) <= @config.limit
+    }
+  }
+
   @now += 1
   @settling = 0
   reading = Shelf.read_current()
@@ -242,6 +266,7 @@ pub fn Rack.observe(edit self, edit events: List<Event>) {
     invariant every other in 0..bay { is_kept_or_cut((old @slots)[other], @slots[other]) }
     invariant cuts_were_made(old @slots, @slots)
     invariant answers(events) == answers(old events)
+    invariant reading is not none or @sensing is :stale
 
     @notice_change(bay, edit events)
   }
@@ -257,6 +282,9 @@ pub fn Rack.observe(edit self, edit events: List<Event>) {
     invariant every other in 0..bay { has_own_profile((old @slots)[other], @slots[other]) }
     invariant cuts_were_made(old @slots, @slots)
     invariant answers(events) == answers(old events)
+    invariant @base == old @base + running_gained(old @slots, @slots, bay)
+    invariant @settling == rise_at_speed(old @slots, @slots, bay)
+    invariant reading is not none or @sensing is :stale
 
     @follow(bay, reading, edit events)
   }
@@ -267,7 +295,11 @@ pub fn Rack.observe(edit self, edit events: List<Event>) {
 
 fn Rack.update_base(edit self, reading: Milliamps?, was_steady: Bool) {
   // However wrong the profiles are, the prediction never sets out from less than the sensor reads.
-  claim if reading is some(total) { @total_ahead(0) >= total }
+  claim if reading is some(total) {
+    @total_ahead(0) >= total + @settling
+  } else {
+    @base == old @base
+  }
 
   total = reading else return
   if was_steady { @steady = total }
@@ -306,6 +338,13 @@ fn Rack.follow(edit self, bay: Bay, reading: Milliamps?, edit events: List<Event
   claim every other in 0..bay_count { other == bay or @slots[other] == (old @slots)[other] }
   claim cuts_were_made(old @slots, @slots)
   claim answers(events) == answers(old events)
+  claim if old @slots[bay].state is :spinning(profile) and @slots[bay].state is :running {
+    @base == old @base + profile.running
+      and @settling
+        == old @settling + max(profile.running - draw(profile, old @slots[bay].age + 1), 0)
+  } else {
+    @base == old @base and @settling == old @settling
+  }
 
   if not @slots[bay].is_starting() { return }
   @slots[bay].age += 1
@@ -354,14 +393,30 @@ fn Rack.shed_load(edit self, reading: Milliamps?, edit events: List<Event>) {
   claim every bay in 0..bay_count { is_kept_or_cut((old @slots)[bay], @slots[bay]) }
   claim cuts_were_made(old @slots, @slots)
   claim answers(events) == answers(old events)
+  claim every bay in 0..bay_count {
+    (@slots[bay].state is :running) == ((old @slots)[bay].state is :running)
+  }
+
+  claim self == old self or @sensing is :stale
+  claim (reading is some(total) and total > @config.limit)
+    or @total_ahead(0) == (old self).total_ahead(0)
+  claim if @slots.any(slot => slot.is_starting()) {
+    @total_ahead(0) + @rise_ahead() <= @config.limit
+  }
 
   is_overloaded = reading is some(total) and total > @config.limit
   while @predicted(1) > @config.limit {
     invariant every bay in 0..bay_count { is_kept_or_cut((old @slots)[bay], @slots[bay]) }
     invariant cuts_were_made(old @slots, @slots)
     invariant answers(events) == answers(old events)
+    invariant every bay in 0..bay_count {
+      (@slots[bay].state is :running) == ((old @slots)[bay].state is :running)
+    }
 
-    starting = @bays_where(slot => slot.is_starting()).iter().list()
+    invariant self == old self or @sensing is :stale
+    invariant is_overloaded or @total_ahead(0) == (old self).total_ahead(0)
+
+    starting = List.filled_by(bay_count, bay => bay).filter(bay => @slots[bay].is_starting())
     newest = starting.max_by(bay => @slots[bay].start_number) else return
 
     // If the reading is stale, it may be high because of a drive that has since been switched off.
@@ -395,7 +450,7 @@ fn Rack.give_up(edit self, bay: Bay, fault: Fault, edit events: List<Event>) {
 
 // The claims below use these, which share no code with the prediction that they check.
 spec fn draw(profile: Profile, age: Int) -> Int {
-  profile.samples.get(age - 1) else profile.running
+  if age <= 0 { 0 } else { profile.samples.get(age - 1) else profile.running }
 }
 
 spec fn draw_ahead(slot: Slot, ahead: Int) -> Int {
@@ -406,7 +461,34 @@ spec fn Rack.total_ahead(self, ahead: Int) -> Int {
   @base + @slots.sum(slot => draw_ahead(slot, ahead))
 }
 
+// How far the total rises at the next tick, if each spin-up's rises come and its falls don't.
+spec fn Rack.rise_ahead(self) -> Int {
+  @slots.sum(slot => max(draw_ahead(slot, 1) - draw_ahead(slot, 0), 0))
+}
+
+// The profile of this bay's drive, if it's a known one that has just reached speed.
+spec fn just_finished(was: Slots, now: Slots, bay: Int) -> Profile? {
+  if not 0 <= bay < bay_count or now[bay].state is not :running { return none }
+  if was[bay].state is :spinning(profile) { profile } else { none }
+}
+
+// The running current of those drives, in the bays below `end`.
+spec fn running_gained(was: Slots, now: Slots, end: Int) -> Int {
+  range_list(0, end).sum(bay => just_finished(was, now, bay)?.running else 0)
+}
+
+// How far their current has yet to rise.
+spec fn rise_at_speed(was: Slots, now: Slots, end: Int) -> Int {
+  range_list(0, end).sum(bay => if just_finished(was, now, bay) is some(profile) {
+    max(profile.running - draw(profile, was[bay].age + 1), 0)
+  } else {
+    0
+  })
+}
+
 pub fn Rack.can_start(self, bay: Bay) -> Bool {
+  claim if result { @slots[bay].state is :off and @sensing is not :stale }
+
   if @slots[bay].state is not :off or @sensing is :stale or @is_unpredictable() { return false }
   if @slots[bay].profile is some(profile) { return @has_room_for(profile) }
   @sensing is :quiet
