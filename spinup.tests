@@ -249,3 +249,15 @@ test "a drive that was measured as the load rose can be recovered" {
   driver.forget(0)
   expect shelf.run(edit driver).last() == :served(Bays.of([0]))
 }
+
+test "any settings and saved profiles end in an answer, or a report of no room" (
+  settings: Config,
+  profiles: [Profile; 3],
+) {
+  var shelf = shelf_of(3)
+  saved = List.filled_by(3, bay => Learned { bay, drive: u64(bay), profile: profiles[bay] })
+  var driver = driver_for(edit shelf, settings, saved)
+  driver.request(Bays.of([0, 1, 2]))
+  expect shelf.run(edit driver)
+    .any(happened => happened is :served(_) | :refused(_, _) | :no_room(_))
+}

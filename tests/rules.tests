@@ -294,6 +294,11 @@ test "the rules hold, and the supply is never overloaded, as drives stick and ar
 
   trial.finish()
   expect trial.shelf.highest_current <= trial.config.limit
+  for entry in trial.driver.learned() {
+    drive = trial.shelf.drives[entry.bay] else panic("an empty bay has a profile")
+    expect entry.drive == drive.id
+    expect entry.profile == Profile { samples: drive.curve, running: drive.running }
+  }
 }
 
 fn run_with_sabotage(seed: u32) {
