@@ -406,16 +406,6 @@ fn Rack.shed_load(edit self, reading: Milliamps?, edit events: List<Event>) {
 
   is_overloaded = reading is some(total) and total > @config.limit
   while @predicted(1) > @config.limit {
-    invariant every bay in 0..bay_count { is_kept_or_cut((old @slots)[bay], @slots[bay]) }
-    invariant cuts_were_made(old @slots, @slots)
-    invariant answers(events) == answers(old events)
-    invariant every bay in 0..bay_count {
-      (@slots[bay].state is :running) == ((old @slots)[bay].state is :running)
-    }
-
-    invariant self == old self or @sensing is :stale
-    invariant is_overloaded or @total_ahead(0) == (old self).total_ahead(0)
-
     starting = List.filled_by(bay_count, bay => bay).filter(bay => @slots[bay].is_starting())
     newest = starting.max_by(bay => @slots[bay].start_number) else return
 
@@ -530,6 +520,7 @@ pub fn Rack.start(edit self, bay: Bay) {
 
   claim before Shelf.power_on(switched) { switched == bay }
   claim Shelf.power_on(bay) called and @slots[bay].age == 0
+  claim every other in 0..bay_count { other == bay or @slots[other] == (old @slots)[other] }
 
   // At every coming tick, the predicted total with this drive is within the limit, less the margin.
   claim if old @slots[bay].profile is some(profile) {

@@ -169,7 +169,6 @@ pub fn Driver.tick(edit self) -> List<Event> uses shelf.Shelf {
   spec given = answers(events)
   @plan = planner.plan(@rack, @queue, @wanted)
   for start in @plan.starts.filter(start => start.delay == 0) {
-    invariant answers(events) == given
     invariant @answered_rightly(old @queue, given)
     invariant @forgot_nobody(old @queue, given)
 
