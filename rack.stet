@@ -426,6 +426,9 @@ fn Rack.shed_load(edit self, reading: Milliamps?, edit events: List<Event>) {
 }
 
 fn Rack.switch_off(edit self, bay: Bay) {
+  claim before Shelf.power_off(switched) { switched == bay }
+  claim @slots[bay].state is :off and @sensing is :stale
+
   Shelf.power_off(bay)
   @slots[bay].state = :off
   @sensing = :stale

@@ -145,6 +145,7 @@ spec fn Driver.forgot_nobody(self, asked: Queue, given: [Event]) -> Bool {
 // Reads the shelf, switches the bays that are due, and returns what happened.
 pub fn Driver.tick(edit self) -> List<Event> uses shelf.Shelf {
   claim Rack.observe called
+  claim Rack.observe.calls.size <= 1
 
   // Power only comes on through the rack's checks, and after the queue has counted the start.
   claim never uses Shelf.power_on except [Rack.start]
@@ -153,6 +154,10 @@ pub fn Driver.tick(edit self) -> List<Event> uses shelf.Shelf {
     Rack.observe called and last Queue.admit(_, bay, _) returned true
   }
 
+  // A drive can't lose its power and still count as running.
+  claim never uses Shelf.power_off except [Rack.switch_off]
+
+  // A group gets one true answer as it leaves the queue, and leaves in no other way.
   claim @answered_rightly(old @queue, answers(result))
   claim @forgot_nobody(old @queue, answers(result))
   claim answers(result).size + @queue.groups.size == old @queue.groups.size
