@@ -4,6 +4,7 @@
 - **What counts as one overtake?** The spec doesn't say. Here it's each *drive* that starts while a group still has one switched off, unless that group or an earlier one needs it. That's the strictest reading, since one large request can't pass as a single overtake. A later request that needs no start of its own delays nobody, and isn't counted.
 - **How is a replaced drive recognized before it has power?** The shelf is taken to give an id for each bay's drive, such as a tag in its caddy, which differs for another drive.
 - **What if a group can never fit?** It waits, and is reported, until the caller stops other drives or cancels it. Once its overtakes are used up, it holds back later requests too, since the spec's bound has no exception.
+- **Should the limit also hold for drives that have slowed down?** The spec limits only the predicted total, so here they can take the real current past it, as README.md shows. Ruling that out would mean reserving each drive's peak for all of its spin-up, and far less overlap.
 
 ## Rules that must always hold
 1. A drive starts only if the predicted total stays within my supply's limit for all of its spin-up.

@@ -59,15 +59,35 @@ The driver keeps its *prediction* within the limit. The real current can go over
 **Drives that are merely slower are enough,** since their peaks run into the time that was given to others. Take 24 of the simulator's default drives on 14,000 mA, and let each need 38 ticks in place of the 32 that were learned. The current reaches 14,200 mA, and 10 starts are undone. Doubling the `margin` to 500 covers that, but not drives that need 39 ticks, and no margin is proved to be enough. So set `limit` below the current that trips your supply.
 
 ## What's proved
-The planner only proposes starts. Each is checked as the driver runs, and it's proved that a tick can't switch a bay on without those checks, and that they give the first three of these.
+The planner only proposes starts. Each is checked as the driver runs, and it's proved that a tick can't switch a bay on without those checks, and that they give the rules on starting below. The proofs believe what the shelf reports, and that its switches work.
+
+**The limit**
 - With a known drive added, the predicted total is within the limit, less the margin, at every coming tick. An unknown drive has room for `unknown_current`.
+- Nothing starts without a reading from that tick, or from a prediction that sets out below that reading.
+- While the sensor is down, the load that's predicted beneath the spin-ups never falls, and it gains the running current of each known drive that reaches speed.
+- If a reading is within the limit, starts are undone until it has room for all that the profiles rise by at the next tick, or none is left to undo. A slower drive rises *later* than its profile, so this doesn't cover it.
+
+**Unknown drives**
 - A drive with no profile starts only when the driver has no other spinning up, and none starts until it's done.
-- No group's count of overtakes passes `max_overtakes`, and a start is counted against exactly the groups that it overtakes. Finding which drives are off, for that count, is only tested.
-- A prediction never sets out from less than the sensor read.
-- When a bay reports another drive, it loses its profile and its power.
-- At its timeout, a drive either says that it's at speed or is switched off.
+- When a bay reports another drive, it loses its profile and its power. Until that tick, a drive that was pushed into a live bay spins up unchecked.
+- A saved profile is only used for the same drive in the same bay.
+
+**Overtakes**
+- A start is counted against exactly the waiting groups that have a drive switched off, unless that group or an earlier one needs it.
+- A group's count never passes `max_overtakes`, and never falls while the group waits, whatever is requested or canceled.
+
+**Timeouts**
+- Each tick adds one to a spin-up's time. From its timeout on, the drive either says that it's at speed or is switched off.
+
+**Requests**
+- A group is only served if each of its drives has said that it's at speed, and hasn't since been switched off or replaced. A drive that stalls after that isn't noticed.
+- A group is only refused for bays that are empty or have failed, and the answer names exactly those.
+- A request waits until it's canceled or its group gets its one answer. That comes on the first tick that counts all of its drives as running, or finds one missing or failed.
 
 ## What's only tested
-- **The real current,** as against the predicted one. In random histories with stuck and replaced drives, it never passes the limit.
-- **Planning:** that drives do start, in the favored order, and keep to the timetable. Each start is the earliest that fits around those planned before it, which is compared with a plain search. The order is greedy, so a shorter timetable may exist.
-- Learning and restoring profiles, answering requests, and the chart. Indexes and sums are checked at run time.
+- **The real current,** as against the predicted one. With an exact sensor and a steady load, it stays within the limit in random histories where drives stick and are replaced. Those use six shapes of curve, begin from saved profiles and running drives or from nothing, and restart the driver. With wear, live swaps, a bad sensor and a shifting load, they check only the other rules.
+- **That drives do start,** and so that a request is answered in the end. A driver that started nothing would pass the proofs.
+- **Planning:** that drives go in the favored order, and keep to the timetable. Each start is the earliest that fits around those planned before it, which is compared with a plain search. The order is greedy, so a shorter timetable may exist.
+- That a learned profile matches its drive, which starts are undone first, how an overload ends, spinning down, and the chart.
+
+Indexes and sums that aren't proved safe are checked at run time.

@@ -248,8 +248,8 @@ pub fn Rack.observe(edit self, edit events: List<Event>) {
     }
   }
 
-  // A supply that's within its limit stays so for another tick, as long as no drive's current rises
-  // by more than its profile does. Otherwise every start is undone.
+  // Starts are undone until a reading that's within the limit has room for the profiles' next
+  // rises, or none is left. This counts on no fall in current, not even an undone drive's.
   claim any Shelf.read_current() returned sensed {
     if sensed is some(total) and total <= @config.limit and @slots.any(slot => slot.is_starting()) {
       total + @rise_ahead() + rise_at_speed(old @slots, @slots, bay_count) <= @config.limit
