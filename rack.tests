@@ -257,3 +257,30 @@ test "undoing the start of a dead motor isn't taken to free the current in its p
   expect rig.shelf.highest_current <= 4_000
   expect events == [:postponed(2), :postponed(1)]
 }
+
+test "a drive that takes exactly a quarter longer keeps its profile" {
+  shorter = Profile { samples: [150, 2_000, 2_000, 400], running: 400 }
+  var rig = Rig.new(learned: [Learned { bay: 0, drive: 0, profile: shorter }])
+  expect rig.start(0) and rig.run(5) == [:at_speed(0)]
+  expect rig.rack.slots[0].profile == shorter
+}
+
+test "a drive needs room for its former peak, until its owner has it forgotten" {
+  hungry = Profile { samples: [150, 5_000, 400], running: 400 }
+  var rig = Rig.new(learned: [Learned { bay: 0, drive: 0, profile: hungry }])
+  expect rig.start(0) and rig.run(5) == [:at_speed(0)] and rig.stop(0)
+  rig.shelf.other_load = 15_001
+  _ = rig.run(1)
+  expect not rig.start(0)
+  rig.rack.forget(0)
+  expect rig.start(0)
+}
+
+test "an unknown drive isn't blamed for an overload that a live swap caused" {
+  var rig = Rig.new(limit: 4_000)
+  expect rig.start(0)
+  _ = rig.run(7)
+  expect rig.start(1)
+  rig.shelf.insert(0, SimulatedDrive { ..quick(99), electronics: 4_000 })
+  expect rig.run(2) == [:changed(0), :postponed(1)] and rig.start(1)
+}

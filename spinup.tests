@@ -261,3 +261,16 @@ test "any settings and saved profiles end in an answer, or a report of no room" 
   expect shelf.run(edit driver)
     .any(happened => happened is :served(_) | :refused(_, _) | :no_room(_))
 }
+
+test "a drive that has no room again after its start is undone is reported again" {
+  var shelf = shelf_of(1)
+  profile = Profile { samples: List.filled(32, u32(2_000)), running: 400 }
+  saved = [Learned { bay: 0, drive: 0, profile }]
+  var driver = driver_for(edit shelf, Config { limit: 2_500 }, saved)
+  driver.spin_up(everything)
+  expect shelf.run(edit driver) == [:no_room(0)]
+  shelf.other_load = 0
+  expect shelf.step(edit driver) == [:started(0)]
+  shelf.other_load = 2_400
+  expect shelf.run(edit driver) == [:postponed(0), :no_room(0)]
+}
