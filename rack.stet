@@ -406,6 +406,9 @@ fn Rack.shed_load(edit self, reading: Milliamps?, edit events: List<Event>) {
 
   is_overloaded = reading is some(total) and total > @config.limit
   while @predicted(1) > @config.limit {
+    // The proof only passes without this after a much longer search.
+    invariant every bay in 0..bay_count { is_kept_or_cut((old @slots)[bay], @slots[bay]) }
+
     starting = List.filled_by(bay_count, bay => bay).filter(bay => @slots[bay].is_starting())
     newest = starting.max_by(bay => @slots[bay].start_number) else return
 
