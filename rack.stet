@@ -406,9 +406,6 @@ fn Rack.shed_load(edit self, reading: Milliamps?, edit events: List<Event>) {
 
   is_overloaded = reading is some(total) and total > @config.limit
   while @predicted(1) > @config.limit {
-    // The proof only passes without this after a much longer search.
-    invariant every bay in 0..bay_count { is_kept_or_cut((old @slots)[bay], @slots[bay]) }
-
     starting = List.filled_by(bay_count, bay => bay).filter(bay => @slots[bay].is_starting())
     newest = starting.max_by(bay => @slots[bay].start_number) else return
 
@@ -430,7 +427,8 @@ fn Rack.shed_load(edit self, reading: Milliamps?, edit events: List<Event>) {
 
 fn Rack.switch_off(edit self, bay: Bay) {
   claim before Shelf.power_off(switched) { switched == bay }
-  claim @slots[bay].state is :off and @sensing is :stale
+  claim @slots[..] == (old @slots).with_item_at(bay, Slot { ..(old @slots)[bay], state: :off })
+  claim @sensing is :stale
 
   Shelf.power_off(bay)
   @slots[bay].state = :off
