@@ -15,6 +15,10 @@ fn driver_for(edit shelf: SimulatedShelf, settings: Config, learned: [Learned] =
   with Shelf = edit shelf { Driver.new(settings, learned) }
 }
 
+fn answers_in(events: [Event]) -> List<Event> {
+  events.filter(happened => happened is :served(_) | :refused(_, _))
+}
+
 test "a full shelf starts one by one, and then far faster with what was learned" {
   settings = Config { limit: 14_000 }
   var shelf = shelf_of(24)
@@ -273,4 +277,18 @@ test "a drive that has no room again after its start is undone is reported again
   expect shelf.step(edit driver) == [:started(0)]
   shelf.other_load = 2_400
   expect shelf.run(edit driver) == [:postponed(0), :no_room(0)]
+}
+
+test "a running drive that seizes isn't served, loses its power, and has no unknown one beside it" {
+  var shelf = shelf_of(2)
+  var driver = driver_for(edit shelf, Config { limit: 4_200 })
+  (seized, unknown) = (Bays.of([0]), Bays.of([1]))
+  driver.request(seized)
+  _ = shelf.run(edit driver)
+
+  shelf.insert(0, SimulatedDrive { id: 0, is_stuck: true })
+  driver.request(seized)
+  driver.request(unknown)
+  expect answers_in(shelf.run(edit driver)) == [:refused(seized, seized), :served(unknown)]
+  expect shelf.powered == unknown and shelf.highest_current == 2_500
 }
