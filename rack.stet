@@ -193,6 +193,10 @@ spec fn is_up_or_cut(bay: Bay) -> Bool {
   Shelf.is_at_speed(bay) returned true or Shelf.power_off(bay) called
 }
 
+spec fn is_confirmed(bay: Bay, slot: Slot) -> Bool {
+  slot.state is not :running or Shelf.is_at_speed(bay) returned true
+}
+
 // A drive that has power is the one that had it before. It's either a tick further on in its
 // spin-up, or has said that it's at speed.
 spec fn has_moved_on(bay: Bay, was: Slot, now: Slot) -> Bool {
@@ -233,6 +237,9 @@ pub fn Rack.observe(edit self, edit events: List<Event>) {
   claim every bay in 0..bay_count {
     if (old self).is_due(bay) { is_up_or_cut(bay) }
   }
+
+  // A drive only counts as running if it has said so on this tick.
+  claim every bay in 0..bay_count { is_confirmed(bay, @slots[bay]) }
 
   claim every bay in 0..bay_count { has_moved_on(bay, (old @slots)[bay], @slots[bay]) }
   claim every bay in 0..bay_count { has_own_profile((old @slots)[bay], @slots[bay]) }

@@ -149,6 +149,11 @@ fn Trial.sabotage(edit self) {
     3..=8 => if not @shelf.powered.has(bay) and @shelf.drives[bay] is some(drive) {
       @shelf.put(bay, worn(drive, edit @rng))
     }
+    // A drive at speed starts over by itself, and may seize as it does.
+    9..=12 => if @shelf.is_up(bay) and @shelf.drives[bay] is some(drive) {
+      stuck_at: Size? = if @rng.chance(0.3) { @rng.below(drive.curve.size) } else { none }
+      @shelf.put(bay, Drive { ..drive, stuck_at })
+    }
     else => {}
   }
 }
@@ -317,6 +322,8 @@ fn run_with_sabotage(seed: u32) {
   trial.finish()
 }
 
-test "the other rules hold with a bad sensor, a shifting load, wear and live swaps" (seed: u32) {
+test "the other rules hold with a bad sensor, a shifting load, wear, stalls and live swaps" (
+  seed: u32,
+) {
   run_with_sabotage(seed)
 }
