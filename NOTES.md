@@ -4,6 +4,7 @@
 - **What counts as one overtake?** The spec doesn't say. Here it's each *drive* that starts while a group still has one switched off, unless that group or an earlier one needs it. That's the strictest reading, since one large request can't pass as a single overtake. A later request that needs no start of its own delays nobody, and isn't counted.
 - **How is a replaced drive recognized before it has power?** The shelf is taken to give an id for each bay's drive, such as a tag in its caddy, which differs for another drive.
 - **What if a group can never fit?** It waits, and is reported, until the caller stops other drives or cancels it. Once its overtakes are used up, it holds back later requests too, since the spec's bound has no exception.
+- **What should happen to a running drive that loses speed?** The spec only speaks of one that never reaches it. Here it's switched off on the first tick that it says so, since it would otherwise surge unplanned. That trusts one reading. Waiting for several would spare a disk whose signal glitches, and put the supply at risk meanwhile.
 - **Should the limit also hold for drives that have slowed down?** The spec limits only the predicted total, so here they can take the real current past it, as README.md shows. Ruling that out would mean reserving each drive's peak for all of its spin-up, and far less overlap.
 
 ## Rules that must always hold
@@ -11,7 +12,7 @@
 2. A drive that's unknown, or was replaced, spins up alone.
 3. Later requests overtake my waiting group no more than the number of times that I set.
 4. A drive that doesn't reach speed in time loses its power.
-5. I'm told that my group is ready only when all its drives have reached speed, and no request is forgotten.
+5. I'm told that my group is ready only when all its drives are at speed, and no request is forgotten.
 
 ## Other rules
 - The favored group is the one with the most requests for each drive that it has left to start, and the earlier one wins a tie. Within a group, the largest surge goes first. Drives that no request needs fill the gaps, which counts as overtaking.
@@ -22,7 +23,8 @@
 - An unknown drive waits for one quiet tick, and counts as at speed one tick after it says so. Stops wait until it's measured.
 - A measurement is dropped if a reading is missed, a powered drive is pulled, or it ends with no current above its baseline. Any other change of load goes into the profile.
 - If the next tick is predicted to pass the limit, the latest starts are undone, the last one first, and tried again later. Unless the sensor already reads over the limit, what they were drawing isn't counted as free until the next reading. An unknown drive that's alone when the limit is passed fails instead.
-- A drive is measured again after it fails, takes over a quarter longer than its profile, or is the last one undone. It's then allowed its old peak, if that's above `unknown_current`. A drive that's taken out, or moved to another bay, is unknown.
+- A drive is measured again after it fails, loses speed, takes over a quarter longer than its profile, or is the last one undone. It's then allowed its old peak, if that's above `unknown_current`. A drive that's taken out, or moved to another bay, is unknown.
 - A failed drive stays off until it's retried or replaced.
-- A drive that has reached speed is no longer watched, and is never cut to relieve the supply. Turn off the drives' own standby timers, since the driver can't schedule a spin-up that it doesn't cause.
+- A drive that loses speed is started again if it's wanted. It fails if that happens twice without its being stopped or retried, so turn off the drives' own standby timers.
+- A drive that's at speed is never cut to relieve the supply.
 - A new driver leaves drives that are at speed running, and switches off every other bay.

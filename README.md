@@ -78,14 +78,15 @@ The planner only proposes starts. Each is checked as the driver runs, and it's p
 
 **Timeouts**
 - Each tick adds one to a spin-up's time. From its timeout on, the drive either says that it's at speed or is switched off.
+- A running drive is switched off on the first tick that it doesn't say that it's at speed.
 
 **Requests**
-- A group is only served if each of its drives has said that it's at speed, and hasn't since been switched off or replaced. A drive that stalls after that isn't noticed.
+- A group is only served if each of its drives has said on that tick that it's at speed, and hasn't since been switched off.
 - A group is only refused for bays that are empty or have failed, and the answer names exactly those.
 - A request waits until it's canceled or its group gets its one answer. That comes on the first tick that counts all of its drives as running, or finds one missing or failed.
 
 ## What's only tested
-- **The real current,** as against the predicted one. With an exact sensor and a steady load, it stays within the limit in random histories where drives stick and are replaced. Those use six shapes of curve, begin from saved profiles and running drives or from nothing, and restart the driver. With wear, live swaps, a bad sensor and a shifting load, they check only the other rules.
+- **The real current,** as against the predicted one. With an exact sensor and a steady load, it stays within the limit in random histories where drives stick and are replaced. Those use six shapes of curve, begin from saved profiles and running drives or from nothing, and restart the driver. With wear, stalls, live swaps, a bad sensor and a shifting load, they check only the other rules.
 - **That drives do start,** and so that a request is answered in the end. A driver that started nothing would pass the proofs.
 - **Planning:** that drives go in the favored order, and keep to the timetable. Each start is the earliest that fits around those planned before it, which is compared with a plain search. The order is greedy, so a shorter timetable may exist.
 - That a learned profile matches its drive, which starts are undone first, how an overload ends, spinning down, and the chart.

@@ -3,6 +3,7 @@ import ./bays { Bay, Bays }
 // Why a drive's power was cut.
 pub table Fault | description: Str {
   no_speed      | "didn't reach speed"
+  unsteady      | "kept losing speed"
   overload      | "overloaded the supply by itself"
 }
 
@@ -14,6 +15,9 @@ pub type Event =
   | at_speed(Bay)
   // The drive has a new profile.
   | learned(Bay)
+  // It was running, and is no longer at speed, so its power was cut. It will be started again if
+  // it's wanted.
+  | lost_speed(Bay)
   // Its power was cut to protect the supply. It will be started again.
   | postponed(Bay)
   // Its power was cut, and stays off until it's retried or replaced.

@@ -23,6 +23,8 @@ pub data Slot {
   profile: Profile? = none,
   // The highest peak in any profile of this drive that has been forgotten.
   former_peak: Milliamps = 0,
+  // Whether it has lost speed since it was last stopped or retried.
+  has_lost_speed: Bool = false,
   started_at: Size = 0,
   // Puts the starts of one tick in order.
   start_number: Size = 0,
@@ -271,11 +273,13 @@ pub fn Rack.observe(edit self, edit events: List<Event>) {
   for bay in 0..bay_count {
     invariant every other in bay..bay_count { @slots[other] == (old @slots)[other] }
     invariant every other in 0..bay { is_kept_or_cut((old @slots)[other], @slots[other]) }
+    invariant every other in 0..bay { is_confirmed(other, @slots[other]) }
     invariant cuts_were_made(old @slots, @slots)
     invariant answers(events) == answers(old events)
     invariant reading is not none or @sensing is :stale
 
     @notice_change(bay, edit events)
+    @check_speed(bay, edit events)
   }
 
   for bay in 0..bay_count {
@@ -285,6 +289,7 @@ pub fn Rack.observe(edit self, edit events: List<Event>) {
 
     invariant every other in bay..bay_count { is_kept_or_cut((old @slots)[other], @slots[other]) }
 
+    invariant every other in 0..bay_count { is_confirmed(other, @slots[other]) }
     invariant every other in 0..bay { has_moved_on(other, (old @slots)[other], @slots[other]) }
     invariant every other in 0..bay { has_own_profile((old @slots)[other], @slots[other]) }
     invariant cuts_were_made(old @slots, @slots)
@@ -335,6 +340,23 @@ fn Rack.notice_change(edit self, bay: Bay, edit events: List<Event>) {
   if @slots[bay].has_power() { @switch_off(bay) }
   @slots[bay] = Slot.new(drive)
   events.push(:changed(bay))
+}
+
+// A drive that has power and isn't at speed is in a spin-up that nobody planned. It gets one more
+// chance, as an unknown drive, so that a dying one isn't restarted forever.
+fn Rack.check_speed(edit self, bay: Bay, edit events: List<Event>) {
+  claim is_confirmed(bay, @slots[bay])
+  claim is_kept_or_cut((old @slots)[bay], @slots[bay])
+  claim every other in 0..bay_count { other == bay or @slots[other] == (old @slots)[other] }
+  claim cuts_were_made(old @slots, @slots)
+  claim answers(events) == answers(old events)
+
+  if @slots[bay].state is not :running or Shelf.is_at_speed(bay) { return }
+  if @slots[bay].has_lost_speed { return @give_up(bay, :unsteady, edit events) }
+  @switch_off(bay)
+  @slots[bay].has_lost_speed = true
+  @slots[bay].forget_profile()
+  events.push(:lost_speed(bay))
 }
 
 // Takes a drive that's spinning up one tick further.
@@ -568,11 +590,14 @@ pub fn Rack.try_stop(edit self, bay: Bay) -> Bool {
 
   if @slots[bay].state is not :running or @is_measuring() { return false }
   @switch_off(bay)
+  @slots[bay].has_lost_speed = false
   true
 }
 
 pub fn Rack.clear_fault(edit self, bay: Bay) {
-  if @slots[bay].state is :failed(_) { @slots[bay].state = :off }
+  if @slots[bay].state is not :failed(_) { return }
+  @slots[bay].state = :off
+  @slots[bay].has_lost_speed = false
 }
 
 pub fn Rack.forget(edit self, bay: Bay) {

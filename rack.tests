@@ -284,3 +284,33 @@ test "an unknown drive isn't blamed for an overload that a live swap caused" {
   rig.shelf.insert(0, SimulatedDrive { ..quick(99), electronics: 4_000 })
   expect rig.run(2) == [:changed(0), :postponed(1)] and rig.start(1)
 }
+
+// Starts the drive, and once it's running has it start over by itself.
+fn Rig.start_and_stall(edit self, bay: Bay) -> List<Event> {
+  expect @start(bay)
+  _ = @run(7)
+  @shelf.insert(bay, quick(u64(bay)))
+  @run(2)
+}
+
+test "a drive that loses speed is measured again, and fails if it happens twice" {
+  var rig = Rig.with_known_drives()
+  expect rig.start_and_stall(0) == [:lost_speed(0)]
+  expect rig.shelf.powered.is_empty() and rig.rack.slots[0].profile is none
+  expect rig.start_and_stall(0) == [:failed(0, :unsteady)] and not rig.start(0)
+
+  rig.rack.clear_fault(0)
+  expect rig.start_and_stall(0) == [:lost_speed(0)]
+  expect rig.start(0) and rig.run(7) == [:at_speed(0), :learned(0)] and rig.stop(0)
+  _ = rig.run(1)
+  expect rig.start_and_stall(0) == [:lost_speed(0)]
+}
+
+test "nothing is learned if another drive loses speed during a measurement" {
+  var rig = Rig.new()
+  expect rig.start(2)
+  _ = rig.run(7)
+  expect rig.start(1)
+  rig.shelf.insert(2, quick(2))
+  expect rig.run(6) == [:lost_speed(2), :at_speed(1)]
+}

@@ -13,7 +13,7 @@ pub port Shelf {
   // Which drive is in the bay, if any. It has to answer while the bay has no power.
   drive_in(bay: Bay) readonly -> DriveId?
 
-  // Whether the bay has power and its drive has reached speed.
+  // Whether the bay has power and its drive is at speed. Each tick asks this of every powered bay.
   is_at_speed(bay: Bay) readonly -> Bool
 
   // All that the supply is delivering at this instant, or none if the sensor can't be read.
