@@ -314,3 +314,17 @@ test "nothing is learned if another drive loses speed during a measurement" {
   rig.shelf.insert(2, quick(2))
   expect rig.run(6) == [:lost_speed(2), :at_speed(1)]
 }
+
+test "an overload ends at the tick that reads it, though the latest starts draw little" {
+  var rig = Rig.with_known_drives(limit: 6_500)
+  for bay in 1..3 {
+    rig.shelf.insert(bay, SimulatedDrive { ..quick(u64(bay)), peak: 150, is_stuck: true })
+  }
+
+  expect rig.start(0) and rig.start(1) and rig.start(2)
+  _ = rig.run(1)
+  rig.shelf.other_load = 4_600
+  _ = rig.run(1)
+  expect rig.shelf.highest_current == 6_900
+  expect rig.shelf.current() <= 6_500
+}
