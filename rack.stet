@@ -257,10 +257,10 @@ pub fn Rack.observe(edit self, edit events: List<Event>) {
     }
   }
 
-  // Starts are undone until a reading that's within the limit has room for the profiles' next
-  // rises, or none is left. This counts on no fall in current, not even an undone drive's.
+  // Starts are undone until the reading has room for the profiles' next rises, or none is left, as
+  // after an overload. This counts on no fall in current, not even an undone drive's.
   claim any Shelf.read_current() returned sensed {
-    if sensed is some(total) and total <= @config.limit and @slots.any(slot => slot.is_starting()) {
+    if sensed is some(total) and @slots.any(slot => slot.is_starting()) {
       total + @rise_ahead() + rise_at_speed(old @slots, @slots, bay_count) <= @config.limit
     }
   }
