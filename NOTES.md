@@ -22,7 +22,7 @@
 - Nothing starts on a tick when the sensor fails or a bay loses power, or while a known drive is later than its profile.
 - An unknown drive waits for one quiet tick, and counts as at speed one tick after it says so. Stops wait until it's measured.
 - A measurement is dropped if a reading is missed, a powered drive is pulled, or it ends with no current above its baseline. Any other change of load goes into the profile.
-- If the next tick is predicted to pass the limit, the latest starts are undone, the last one first, and tried again later. Unless the sensor already reads over the limit, what they were drawing isn't counted as free until the next reading. An unknown drive that's alone when the limit is passed fails instead.
+- If the next tick is predicted to pass the limit, the latest starts are undone, the last one first, and tried again later. What they were drawing isn't counted as free until the next reading, so an overload undoes them all. An unknown drive that's alone when the limit is passed fails instead.
 - A drive is measured again after it fails, loses speed, takes over a quarter longer than its profile, or is the last one undone. It's then allowed its old peak, if that's above `unknown_current`. A drive that's taken out, or moved to another bay, is unknown.
 - A failed drive stays off until it's retried or replaced.
 - A drive that loses speed is started again if it's wanted. It fails if that happens twice without its being stopped or retried, so turn off the drives' own standby timers.

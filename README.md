@@ -54,9 +54,9 @@ For real hardware, provide the five operations in shelf.stet. The driver has no 
 On a full shelf, a tick takes about 2 µs with 24 requests waiting, and 0.35 ms with 10,000 (bench/main.stet).
 
 ## The real current can pass the limit
-The driver keeps its *prediction* within the limit. The real current can go over if a drive strays from its profile or is pushed into a live bay, if the other load rises, or if the sensor misreads. The driver sees that at its next reading, and only then undoes starts. It sees nothing between ticks, or while the sensor is down.
+The driver keeps its *prediction* within the limit. The real current can go over if a drive strays from its profile or is pushed into a live bay, if the other load rises, or if the sensor misreads. The driver sees that at its next reading, and only then undoes its starts. It sees nothing between ticks, or while the sensor is down.
 
-**Drives that are merely slower are enough,** since their peaks run into the time that was given to others. Take 24 of the simulator's default drives on 14,000 mA, and let each need 38 ticks in place of the 32 that were learned. The current reaches 14,200 mA, and 10 starts are undone. Doubling the `margin` to 500 covers that, but not drives that need 39 ticks, and no margin is proved to be enough. So set `limit` below the current that trips your supply.
+**Drives that are merely slower are enough,** since their peaks run into the time that was given to others. Take 24 of the simulator's default drives on 14,000 mA, and let each need 38 ticks in place of the 32 that were learned. The current reaches 14,200 mA, and 15 starts are undone. Doubling the `margin` to 500 covers that, but not drives that need 39 ticks, and no margin is proved to be enough. So set `limit` below the current that trips your supply.
 
 ## What's proved
 The planner only proposes starts. Each is checked as the driver runs, and it's proved that a tick can't switch a bay on without those checks, and that they give the rules on starting below. The proofs believe what the shelf reports, and that its switches work.
@@ -65,7 +65,7 @@ The planner only proposes starts. Each is checked as the driver runs, and it's p
 - With a known drive added, the predicted total is within the limit, less the margin, at every coming tick. An unknown drive has room for `unknown_current`.
 - Nothing starts without a reading from that tick, or from a prediction that sets out below that reading.
 - While the sensor is down, the load that's predicted beneath the spin-ups never falls, and it gains the running current of each known drive that reaches speed.
-- If a reading is within the limit, starts are undone until it has room for all that the profiles rise by at the next tick, or none is left to undo. A slower drive rises *later* than its profile, so this doesn't cover it.
+- Starts are undone until the reading has room for all that the profiles rise by at the next tick, or none is left to undo. So a reading over the limit leaves no drive spinning up. A slower drive rises *later* than its profile, so this doesn't cover it.
 
 **Unknown drives**
 - A drive with no profile starts only when the driver has no other spinning up, and none starts until it's done.
@@ -89,6 +89,6 @@ The planner only proposes starts. Each is checked as the driver runs, and it's p
 - **The real current,** as against the predicted one. With an exact sensor and a steady load, it stays within the limit in random histories where drives stick and are replaced. Those use six shapes of curve, begin from saved profiles and running drives or from nothing, and restart the driver. With wear, stalls, live swaps, a bad sensor and a shifting load, they check only the other rules.
 - **That drives do start,** and so that a request is answered in the end. A driver that started nothing would pass the proofs.
 - **Planning:** that drives go in the favored order, and keep to the timetable. Each start is the earliest that fits around those planned before it, which is compared with a plain search. The order is greedy, so a shorter timetable may exist.
-- That a learned profile matches its drive, which starts are undone first, how an overload ends, spinning down, and the chart.
+- That a learned profile matches its drive, which starts are undone first, spinning down, and the chart.
 
 Indexes and sums that aren't proved safe are checked at run time.

@@ -302,7 +302,7 @@ pub fn Rack.observe(edit self, edit events: List<Event>) {
   }
 
   @update_base(reading, was_steady)
-  @shed_load(reading, edit events)
+  @shed_load(edit events)
 }
 
 fn Rack.update_base(edit self, reading: Milliamps?, was_steady: Bool) {
@@ -418,7 +418,7 @@ fn Rack.measure(
 }
 
 // Undoes the latest starts until the next tick is predicted to be within the limit.
-fn Rack.shed_load(edit self, reading: Milliamps?, edit events: List<Event>) {
+fn Rack.shed_load(edit self, edit events: List<Event>) {
   claim every bay in 0..bay_count { is_kept_or_cut((old @slots)[bay], @slots[bay]) }
   claim cuts_were_made(old @slots, @slots)
   claim answers(events) == answers(old events)
@@ -427,13 +427,11 @@ fn Rack.shed_load(edit self, reading: Milliamps?, edit events: List<Event>) {
   }
 
   claim self == old self or @sensing is :stale
-  claim (reading is some(total) and total > @config.limit)
-    or @total_ahead(0) == (old self).total_ahead(0)
+  claim @total_ahead(0) == (old self).total_ahead(0)
   claim if @slots.any(slot => slot.is_starting()) {
     @total_ahead(0) + @rise_ahead() <= @config.limit
   }
 
-  is_overloaded = reading is some(total) and total > @config.limit
   while @predicted(1) > @config.limit {
     starting = List.filled_by(bay_count, bay => bay).filter(bay => @slots[bay].is_starting())
     newest = starting.max_by(bay => @slots[bay].start_number) else return
@@ -446,8 +444,8 @@ fn Rack.shed_load(edit self, reading: Milliamps?, edit events: List<Event>) {
       if starting.size == 1 { @slots[newest].forget_profile() }
 
       // This drive may be drawing less than its profile says, and another more, so its current
-      // isn't free until the sensor sees it go. In an overload, that would undo every start.
-      if not is_overloaded { @base += @slots[newest].explained() }
+      // isn't free until the sensor sees it go. So an overload undoes every start.
+      @base += @slots[newest].explained()
       @switch_off(newest)
       events.push(:postponed(newest))
     }

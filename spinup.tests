@@ -217,9 +217,9 @@ fn boot_slower_drives(wake_ticks: u16, margin: u32 = 250) -> (Int, Int) {
 test "slower drives can pass the limit until the next reading, even with a wider margin" {
   expect boot_slower_drives(wake_ticks: 7) == (13_750, 7)
   expect boot_slower_drives(wake_ticks: 7, margin: 750) == (13_550, 3)
-  expect boot_slower_drives(wake_ticks: 8) == (14_200, 10)
+  expect boot_slower_drives(wake_ticks: 8) == (14_200, 15)
   expect boot_slower_drives(wake_ticks: 8, margin: 500) == (13_550, 8)
-  expect boot_slower_drives(wake_ticks: 9, margin: 500) == (14_050, 5)
+  expect boot_slower_drives(wake_ticks: 9, margin: 500) == (14_050, 12)
 }
 
 test "of two starts on one tick, the later request's is undone" {
