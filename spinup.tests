@@ -292,3 +292,19 @@ test "a running drive that seizes isn't served, loses its power, and has no unkn
   expect answers_in(shelf.run(edit driver)) == [:refused(seized, seized), :served(unknown)]
   expect shelf.powered == unknown and shelf.highest_current == 2_500
 }
+
+test "a small drive doesn't take a request's room on the tick that another reaches speed" {
+  // Each drive holds its peak until the tick after it's at speed.
+  var shelf = SimulatedShelf.new(), saved = List<Learned>()
+  for bay, peak in [u32(2_000), 2_000, 400] {
+    id = u64(bay)
+    shelf.insert(bay, SimulatedDrive { id, peak, wake_ticks: 0, peak_ticks: 4, taper_ticks: 0 })
+    profile = Profile { samples: List.filled(4, peak), running: 400 }
+    saved.push(Learned { bay, drive: id, profile })
+  }
+
+  var driver = driver_for(edit shelf, Config { limit: 2_600, margin: 0 }, saved)
+  driver.request(Bays.of([0, 1]))
+  if each(true, false) { driver.spin_up(Bays.of([2])) } else { driver.request(Bays.of([2])) }
+  expect answers_in(shelf.run(edit driver)).has(:served(Bays.of([0, 1])))
+}
