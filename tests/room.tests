@@ -1,0 +1,58 @@
+// Boots random shelves of known, healthy drives on supplies that can only just start them.
+
+import random
+
+import ../bays { Bays }
+import ../shelf { Shelf }
+import ../spinup { Config, Driver, Learned, Profile }
+import ./hardware { Drive, Hardware, random_drive }
+
+// The least current, above the other load, that can start these drives one after another.
+fn least_current(drives: [Drive]) -> Int {
+  running = drives.sum(drive => Int(drive.running))
+  by_last_drive = List.filled_by(drives.size, last => {
+    var rest = copy drives
+    drive = rest.remove(last)
+    max(least_current(rest), running - drive.running + drive.peak())
+  })
+
+  by_last_drive.min() else 0
+}
+
+// Asks for a few drives that fit, and returns whether they all start. If they're requested, others
+// are asked for as the ticks go by.
+fn all_start(edit rng: random.Rng, is_request: Bool) -> Bool {
+  var shelf = Hardware {}, saved = List<Learned>()
+  for bay in 0..12 {
+    drive = random_drive(edit rng)
+    profile = Profile { samples: drive.curve, running: drive.running }
+    saved.push(Learned { bay, drive: drive.id, profile })
+    shelf.put(bay, drive)
+  }
+
+  first = Bays.of(List.filled_by(5, _ => rng.below(12)))
+  needed = shelf.other_load + least_current(first.iter().filter_map(bay => shelf.drives[bay]))
+  config = Config { limit: u32(needed + rng.below(3) * rng.below(800)), margin: 0 }
+  var driver = with Shelf = edit shelf { Driver.new(config, saved) }
+  if is_request { driver.request(first) } else { driver.spin_up(first) }
+  for tick in 0..1_000 {
+    if is_request and tick < 30 and rng.chance(0.3) {
+      later = Bays.of(List.filled_by(1 + rng.below(2), _ => rng.below(12)))
+      if rng.chance(0.5) { driver.request(later) } else { driver.spin_up(later) }
+    }
+
+    shelf.advance()
+    _ = with Shelf = edit shelf { driver.tick() }
+    if driver.is_idle() { break }
+  }
+
+  first.iter().all(bay => shelf.is_up(bay))
+}
+
+test "drives that fit one at a time all start, whatever is asked for after their request" (
+  seed: u32,
+  is_request: Bool,
+) {
+  var rng = random.new(seed)
+  for _ in 0..20 { expect all_start(edit rng, is_request) }
+}
