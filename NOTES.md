@@ -16,7 +16,7 @@
 
 ## Other rules
 - The favored group is the one with the most requests for each drive that it has left to start, and the earlier one wins a tie. Within a group, the largest surge goes first. Drives that no request needs fill the gaps, which counts as overtaking.
-- Groups go in order of arrival if the favored order is seen to leave an earlier one no room. Requests may leave no room for a drive that only `spin_up` asked for.
+- A drive only fills a gap if those that it passes would still have room with it running. Groups go in order of arrival if the favored order is seen to put an earlier one's room at risk, which can't be seen for unknown drives. Requests may leave no room for later ones, or for a drive that only `spin_up` asked for.
 - Requests for the same bays are one group, with one place in the queue and one answer.
 - A group is refused as soon as any of its bays is empty or has failed. Drives that were already started for a refused or canceled group keep running.
 - Nothing starts on a tick when the sensor fails or a bay loses power, or while a known drive is later than its profile.

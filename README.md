@@ -87,8 +87,8 @@ The planner only proposes starts. Each is checked as the driver runs, and it's p
 
 ## What's only tested
 - **The real current,** as against the predicted one. With an exact sensor and a steady load, it stays within the limit in random histories where drives stick and are replaced. Those use six shapes of curve, begin from saved profiles and running drives or from nothing, and restart the driver. With wear, stalls, live swaps, a bad sensor and a shifting load, they check only the other rules.
-- **That drives do start,** and so that a request is answered in the end. A driver that started nothing would pass the proofs.
-- **Planning:** that drives go in the favored order, and keep to the timetable. Each start is the earliest that fits around those planned before it, which is compared with a plain search. The order is greedy, so a shorter timetable may exist.
+- **That drives do start,** and so that a request is answered in the end. A driver that started nothing would pass the proofs. On random shelves of known, healthy drives, the earliest request is served if its drives fit one at a time, whatever is asked for after it.
+- **Planning:** that drives go in the favored order, and keep to the timetable. Later starts can slip if a drive only eases off after it's at speed, since they wait for the sensor to see that. Each start is the earliest that fits around those planned before it, which is compared with a plain search. The order is greedy, so a shorter timetable may exist.
 - That a learned profile matches its drive, which starts are undone first, spinning down, and the chart.
 
 Indexes and sums that aren't proved safe are checked at run time.

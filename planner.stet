@@ -7,8 +7,14 @@ import ./profile { Profile }
 import ./queue { Queue }
 import ./rack { Rack }
 
-// `delay` is in ticks from now.
-pub data Start { bay: Bay, delay: Size }
+pub data Start {
+  bay: Bay,
+  // In ticks from now.
+  delay: Size,
+  // What its peak would leave spare if it slipped until the drives before it were all running. If
+  // that's negative, it only fits by starting on time.
+  leeway: Int,
+}
 
 // A waiting drive that's in neither field can't be given a time yet.
 pub data Plan {
@@ -24,15 +30,30 @@ pub fn plan(rack: Rack, queue: Queue, wanted: Bays) -> Plan {
   if waiting.is_empty() or rack.is_unpredictable() { return Plan {} }
 
   favored = plan_in(:favored, rack, queue, waiting)
-  stranded = favored.first_stranded(queue) else return favored
+  if not favored.at_risk().has_any(queue.needed()) { return favored }
 
   // The running current of those who overtake a group could leave it no room at all.
   fair = plan_in(:arrival, rack, queue, waiting)
-  if fair.first_stranded(queue) is some(at) and at <= stranded { favored } else { fair }
+  if fair.groups_with_room(queue) > favored.groups_with_room(queue) { fair } else { favored }
 }
 
-fn Plan.first_stranded(self, queue: Queue) -> Size? {
-  queue.groups.find_where(group => group.bays.has_any(@no_room))
+// The drives that have no room, or would lose it if their starts slipped.
+fn Plan.at_risk(self) -> Bays {
+  var bays = copy @no_room
+  for start in @starts {
+    if start.leeway < 0 { bays.add(start.bay) }
+  }
+
+  bays
+}
+
+// How many groups, from the earliest on, are sure of their room, and how many have room at all.
+fn Plan.groups_with_room(self, queue: Queue) -> (Size, Size) {
+  (groups_before(@at_risk(), queue), groups_before(@no_room, queue))
+}
+
+fn groups_before(bays: Bays, queue: Queue) -> Size {
+  queue.groups.find_where(group => group.bays.has_any(bays)) else queue.groups.size
 }
 
 type Order = favored | arrival
@@ -134,23 +155,42 @@ fn Draft.earliest_turn(self, bay: Bay) -> Size? {
   earliest
 }
 
-fn Draft.place_known(edit self, bay: Bay, profile: Profile, earliest: Size) {
+// What may be spare once all the drives so far are running.
+fn Draft.room(self) -> Int { @headroom.settled + @rack.doubtful() }
+
+// The least delay at which a drive passes no start that can't spare its running current.
+fn Draft.earliest_for(self, running: Int) -> Size {
+  @plan.starts.filter(start => start.leeway < running).map(start => start.delay).max() else 0
+}
+
+fn Draft.place_known(edit self, bay: Bay, profile: Profile, turn: Size) {
   curve = Curve.of(profile)
-  delay = @headroom.first_fit(curve, earliest) else return @plan.no_room.add(bay)
+  leeway = @room() - profile.peak()
+  fit = @headroom.first_fit(curve, max(turn, @earliest_for(profile.running)))
+  if fit is none and leeway < 0 { return @plan.no_room.add(bay) }
+
+  // If only doubtful current is in its way, it keeps its room until a quiet tick settles that.
+  delay = fit else (@busy_for + 1)
+  for edit start in @plan.starts {
+    if start.delay > delay { start.leeway -= profile.running }
+  }
+
   @headroom.reserve(curve, delay)
   @busy_for = max(@busy_for, delay + profile.samples.size)
-  @add_start(bay, delay)
+  @add_start(bay, delay, leeway)
 }
 
 // An unknown drive follows a quiet tick. Nothing can be planned after it, as nobody knows how long
 // it will take.
 fn Draft.place_unknown(edit self, bay: Bay) {
-  if @rack.slots[bay].worst_case(@rack.config) > @headroom.settled { return @plan.no_room.add(bay) }
-  @add_start(bay, if @busy_for == 0 and @rack.sensing is :quiet { 0 } else { @busy_for + 1 })
+  leeway = @room() - @rack.slots[bay].worst_case(@rack.config)
+  if leeway < 0 { return @plan.no_room.add(bay) }
+  delay = if @busy_for == 0 and @rack.sensing is :quiet { 0 } else { @busy_for + 1 }
+  @add_start(bay, delay, leeway)
   @untried = Bays.empty()
 }
 
-fn Draft.add_start(edit self, bay: Bay, delay: Size) {
+fn Draft.add_start(edit self, bay: Bay, delay: Size, leeway: Int) {
   var still_off = copy @unplaced
   for start in @plan.starts {
     if start.delay > delay { still_off.add(start.bay) }
@@ -161,5 +201,5 @@ fn Draft.add_start(edit self, bay: Bay, delay: Size) {
   }
 
   @unplaced.remove(bay)
-  @plan.starts.push(Start { bay, delay })
+  @plan.starts.push(Start { bay, delay, leeway })
 }

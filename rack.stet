@@ -95,6 +95,8 @@ pub type Rack {
   // The last reading with no known drive spinning up, plus the running current of those that have
   // reached speed since.
   steady: Int = 0,
+  // What the running drives that have lost their power since then are thought to have drawn.
+  freed: Size = 0,
   // How much more the drives that reached speed on this tick will draw on the next.
   settling: Size = 0,
   // The current that no spinning drive's profile accounts for, which is predicted to stay as it is.
@@ -178,6 +180,9 @@ pub fn Rack.is_busy(self) -> Bool { @slots.any(slot => slot.is_starting()) }
 fn Rack.is_measuring(self) -> Bool { @slots.any(slot => slot.state is :measuring(_)) }
 
 pub fn Rack.is_unpredictable(self) -> Bool { @slots.any(slot => slot.is_unpredictable()) }
+
+// How much of `base` may be gone by the next quiet tick. No start may count on that.
+pub fn Rack.doubtful(self) -> Int { @base - @steady + @freed }
 
 // The total that's predicted for that many ticks from now, if nothing more starts.
 fn Rack.predicted(self, ahead: Size) -> Int {
@@ -314,7 +319,7 @@ fn Rack.update_base(edit self, reading: Milliamps?, was_steady: Bool) {
   }
 
   total = reading else return
-  if was_steady { @steady = total }
+  if was_steady { (@steady, @freed) = (total, 0) }
   @base = max(@steady, total - @explained() + @settling)
 }
 
@@ -458,6 +463,10 @@ fn Rack.switch_off(edit self, bay: Bay) {
   claim @sensing is :stale
 
   Shelf.power_off(bay)
+  if @slots[bay].state is :running {
+    @freed += @slots[bay].profile?.running else @slots[bay].worst_case(@config)
+  }
+
   @slots[bay].state = :off
   @sensing = :stale
 }

@@ -23,17 +23,29 @@ fn least_current(drives: [Drive]) -> Int {
 // are asked for as the ticks go by.
 fn all_start(edit rng: random.Rng, is_request: Bool) -> Bool {
   var shelf = Hardware {}, saved = List<Learned>()
-  for bay in 0..12 {
-    drive = random_drive(edit rng)
+  drives = List.filled_by(16, _ => random_drive(edit rng))
+  for bay, drive in drives {
     profile = Profile { samples: drive.curve, running: drive.running }
     saved.push(Learned { bay, drive: drive.id, profile })
     shelf.put(bay, drive)
   }
 
   first = Bays.of(List.filled_by(5, _ => rng.below(12)))
-  needed = shelf.other_load + least_current(first.iter().filter_map(bay => shelf.drives[bay]))
+  needed = shelf.other_load + least_current(first.iter().map(bay => drives[bay]))
   config = Config { limit: u32(needed + rng.below(3) * rng.below(800)), margin: 0 }
+
+  // The room may come from drives that are only stopped once bay 12 is spinning up.
+  leaving = Bays.of(List.filled_by(rng.below(4), at => 13 + at))
+  shelf.powered = leaving
+  for bay in leaving.iter() { shelf.ages[bay] = 100 }
   var driver = with Shelf = edit shelf { Driver.new(config, saved) }
+  if rng.chance(0.5) and drives[12].running + needed <= config.limit {
+    driver.spin_up(Bays.of([12]))
+    _ = with Shelf = edit shelf { driver.tick() }
+    if not shelf.powered.has(12) { driver.spin_down(Bays.of([12])) }
+  }
+
+  driver.spin_down(leaving)
   if is_request { driver.request(first) } else { driver.spin_up(first) }
   for tick in 0..1_000 {
     if is_request and tick < 30 and rng.chance(0.3) {
