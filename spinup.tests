@@ -308,3 +308,16 @@ test "a small drive doesn't take a request's room on the tick that another reach
   if each(true, false) { driver.spin_up(Bays.of([2])) } else { driver.request(Bays.of([2])) }
   expect answers_in(shelf.run(edit driver)).has(:served(Bays.of([0, 1])))
 }
+
+test "a drive that's later than its profile has no end in the timetable" {
+  var shelf = shelf_of(0)
+  shelf.insert(0, SimulatedDrive { id: 0, is_stuck: true })
+  profile = Profile { samples: List.filled(10, u32(2_000)), running: 400 }
+  saved = [Learned { bay: 0, drive: 0, profile }]
+  var driver = driver_for(edit shelf, Config { limit: 9_000 }, saved)
+  driver.spin_up(everything)
+  for _ in 0..10 { _ = shelf.step(edit driver) }
+  expect driver.timetable().rows == [Row { bay: 0, status: :spinning_up, start: 1, end: 11 }]
+  _ = shelf.step(edit driver)
+  expect driver.timetable().rows == [Row { bay: 0, status: :spinning_up, start: 1 }]
+}
