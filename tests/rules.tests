@@ -5,7 +5,7 @@ import random
 
 import ../bays { Bay, Bays }
 import ../shelf { Shelf }
-import ../spinup { Config, Driver, Event, Learned, Profile }
+import ../spinup { Config, Driver, Event, Learned, Profile, Timetable }
 import ./hardware { Drive, Hardware, random_drive }
 
 const noise = 30
@@ -199,6 +199,7 @@ fn Trial.step(edit self) {
   @check_answers(events)
   @check_overtakes(started)
   @check_spin_ups(started)
+  @check_timetable()
 }
 
 fn Trial.check_answers(edit self, events: [Event]) {
@@ -254,6 +255,23 @@ fn Trial.check_spin_ups(edit self, started: [Bay]) {
       @started_unknown.remove(bay)
     } else if spinning.count() > 1 {
       expect @known.has(bay)
+    }
+  }
+}
+
+// Each drive has a row that agrees with the shelf. What's done is in the past, and what's to come
+// is in the future.
+fn Trial.check_timetable(self) {
+  Timetable { now, rows } = @driver.timetable()
+  present = Bays.whole_shelf().filter(bay => @shelf.drives[bay] is not none)
+  expect rows.map(row => row.bay).sorted() == present.iter().list()
+  for row in rows {
+    expect @shelf.powered.has(row.bay) == (row.status is :spinning_up | :running)
+    expect @failed.has(row.bay) == (row.status is :failed(_))
+    expect row.status is not :running or @shelf.is_up(row.bay)
+    if row.start is some(start) { expect (start > now) == (row.status is :planned) }
+    if row.end is some(end) {
+      expect (end > now) == (row.status is :planned | :spinning_up)
     }
   }
 }
