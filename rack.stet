@@ -60,7 +60,7 @@ fn Slot.forget_profile(edit self) {
 }
 
 // A known drive that has outlasted its profile could do anything next.
-fn Slot.is_unpredictable(self) -> Bool {
+pub fn Slot.is_unpredictable(self) -> Bool {
   @state is :measuring(_) or (@state is :spinning(profile) and @age >= profile.samples.size)
 }
 

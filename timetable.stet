@@ -48,13 +48,13 @@ pub fn of(rack: Rack, plan: Plan, wanted: Bays) -> Timetable {
       } else {
         Row { bay, status: :off }
       }
-      :measuring(_) => Row { bay, status: :spinning_up, start }
-      :spinning(profile) => Row {
+      :spinning(profile) if not slot.is_unpredictable() => Row {
         bay,
         status: :spinning_up,
         start,
         end: start + profile.samples.size,
       }
+      :spinning(_) | :measuring(_) => Row { bay, status: :spinning_up, start }
       :running if slot.age == 0 => Row { bay, status: :running }  // It ran before the driver did.
       :running => Row { bay, status: :running, start, end }
       :failed(fault) => Row { bay, status: :failed(fault), start, end }
