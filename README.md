@@ -59,7 +59,7 @@ The driver keeps its *prediction* within the limit. The real current can go over
 **Drives that are merely slower are enough,** since their peaks run into the time that was given to others. Take 24 of the simulator's default drives on 14,000 mA, and let each need 38 ticks in place of the 32 that were learned. The current reaches 14,200 mA, and 15 starts are undone. Doubling the `margin` to 500 covers that, but not drives that need 39 ticks, and no margin is proved to be enough. So set `limit` below the current that trips your supply.
 
 ## What's proved
-The planner only proposes starts. Each is checked as the driver runs, and it's proved that a tick can't switch a bay on without those checks, and that they give the rules on starting below. The proofs believe what the shelf reports, and that its switches work.
+The planner only proposes starts. Each is checked as the driver runs, and it's proved that a tick can't switch a bay on without those checks, that a new driver switches none on, and that the checks give the rules on starting below. The proofs believe what the shelf reports, and that its switches work.
 
 **The limit**
 - With a known drive added, the predicted total is within the limit, less the margin, at every coming tick. An unknown drive has room for `unknown_current`.
@@ -76,9 +76,9 @@ The planner only proposes starts. Each is checked as the driver runs, and it's p
 - A start is counted against exactly the waiting groups that have a drive switched off, unless that group or an earlier one needs it.
 - A group's count never passes `max_overtakes`, and never falls while the group waits, whatever is requested or canceled.
 
-**Timeouts**
-- Each tick adds one to a spin-up's time. From its timeout on, the drive either says that it's at speed or is switched off.
-- A running drive is switched off on the first tick that it doesn't say that it's at speed.
+**Cutting power**
+- Each tick adds one to a spin-up's time. From its timeout on, the drive either says that it's at speed or is switched off. No drive fails for its timeout before then.
+- A running drive is switched off on the first tick that it doesn't say that it's at speed. Otherwise a tick only switches it off if its bay reports another drive or none, or if it was spun down and hasn't been asked for since.
 
 **Requests**
 - A group is only served if each of its drives has said on that tick that it's at speed, and hasn't since been switched off.
@@ -89,6 +89,6 @@ The planner only proposes starts. Each is checked as the driver runs, and it's p
 - **The real current,** as against the predicted one. With an exact sensor and a steady load, it stays within the limit in random histories where drives stick and are replaced. Those use six shapes of curve, begin from saved profiles and running drives or from nothing, and restart the driver. With wear, stalls, live swaps, a bad sensor and a shifting load, they check only the other rules.
 - **That drives do start,** and so that a request is answered in the end. A driver that started nothing would pass the proofs. On random shelves of known, healthy drives, the earliest request is served if its drives fit one at a time, whatever is asked for after it.
 - **Planning:** that drives go in the favored order, and keep to the timetable. Later starts can slip if a drive only eases off after it's at speed, since they wait for the sensor to see that. Each start is the earliest that fits around those planned before it, which is compared with a plain search. The order is greedy, so a shorter timetable may exist.
-- That a learned profile matches its drive, which starts are undone first, spinning down, and the chart.
+- That a learned profile matches its drive, which starts are undone first, when a drive fails for an overload or for losing speed, that a drive which is spun down does stop, and the timetable's rows and chart.
 
 Indexes and sums that aren't proved safe are checked at run time.

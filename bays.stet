@@ -46,7 +46,11 @@ pub fn Bays.add(edit self, bay: Bay) {
 
 pub fn Bays.remove(edit self, bay: Bay) { @bits &= ~(u32(1) << bay) }
 
-pub fn Bays.union(self, other: Bays) -> Bays { Bays { bits: @bits | other.bits } }
+pub fn Bays.union(self, other: Bays) -> Bays {
+  claim every bay in 0..bay_count { result.has(bay) == (@has(bay) or other.has(bay)) } by bits
+
+  Bays { bits: @bits | other.bits }
+}
 
 pub fn Bays.intersection(self, other: Bays) -> Bays {
   claim every bay in 0..bay_count { result.has(bay) == (@has(bay) and other.has(bay)) } by bits
@@ -54,7 +58,11 @@ pub fn Bays.intersection(self, other: Bays) -> Bays {
   Bays { bits: @bits & other.bits }
 }
 
-pub fn Bays.difference(self, other: Bays) -> Bays { Bays { bits: @bits & ~other.bits } }
+pub fn Bays.difference(self, other: Bays) -> Bays {
+  claim every bay in 0..bay_count { result.has(bay) == (@has(bay) and not other.has(bay)) } by bits
+
+  Bays { bits: @bits & ~other.bits }
+}
 
 pub fn Bays.filter(self, keep: fn(Bay) -> Bool) -> Bays {
   claim every bay in 0..bay_count { result.has(bay) == (@has(bay) and keep(bay)) }
@@ -89,7 +97,7 @@ pub type Iter { bits: u32 }
 // Visits the bays from the lowest up.
 pub fn Bays.iter(self) -> Iter { Iter { bits: @bits } }
 
-spec fn Iter.has_left(self, bay: Bay) -> Bool { ((@bits >> bay) & 1) == 1 }
+pub spec fn Iter.has_left(self, bay: Bay) -> Bool { ((@bits >> bay) & 1) == 1 }
 
 pub Iter is Iterator {
   fn next(edit self) -> Bay? {

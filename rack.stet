@@ -245,6 +245,22 @@ pub fn Rack.observe(edit self, edit events: List<Event>) {
     if (old self).is_due(bay) { is_up_or_cut(bay) }
   }
 
+  // A running drive only loses its power here if it's gone or has lost speed, and no drive is said
+  // to have missed its timeout before that has come.
+  claim before Rack.switch_off(rack, bay) {
+    rack.slots[bay].state is not :running
+      or Shelf.is_at_speed(bay) returned false
+      or any Shelf.drive_in(asked) returned found {
+        asked == bay and found != rack.slots[bay].drive
+      }
+  }
+
+  claim before Rack.give_up(rack, bay, fault, _) {
+    fault is not :no_speed
+      or (rack.slots[bay].age >= rack.config.timeout_ticks
+        and Shelf.is_at_speed(bay) returned false)
+  }
+
   // A drive only counts as running if it has said so on this tick.
   claim every bay in 0..bay_count { is_confirmed(bay, @slots[bay]) }
 
@@ -593,6 +609,7 @@ pub fn Rack.start(edit self, bay: Bay) {
 
 // Stops a running drive, unless that would shift a measurement's baseline. Returns whether it did.
 pub fn Rack.try_stop(edit self, bay: Bay) -> Bool {
+  claim before Rack.switch_off(_, switched) { switched == bay }
   claim @slots == old @slots or (Shelf.power_off(bay) called and @slots[bay].state is :off)
 
   if @slots[bay].state is not :running or @is_measuring() { return false }

@@ -51,11 +51,14 @@ pub unique type Driver {
   claim every method { @queue.keeps_counts_of(old @queue) }
   // These few say exactly what they do to the waiting requests, and no other touches them.
   claim every pub method except [request, cancel, tick] { @queue.groups == old @queue.groups }
+  // Only the caller can have a drive stopped.
+  claim every pub method except [spin_down] { (old @stopping).has_all(@stopping) }
 
 // Takes charge of the shelf. Pass what `learned` returned in an earlier run, so that its drives
 // don't have to be measured again.
 pub fn Driver.new(settings: Config, learned: [Learned] = []) -> Driver uses shelf.Shelf {
-  claim result.rack.config == settings
+  claim result.rack.config == settings and result.stopping.is_empty()
+  claim never uses Shelf.power_on
 
   Driver { rack: Rack.new(settings, learned), queue: Queue.new(settings.max_overtakes) }
 }
@@ -68,6 +71,8 @@ pub fn Driver.request(edit self, group: Bays) {
   claim every bays: Bays {
     @queue.requests_for(bays) == (old @queue).requests_for(bays) + Int(bays == group)
   }
+
+  claim not @stopping.has_any(group)
 
   @queue.add(group)
   @stopping = @stopping.difference(group)
@@ -85,12 +90,16 @@ pub fn Driver.cancel(edit self, group: Bays) -> Bool {
 
 // Starts these drives with the current that requests leave over, and keeps them running.
 pub fn Driver.spin_up(edit self, group: Bays) {
+  claim not @stopping.has_any(group)
+
   @wanted = @wanted.union(group)
   @stopping = @stopping.difference(group)
 }
 
 // Stops these drives. If a request is waiting for any of them, it fails and changes nothing.
 pub fn Driver.spin_down(edit self, group: Bays) fails InUse {
+  claim (old @stopping).union(group).has_all(@stopping)
+
   needed = group.intersection(@queue.needed())
   if not needed.is_empty() { fail InUse { bays: needed } }
   @wanted = @wanted.difference(group)
@@ -157,6 +166,10 @@ pub fn Driver.tick(edit self) -> List<Event> uses shelf.Shelf {
   // A drive can't lose its power and still count as running.
   claim never uses Shelf.power_off except [Rack.switch_off]
 
+  // Unless the shelf gives a reason, a drive is only switched off because it was spun down.
+  claim never uses Rack.switch_off except [Rack.observe, Rack.try_stop]
+  claim before Rack.try_stop(_, bay) { (old @stopping).has(bay) }
+
   // A group gets one true answer as it leaves the queue, and leaves in no other way.
   claim @answered_rightly(old @queue, answers(result))
   claim @forgot_nobody(old @queue, answers(result))
@@ -166,6 +179,7 @@ pub fn Driver.tick(edit self) -> List<Event> uses shelf.Shelf {
   @rack.observe(edit events)
   for bay in @stopping.iter() {
     invariant answers(events).is_empty()
+    invariant every other in 0..bay_count { @stopping.has(other) or not _rest.has_left(other) }
 
     if @rack.try_stop(bay) { events.push(:stopped(bay)) }
   }
