@@ -28,12 +28,14 @@ fn main() {
   var driver = with Shelf = edit shelf { Driver.new(Config { limit: 6_000 }) }
   driver.request(Bays.of([2, 3]))
   driver.spin_up(Bays.whole_shelf())
-  while not driver.is_idle() {
+  loop {
     shelf.advance()  // With real hardware, wait for the next tick.
     events = with Shelf = edit shelf { driver.tick() }
     for event in events {
       if event is :served(group) { Console.print("bays {group} are ready") }
     }
+
+    if driver.is_idle() { break }
   }
 
   Console.print("{driver.timetable()}")
@@ -47,6 +49,7 @@ For real hardware, provide the five operations in shelf.stet. The driver has no 
 | `tick()` | Reads the shelf, switches the bays that are due, and returns what happened (event.stet). |
 | `request(group)`, `cancel(group)` | Asks for a group of drives, or withdraws one request. A tick answers with `:served` or `:refused`. |
 | `spin_up(bays)`, `spin_down(bays)` | Starts drives that no request is waiting for, or stops them. |
+| `is_idle()` | Says whether the last tick found nothing to do. It doesn't know of calls made since, so tick first. |
 | `timetable()` | Gives each drive's status and times, past or planned. |
 | `learned()` | Gives the profiles as plain data. Save them for the next `Driver.new`, at the same tick rate. |
 | `retry(bay)`, `forget(bay)` | Lets a failed drive start again, or has a drive measured again. |
