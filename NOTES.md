@@ -6,6 +6,10 @@
 - **What if a group can never fit?** It waits, and is reported, until the caller stops other drives or cancels it. Once its overtakes are used up, it holds back later requests too, since the spec's bound has no exception.
 - **What should happen to a running drive that loses speed?** The spec only speaks of one that never reaches it. Here it's switched off on the first tick that it says so, since it would otherwise surge unplanned. That trusts one reading. Waiting for several would spare a disk whose signal glitches, and put the supply at risk meanwhile.
 - **Should the limit also hold for drives that have slowed down?** The spec limits only the predicted total, so here they can take the real current past it, as README.md shows. Ruling that out would mean reserving each drive's peak for all of its spin-up, and far less overlap.
+- **Should spin-ups go on while the sensor is down?** Here those under way do, so a drive that sticks meanwhile can take the real current past the limit. Undoing them would be safe, but each missed reading would then cost a restart.
+- **Should one measurement be trusted?** Here it is. If the other load falls meanwhile, by less than the drive's running current, the profile stays too low by that much. Reading the baseline again would catch it, but means stopping the drive and starting it twice.
+- **How much room should a drive need when it's measured again?** Here it's `unknown_current` or its old peak, whichever is more, since it may have changed. So a short overload from another load can leave a drive with no room, though its old profile would fit. The alternative is to trust its old peak alone.
+- **Should a peak above `unknown_current` be remembered when it gave no profile?** Here it isn't, since one sensor can't tell it from another load. So a drive that's hungrier than that setting overloads the supply once when known, once when measured again, and on each retry. An old peak isn't saved by `learned` either.
 
 ## Rules that must always hold
 1. A drive starts only if the predicted total stays within my supply's limit for all of its spin-up.
