@@ -1,0 +1,57 @@
+// Takes a driver through a history that's written out by hand, and notes the tick of each event.
+
+import ../bays { Bay }
+import ../shelf { Milliamps, Shelf }
+import ../spinup { Config, Driver, Event, Learned, Profile, Row }
+import ./hardware { Drive, Hardware }
+
+// It has the curve of the simulator's default drive.
+pub fn usual_drive(id: u64, peak: Milliamps = 2_000, running: Milliamps = 400) -> Drive {
+  taper = List.filled_by(14, at => u32(running + (Int(peak) - running) * (13 - at) / 14))
+  Drive { id, curve: List.filled(6, u32(150)) + List.filled(12, peak) + taper, running }
+}
+
+pub fn usual_drives(count: Size) -> List<Drive> {
+  List.filled_by(count, bay => usual_drive(u64(bay)))
+}
+
+pub type Story {
+  pub shelf: Hardware,
+  pub driver: Driver,
+  pub readonly now: Int = 0,
+}
+
+// The drives are in the first bays, at rest, with their exact profiles. There's no other load.
+pub fn Story.new(config: Config, drives: [Drive]) -> Story {
+  var shelf = Hardware { other_load: 0 }, saved = List<Learned>()
+  for bay, drive in drives {
+    shelf.put(bay, drive)
+    profile = Profile { samples: drive.curve, running: drive.running }
+    saved.push(Learned { bay, drive: drive.id, profile })
+  }
+
+  driver = with Shelf = edit shelf { Driver.new(config, saved) }
+  Story { shelf, driver }
+}
+
+// Runs each tick through `last`, and returns what happened on them.
+pub fn Story.run_to(edit self, last: Int) -> List<(Int, Event)> {
+  var log = List<(Int, Event)>()
+  while @now < last {
+    @now += 1
+    @shelf.advance()
+    events = with Shelf = edit @shelf { @driver.tick() }
+    for event in events { log.push((@now, event)) }
+  }
+
+  log
+}
+
+// Runs each tick through `last`, and returns the tick and the bay of each start.
+pub fn Story.starts_to(edit self, last: Int) -> List<(Int, Bay)> {
+  @run_to(last).filter_map(((tick, event)) => if event is :started(bay) { (tick, bay) } else { none })
+}
+
+pub fn Story.row(self, bay: Bay) -> Row {
+  @driver.timetable().rows.first_where(row => row.bay == bay) else panic("the bay is empty")
+}
