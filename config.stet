@@ -13,6 +13,9 @@ pub data Config {
   unknown_current: Milliamps = 3_000,
   // A drive that isn't at speed after this many ticks loses its power.
   timeout_ticks: Timeout = 120,
+  // A drive with no profile stays off this long after its power is cut, so that it's measured from
+  // rest. Allow for the drive that coasts the longest.
+  rest_ticks: u16 = 80,
   // How many drives may start ahead of a waiting group, apart from those that earlier groups need.
   max_overtakes: Size = 8,
 }

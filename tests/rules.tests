@@ -24,6 +24,8 @@ type Trial {
   started_unknown: Bays = Bays.empty(),
   failed: Bays = Bays.empty(),
   ticks_spinning: [Int; 24] = [0; 24],
+  // For how many more ticks each drive may be turning, since the driver cut its power.
+  coasting: [Int; 24] = [0; 24],
 }
 
 // Some histories begin on a used shelf. The others begin by measuring half the drives.
@@ -33,6 +35,7 @@ fn Trial.new(seed: u32, margin: u32) -> Trial {
     limit: u32(5_000 + rng.below(9_000)),
     margin,
     timeout_ticks: 20,
+    rest_ticks: u16(rng.below(3) * rng.below(40)),
     max_overtakes: rng.below(5),
   }
 
@@ -87,12 +90,14 @@ fn Trial.restart(edit self) {
   @driver = with Shelf = edit @shelf { Driver.new(@config, @driver.learned()) }
   @waiting.clear()
   @failed = Bays.empty()
+  @coasting = [0; 24]
 }
 
 fn Trial.replace(edit self, bay: Bay, drive: Drive?) {
   @shelf.put(bay, drive)
   @known.remove(bay)
   @failed.remove(bay)
+  @coasting[bay] = 0
 }
 
 fn Trial.settle(edit self) {
@@ -135,7 +140,7 @@ fn Trial.act(edit self) {
     51..=54 => if @rng.choice(@waiting) is some(request) { @request(request.bays) }
     55..=57 => if @rng.choice(@waiting) is some(request) { @cancel(Bays.of(request.bays)) }
     58 => @cancel(Bays.of(bays))
-    else => {}
+    else => @driver.forget(bays[0])
   }
 }
 
@@ -199,6 +204,7 @@ fn Trial.step(edit self) {
   @check_answers(events)
   @check_overtakes(started)
   @check_spin_ups(started)
+  @check_rests(before.difference(@shelf.powered))
   @check_timetable()
 }
 
@@ -256,6 +262,21 @@ fn Trial.check_spin_ups(edit self, started: [Bay]) {
     } else if spinning.count() > 1 {
       expect @known.has(bay)
     }
+  }
+}
+
+// However it lost its power or its profile, no drive is measured while it may be coasting, or is
+// planned to be.
+fn Trial.check_rests(edit self, cut: Bays) {
+  for bay in 0..24 {
+    @coasting[bay] = if cut.has(bay) { @config.rest_ticks } else { max(@coasting[bay] - 1, 0) }
+  }
+
+  has_profile = Bays.of(@driver.learned().map(entry => entry.bay))
+  Timetable { now, rows } = @driver.timetable()
+  for row in rows {
+    if has_profile.has(row.bay) or row.status is not :planned | :spinning_up { continue }
+    if row.start is some(start) and start >= now { expect start >= now + @coasting[row.bay] }
   }
 }
 
