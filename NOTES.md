@@ -17,6 +17,7 @@
 3. Later requests overtake my waiting group no more than the number of times that I set.
 4. A drive that doesn't reach speed in time loses its power.
 5. I'm told that my group is ready only when all its drives are at speed, and no request is forgotten.
+6. A drive is never measured until it has rested as long as I set, since the driver last cut its power.
 
 ## Other rules
 - The favored group is the one with the most requests for each drive that it has left to start, and the earlier one wins a tie. Within a group, the largest surge goes first. Drives that no request needs fill the gaps, which counts as overtaking.
@@ -25,6 +26,8 @@
 - A group is refused as soon as any of its bays is empty or has failed. Drives that were already started for a refused or canceled group keep running.
 - Nothing starts on a tick when the sensor fails or a bay loses power, or while a known drive is later than its profile.
 - An unknown drive waits for one quiet tick, and counts as at speed one tick after it says so. Stops wait until it's measured.
+- A drive with no profile, whose power was cut on tick T for any reason, starts no sooner than tick T + `rest_ticks`. That includes one that was pushed into a live bay. Neither `retry` nor `forget` shortens the rest.
+- Other drives may pass a resting one up to the last tick of its rest, under the rules on overtakes and room, and it then waits for their spin-ups. The timetable allows for that. The driver isn't idle while a wanted drive that has room is resting.
 - A measurement is dropped if a reading is missed, a powered drive is pulled, or it ends with no current above its baseline. Any other change of load goes into the profile.
 - If the next tick is predicted to pass the limit, the latest starts are undone, the last one first, and tried again later. What they were drawing isn't counted as free until the next reading, so an overload undoes them all. An unknown drive that's alone when the limit is passed fails instead.
 - A drive is measured again after it fails, loses speed, takes over a quarter longer than its profile, or is the last one undone. It's then allowed its old peak, if that's above `unknown_current`. A drive that's taken out, or moved to another bay, is unknown.

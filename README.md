@@ -59,7 +59,12 @@ On a full shelf, a tick takes about 2 µs with 24 requests waiting, and 0.35 ms 
 ## The real current can pass the limit
 The driver keeps its *prediction* within the limit. The real current can go over if a drive strays from its profile, starts over by itself or is pushed into a live bay, if a load fell while a drive was measured, if the other load rises, or if the sensor misreads. The driver sees that at its next reading, and only then undoes its starts. It sees nothing between ticks, or while the sensor is down.
 
-**Drives that are merely slower are enough,** since their peaks run into the time that was given to others. Take 24 of the simulator's default drives on 14,000 mA, and let each need 38 ticks in place of the 32 that were learned. The current reaches 14,200 mA, and 15 starts are undone. Doubling the `margin` to 500 covers that, but not drives that need 39 ticks, and no margin is proved to be enough. So set `limit` below the current that trips your supply.
+**Drives that are merely slower are enough,** since their peaks run into the time that was given to others. Take 24 of the simulator's default drives on 14,000 mA, and let each need 38 ticks in place of the 32 that were learned. The current reaches 14,200 mA, and 14 starts are undone. Doubling the `margin` to 500 covers that, but not drives that need 39 ticks, and no margin is proved to be enough. So set `limit` below the current that trips your supply.
+
+## A drive rests before it's measured
+A drive that's still coasting takes little current to reach speed, so a profile that was learned then would be too low. Once the driver has cut a drive's power, it therefore waits `rest_ticks` before it measures it. Known drives don't rest, and other drives may start meanwhile.
+
+**The driver can't see coasting,** and only knows of its own cuts. A drive that's put into an unpowered bay counts as at rest, and so does one that a new driver finds not at speed. So set `rest_ticks` for the drive that coasts the longest, and let a drive stop before you move it to another bay or make a new driver.
 
 ## What's proved
 The planner only proposes starts. Each is checked as the driver runs, and it's proved that a tick can't switch a bay on without those checks, that a new driver switches none on, and that the checks give the rules on starting below. The proofs believe what the shelf reports, and that its switches work.

@@ -16,12 +16,19 @@ pub data Start {
   leeway: Int,
 }
 
-// A waiting drive that's in neither field can't be given a time yet.
+// A drive that waits to be measured, or has to follow one that does. It keeps its room meanwhile.
+pub data Held { bay: Bay, leeway: Int }
+
+// A waiting drive that's in neither `starts` nor `no_room` can't be given a time yet.
 pub data Plan {
   // Starts that fall on the same tick are to be made in this order.
   starts: List<Start> = [],
   // These don't fit, however long they wait, unless the load falls.
   no_room: Bays = Bays.empty(),
+  // These are in the order that they were tried.
+  held: List<Held> = [],
+  // These fit on top of what's running, but can't be measured yet.
+  resting: Bays = Bays.empty(),
 }
 
 // Plans the drives that the queue's groups need, and then fits the rest of `wanted` around them.
@@ -44,6 +51,10 @@ fn Plan.at_risk(self) -> Bays {
     if start.leeway < 0 { bays.add(start.bay) }
   }
 
+  for held in @held {
+    if held.leeway < 0 { bays.add(held.bay) }
+  }
+
   bays
 }
 
@@ -62,6 +73,7 @@ fn plan_in(order: Order, rack: Rack, queue: Queue, waiting: Bays) -> Plan {
   var draft = Draft.new(rack, queue, waiting)
   while draft.next_group(order) is some(bays) { draft.place_all(bays) }
   draft.place_all(waiting)
+  draft.place_measurement()
   take draft.plan
 }
 
@@ -70,7 +82,7 @@ fn plan_in(order: Order, rack: Rack, queue: Queue, waiting: Bays) -> Plan {
 type Draft {
   rack: read Rack,
   queue: read Queue,
-  plan: Plan = Plan {},
+  plan: Plan,
   headroom: Headroom,
   // How many more times each of the queue's groups may be overtaken.
   allowances: List<Int>,
@@ -79,6 +91,10 @@ type Draft {
   untried: Bays,
   // In how many ticks the last spin-up so far will end.
   busy_for: Int,
+  // In how many ticks a held drive will be ready to be measured. Only earlier starts can pass it.
+  measurement_due: Int = Int.max_value(),
+  // What the held drives may draw once they're running.
+  held_current: Int = 0,
 }
 
 fn Draft.new(rack: Rack, queue: Queue, waiting: Bays) -> Draft {
@@ -90,7 +106,17 @@ fn Draft.new(rack: Rack, queue: Queue, waiting: Bays) -> Draft {
   }
 
   allowances = queue.groups.map(group => queue.max_overtakes - group.overtakes)
-  Draft { rack, queue, headroom, allowances, unplaced: waiting, untried: waiting, busy_for }
+  resting = waiting.filter(bay => rack.rest_left(bay) > 0 and rack.has_room_to_measure(bay))
+  Draft {
+    rack,
+    queue,
+    plan: Plan { resting },
+    headroom,
+    allowances,
+    unplaced: waiting,
+    untried: waiting,
+    busy_for,
+  }
 }
 
 // The favored group has the most requests for each drive that it has left to start. It only passes
@@ -125,6 +151,11 @@ fn Draft.place_all(edit self, bays: Bays) {
 fn surge(rack: Rack, bay: Bay) -> Int {
   profile = rack.slots[bay].profile else return rack.slots[bay].worst_case(rack.config)
   profile.peak() - profile.running
+}
+
+// With no profile to go by, a drive may run on all that it's allowed to start on.
+fn running_current(rack: Rack, bay: Bay) -> Int {
+  rack.slots[bay].profile?.running else rack.slots[bay].worst_case(rack.config)
 }
 
 fn Draft.place(edit self, bay: Bay) {
@@ -165,12 +196,17 @@ fn Draft.earliest_for(self, running: Int) -> Size {
 
 fn Draft.place_known(edit self, bay: Bay, profile: Profile, turn: Size) {
   curve = Curve.of(profile)
-  leeway = @room() - profile.peak()
+  leeway = @room() - @held_current - profile.peak()
   fit = @headroom.first_fit(curve, max(turn, @earliest_for(profile.running)))
-  if fit is none and leeway < 0 { return @plan.no_room.add(bay) }
+  if fit is none and @room() < profile.peak() { return @plan.no_room.add(bay) }
 
   // If only doubtful current is in its way, it keeps its room until a quiet tick settles that.
   delay = fit else (@busy_for + 1)
+  if delay >= @measurement_due or not can_spare(@plan.held, profile.running) {
+    return @hold(bay, leeway)
+  }
+
+  for edit held in @plan.held { held.leeway -= profile.running }
   for edit start in @plan.starts {
     if start.delay > delay { start.leeway -= profile.running }
   }
@@ -180,14 +216,41 @@ fn Draft.place_known(edit self, bay: Bay, profile: Profile, turn: Size) {
   @add_start(bay, delay, leeway)
 }
 
-// An unknown drive follows a quiet tick. Nothing can be planned after it, as nobody knows how long
-// it will take.
+// Others may pass an unknown drive for as long as it rests. Nothing can be planned after it, as
+// nobody knows how long it will take.
 fn Draft.place_unknown(edit self, bay: Bay) {
-  leeway = @room() - @rack.slots[bay].worst_case(@rack.config)
-  if leeway < 0 { return @plan.no_room.add(bay) }
-  delay = if @busy_for == 0 and @rack.sensing is :quiet { 0 } else { @busy_for + 1 }
-  @add_start(bay, delay, leeway)
-  @untried = Bays.empty()
+  spare = @room() - @rack.slots[bay].worst_case(@rack.config)
+  if spare < 0 { return @plan.no_room.add(bay) }
+  if can_spare(@plan.held, running_current(@rack, bay)) {
+    @measurement_due = min(@measurement_due, @rack.rest_left(bay))
+  }
+
+  @hold(bay, spare - @held_current)
+  if @measurement_due == 0 { @untried = Bays.empty() }
+}
+
+fn can_spare(passed: [Held], running: Int) -> Bool { passed.all(held => held.leeway >= running) }
+
+fn Draft.hold(edit self, bay: Bay, leeway: Int) {
+  @plan.held.push(Held { bay, leeway })
+  @held_current += running_current(@rack, bay)
+}
+
+// The plan ends with the unknown drive that can go soonest. It follows a quiet tick, so this comes
+// after every other start is placed.
+fn Draft.place_measurement(edit self) {
+  quiet_in = if @busy_for == 0 and @rack.sensing is :quiet { 0 } else { @busy_for + 1 }
+  var choices = List<Start>()
+  for at, held in @plan.held {
+    Held { bay, leeway } = held
+    if @rack.slots[bay].profile is not none or @earliest_turn(bay) is none { continue }
+    if can_spare(@plan.held[..at], running_current(@rack, bay)) {
+      choices.push(Start { bay, delay: max(quiet_in, @rack.rest_left(bay)), leeway })
+    }
+  }
+
+  soonest = choices.min_by(start => start.delay) else return
+  @add_start(soonest.bay, soonest.delay, soonest.leeway)
 }
 
 fn Draft.add_start(edit self, bay: Bay, delay: Size, leeway: Int) {

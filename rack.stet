@@ -25,6 +25,8 @@ pub data Slot {
   former_peak: Milliamps = 0,
   // Whether it has lost speed since it was last stopped or retried.
   has_lost_speed: Bool = false,
+  // When the driver last cut this drive's power, if it has.
+  cut_at: Size? = none,
   started_at: Size = 0,
   // Puts the starts of one tick in order.
   start_number: Size = 0,
@@ -177,9 +179,19 @@ pub fn Rack.bays_where(self, matches: fn(Slot) -> Bool) -> Bays {
 
 pub fn Rack.is_busy(self) -> Bool { @slots.any(slot => slot.is_starting()) }
 
+pub fn Rack.is_quiet(self) -> Bool { @sensing is :quiet and not @is_busy() }
+
 fn Rack.is_measuring(self) -> Bool { @slots.any(slot => slot.state is :measuring(_)) }
 
 pub fn Rack.is_unpredictable(self) -> Bool { @slots.any(slot => slot.is_unpredictable()) }
+
+// For how many more ticks this drive has to rest. If it were measured while it still coasts, its
+// profile would be too low for a start from rest.
+pub fn Rack.rest_left(self, bay: Bay) -> Size {
+  if @slots[bay].profile is not none { return 0 }
+  cut_at = @slots[bay].cut_at else return 0
+  max(cut_at + @config.rest_ticks - @now, 0)
+}
 
 // How much of `base` may be gone by the next quiet tick. No start may count on that.
 pub fn Rack.doubtful(self) -> Int { @base - @steady + @freed }
@@ -358,8 +370,10 @@ fn Rack.notice_change(edit self, bay: Bay, edit events: List<Event>) {
 
   drive = Shelf.drive_in(bay)
   if drive == @slots[bay].drive { return }
-  if @slots[bay].has_power() { @switch_off(bay) }
+  was_live = @slots[bay].has_power()
+  if was_live { @switch_off(bay) }
   @slots[bay] = Slot.new(drive)
+  if was_live { @slots[bay].cut_at = @now }  // The new drive has had power too.
   events.push(:changed(bay))
 }
 
@@ -475,7 +489,8 @@ fn Rack.shed_load(edit self, edit events: List<Event>) {
 
 fn Rack.switch_off(edit self, bay: Bay) {
   claim before Shelf.power_off(switched) { switched == bay }
-  claim @slots[..] == (old @slots).with_item_at(bay, Slot { ..(old @slots)[bay], state: :off })
+  claim @slots[..]
+    == (old @slots).with_item_at(bay, Slot { ..(old @slots)[bay], state: :off, cut_at: @now })
   claim @sensing is :stale
 
   Shelf.power_off(bay)
@@ -484,6 +499,7 @@ fn Rack.switch_off(edit self, bay: Bay) {
   }
 
   @slots[bay].state = :off
+  @slots[bay].cut_at = @now
   @sensing = :stale
 }
 
@@ -537,9 +553,11 @@ pub fn Rack.can_start(self, bay: Bay) -> Bool {
 
   if @slots[bay].state is not :off or @sensing is :stale or @is_unpredictable() { return false }
   if @slots[bay].profile is some(profile) { return @has_room_for(profile) }
-  @sensing is :quiet
-    and not @is_busy()
-    and @base + @slots[bay].worst_case(@config) <= @config.budget()
+  @is_quiet() and @rest_left(bay) == 0 and @has_room_to_measure(bay)
+}
+
+pub fn Rack.has_room_to_measure(self, bay: Bay) -> Bool {
+  @base + @slots[bay].worst_case(@config) <= @config.budget()
 }
 
 // This looks past the drive's own spin-up, since its running current has to fit under the peaks of

@@ -198,8 +198,9 @@ pub fn Driver.tick(edit self) -> List<Event> uses shelf.Shelf {
   events
 }
 
-// Whether the last tick found no drive spinning up, and none that it could start.
-pub fn Driver.is_idle(self) -> Bool { @rack.sensing is :quiet and not @rack.is_busy() }
+// Whether the last tick found no drive spinning up, and none that it could start, now or after a
+// rest.
+pub fn Driver.is_idle(self) -> Bool { @rack.is_quiet() and @plan.resting.is_empty() }
 
 // What has happened, and what the last tick planned. Each tick plans afresh.
 pub fn Driver.timetable(self) -> Timetable {
@@ -258,7 +259,7 @@ fn Driver.start(edit self, bay: Bay, edit events: List<Event>) {
 fn Driver.report_no_room(edit self, edit events: List<Event>) {
   claim answers(events) == answers(old events)
 
-  if not @is_idle() { return }
+  if not @rack.is_quiet() { return }
   for bay in @plan.no_room.difference(@reported_no_room).iter() { events.push(:no_room(bay)) }
   @reported_no_room = @plan.no_room
 }

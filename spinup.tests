@@ -188,8 +188,8 @@ test "a drive that's being measured has no end yet, and an empty shelf has no ro
 
 // The simulator's default drives are measured, and then each wakes later, and peaks and tapers for
 // longer. Returns the highest current, and how many starts were undone.
-fn boot_slower_drives(wake_ticks: u16, margin: u32 = 250) -> (Int, Int) {
-  settings = Config { limit: 14_000, margin }
+fn boot_slower_drives(wake_ticks: u16, margin: u32 = 250, rest_ticks: u16 = 80) -> (Int, Int) {
+  settings = Config { limit: 14_000, margin, rest_ticks }
   var shelf = SimulatedShelf.new(), slower = SimulatedShelf.new()
   for bay in 0..24 {
     drive = SimulatedDrive { id: u64(bay) }
@@ -217,7 +217,8 @@ fn boot_slower_drives(wake_ticks: u16, margin: u32 = 250) -> (Int, Int) {
 test "slower drives can pass the limit until the next reading, even with a wider margin" {
   expect boot_slower_drives(wake_ticks: 7) == (13_750, 7)
   expect boot_slower_drives(wake_ticks: 7, margin: 750) == (13_550, 3)
-  expect boot_slower_drives(wake_ticks: 8) == (14_200, 15)
+  expect boot_slower_drives(wake_ticks: 8) == (14_200, 14)
+  expect boot_slower_drives(wake_ticks: 8, rest_ticks: 0) == (14_200, 15)
   expect boot_slower_drives(wake_ticks: 8, margin: 500) == (13_550, 8)
   expect boot_slower_drives(wake_ticks: 9, margin: 500) == (14_050, 12)
 }

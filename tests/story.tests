@@ -15,11 +15,7 @@ pub fn usual_drives(count: Size) -> List<Drive> {
   List.filled_by(count, bay => usual_drive(u64(bay)))
 }
 
-pub type Story {
-  pub shelf: Hardware,
-  pub driver: Driver,
-  pub readonly now: Int = 0,
-}
+pub type Story { pub shelf: Hardware, pub driver: Driver, pub readonly now: Int = 0 }
 
 // The drives are in the first bays, at rest, with their exact profiles. There's no other load.
 pub fn Story.new(config: Config, drives: [Drive]) -> Story {
@@ -49,8 +45,12 @@ pub fn Story.run_to(edit self, last: Int) -> List<(Int, Event)> {
 
 // Runs each tick through `last`, and returns the tick and the bay of each start.
 pub fn Story.starts_to(edit self, last: Int) -> List<(Int, Bay)> {
-  @run_to(last).filter_map(((tick, event)) => if event is :started(bay) { (tick, bay) } else { none })
+  @run_to(last)
+    .filter_map(((tick, event)) => if event is :started(bay) { (tick, bay) } else { none })
 }
+
+// The drive starts over, so the next tick finds that it isn't at speed.
+pub fn Story.stall(edit self, bay: Bay) { @shelf.ages[bay] = 0 }
 
 pub fn Story.row(self, bay: Bay) -> Row {
   @driver.timetable().rows.first_where(row => row.bay == bay) else panic("the bay is empty")
