@@ -19,9 +19,13 @@ fn least_current(drives: [Drive]) -> Int {
   by_last_drive.min() else 0
 }
 
-// Asks for a few drives that fit, and returns whether they all start. If they're requested, others
-// are asked for as the ticks go by.
-fn all_start(edit rng: random.Rng, is_request: Bool) -> Bool {
+// A drive that never started, and what the supply had spare in the end.
+data LeftOff { peak: Int, spare: Int }
+
+// Asks for a few drives that fit, and returns those that don't start. If they're requested, others
+// are asked for as the ticks go by. On the ticks in `overloaded`, another load takes the whole
+// supply.
+fn left_off(edit rng: random.Rng, is_request: Bool, overloaded: [Int] = []) -> List<LeftOff> {
   var shelf = Hardware {}, saved = List<Learned>()
   drives = List.filled_by(16, _ => random_drive(edit rng))
   for bay, drive in drives {
@@ -53,12 +57,19 @@ fn all_start(edit rng: random.Rng, is_request: Bool) -> Bool {
       if rng.chance(0.5) { driver.request(later) } else { driver.spin_up(later) }
     }
 
+    extra_load = if overloaded.has(tick) { config.limit } else { 0 }
+    shelf.other_load += extra_load
     shelf.advance()
     _ = with Shelf = edit shelf { driver.tick() }
-    if driver.is_idle() { break }
+    shelf.other_load -= extra_load
+    if driver.is_idle() and extra_load == 0 { break }
   }
 
-  first.iter().all(bay => shelf.is_up(bay))
+  spare = config.limit - shelf.current()
+  first
+    .filter(bay => not shelf.is_up(bay))
+    .iter()
+    .map(bay => LeftOff { peak: drives[bay].peak(), spare })
 }
 
 test "drives that fit one at a time all start, whatever is asked for after their request" (
@@ -66,5 +77,17 @@ test "drives that fit one at a time all start, whatever is asked for after their
   is_request: Bool,
 ) {
   var rng = random.new(seed)
-  for _ in 0..20 { expect all_start(edit rng, is_request) }
+  for _ in 0..20 { expect left_off(edit rng, is_request) == [] }
+}
+
+test "after one brief overload, a drive is only left off if its peak doesn't fit" (
+  seed: u32,
+  is_request: Bool,
+) {
+  var rng = random.new(seed)
+  for _ in 0..20 {
+    from = rng.below(40)
+    overloaded = List.filled_by(1 + rng.below(3), at => from + at)
+    expect left_off(edit rng, is_request, overloaded).filter(off => off.peak <= off.spare) == []
+  }
 }
