@@ -8,7 +8,6 @@
 - **Should the limit also hold for drives that have slowed down?** The spec limits only the predicted total, so here they can take the real current past it, as README.md shows. Ruling that out would mean reserving each drive's peak for all of its spin-up, and far less overlap.
 - **Should spin-ups go on while the sensor is down?** Here those under way do, so a drive that sticks meanwhile can take the real current past the limit. Undoing them would be safe, but each missed reading would then cost a restart.
 - **Should one measurement be trusted?** Here it is. If the other load falls meanwhile, by less than the drive's running current, the profile stays too low by that much. Reading the baseline again would catch it, but means stopping the drive and starting it twice.
-- **How much room should a drive need when it's measured again?** Here it's `unknown_current` or its old peak, whichever is more, since it may have changed. So a short overload from another load can leave a drive with no room, though its old profile would fit. The alternative is to trust its old peak alone.
 - **Should a peak above `unknown_current` be remembered when it gave no profile?** Here it isn't, since one sensor can't tell it from another load. So a drive that's hungrier than that setting overloads the supply once when known, once when measured again, and on each retry. An old peak isn't saved by `learned` either.
 
 ## Rules that must always hold
@@ -18,10 +17,11 @@
 4. A drive that doesn't reach speed in time loses its power.
 5. I'm told that my group is ready only when all its drives are at speed, and no request is forgotten.
 6. A drive is never measured until it has rested as long as I set, since the driver last cut its power.
+7. One brief overload from another load never leaves a healthy, known drive waiting for ever where its old peak fits.
 
 ## Other rules
 - The favored group is the one with the most requests for each drive that it has left to start, and the earlier one wins a tie. Within a group, the largest surge goes first. Drives that no request needs fill the gaps, which counts as overtaking.
-- A drive only fills a gap if those that it passes would still have room with it running. Groups go in order of arrival if the favored order is seen to put an earlier one's room at risk, which can't be seen for unknown drives. Requests may leave no room for later ones, or for a drive that only `spin_up` asked for.
+- A drive only fills a gap if those that it passes would still have room with it running. Groups go in order of arrival if the favored order is seen to put an earlier one's room at risk, which can't be seen past a drive that needs `unknown_current` and has rested. Requests may leave no room for later ones, or for a drive that only `spin_up` asked for.
 - Requests for the same bays are one group, with one place in the queue and one answer.
 - A group is refused as soon as any of its bays is empty or has failed. Drives that were already started for a refused or canceled group keep running.
 - Nothing starts on a tick when the sensor fails or a bay loses power, or while a known drive is later than its profile.
@@ -30,7 +30,8 @@
 - Other drives may pass a resting one up to the last tick of its rest, under the rules on overtakes and room, and it then waits for their spin-ups. The timetable allows for that. The driver isn't idle while a wanted drive that has room is resting.
 - A measurement is dropped if a reading is missed, a powered drive is pulled, or it ends with no current above its baseline. Any other change of load goes into the profile.
 - If the next tick is predicted to pass the limit, the latest starts are undone, the last one first, and tried again later. What they were drawing isn't counted as free until the next reading, so an overload undoes them all. An unknown drive that's alone when the limit is passed fails instead.
-- A drive is measured again after it fails, loses speed, takes over a quarter longer than its profile, or is the last one undone. It's then allowed its old peak, if that's above `unknown_current`. A drive that's taken out, or moved to another bay, is unknown.
+- A drive is measured again after it fails, loses speed, takes over a quarter longer than its profile, or is the last one undone. A drive that's taken out, or moved to another bay, is unknown.
+- A drive that's measured again needs room for its old peak, plus the margin. That's the peak of its latest profile. If it has failed since it had that profile, it needs the larger of that peak and `unknown_current`. A new, replaced or forgotten drive needs `unknown_current`.
 - A failed drive stays off until it's retried or replaced.
 - A drive that loses speed is started again if it's wanted. It fails if that happens twice without its being stopped or retried, so turn off the drives' own standby timers.
 - A drive that's at speed is never cut to relieve the supply.

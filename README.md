@@ -70,7 +70,7 @@ A drive that's still coasting takes little current to reach speed, so a profile 
 The planner only proposes starts. Each is checked as the driver runs, and it's proved that a tick can't switch a bay on without those checks, that a new driver switches none on, and that the checks give the rules on starting below. The proofs believe what the shelf reports, and that its switches work.
 
 **The limit**
-- With a known drive added, the predicted total is within the limit, less the margin, at every coming tick. An unknown drive has room for `unknown_current`.
+- With a known drive added, the predicted total is within the limit, less the margin, at every coming tick. A new, replaced or forgotten drive has room for `unknown_current`. One that's measured again has room for its old peak, and for `unknown_current` too if it has failed since.
 - Nothing starts without a reading from that tick, or from a prediction that sets out below that reading.
 - While the sensor is down, the load that's predicted beneath the spin-ups never falls, and it gains the running current of each known drive that reaches speed.
 - Starts are undone until the reading has room for all that the profiles rise by at the next tick, or none is left to undo. So a reading over the limit leaves no drive spinning up. A slower drive rises *later* than its profile, so this doesn't cover it.

@@ -9,7 +9,7 @@ pub data Config {
   limit: Milliamps,
   // Starts are planned to stay this far under the limit, to allow for noise and for busy drives.
   margin: Milliamps = 250,
-  // The most that an unknown drive may draw. Take it from the hungriest drive's label.
+  // The most that a new or failed drive may draw. Take it from the hungriest drive's label.
   unknown_current: Milliamps = 3_000,
   // A drive that isn't at speed after this many ticks loses its power.
   timeout_ticks: Timeout = 120,

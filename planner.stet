@@ -155,7 +155,7 @@ fn surge(rack: Rack, bay: Bay) -> Int {
 
 // With no profile to go by, a drive may run on all that it's allowed to start on.
 fn running_current(rack: Rack, bay: Bay) -> Int {
-  rack.slots[bay].profile?.running else rack.slots[bay].worst_case(rack.config)
+  rack.slots[bay].expected_running() else rack.slots[bay].worst_case(rack.config)
 }
 
 fn Draft.place(edit self, bay: Bay) {
@@ -226,7 +226,11 @@ fn Draft.place_unknown(edit self, bay: Bay) {
   }
 
   @hold(bay, spare - @held_current)
-  if @measurement_due == 0 { @untried = Bays.empty() }
+
+  // Nor can the room of those after it be judged, unless it has an old profile to go by.
+  if @measurement_due == 0 and @rack.slots[bay].expected_running() is none {
+    @untried = Bays.empty()
+  }
 }
 
 fn can_spare(passed: [Held], running: Int) -> Bool { passed.all(held => held.leeway >= running) }

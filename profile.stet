@@ -27,6 +27,8 @@ pub fn Profile.reserved(self, age: Int) -> Milliamps {
 pub fn Profile.settled_age(self) -> Int { @samples.size + 2 }
 
 pub fn Profile.peak(self) -> Milliamps {
+  claim result >= @running and every sample in @samples { result >= sample }
+
   var highest = @running
   for sample in @samples { highest = max(highest, sample) }
   highest

@@ -21,8 +21,10 @@ pub data Slot {
   drive: DriveId?,
   state: State,
   profile: Profile? = none,
-  // The highest peak in any profile of this drive that has been forgotten.
-  former_peak: Milliamps = 0,
+  // The profile that it lost, until it has a new one.
+  former: Profile? = none,
+  // Whether it has failed since it last had a profile.
+  has_failed: Bool = false,
   // Whether it has lost speed since it was last stopped or retried.
   has_lost_speed: Bool = false,
   // When the driver last cut this drive's power, if it has.
@@ -54,11 +56,17 @@ pub fn Slot.has_power(self) -> Bool {
 
 // The most that the drive is taken to draw while it has no profile.
 pub fn Slot.worst_case(self, config: Config) -> Milliamps {
-  max(config.unknown_current, @former_peak)
+  former = @former else return config.unknown_current
+  if @has_failed { max(former.peak(), config.unknown_current) } else { former.peak() }
+}
+
+// What the drive should draw once it's running, if there's a profile to go by.
+pub fn Slot.expected_running(self) -> Milliamps? {
+  if @has_failed { none } else { @profile?.running else @former?.running }
 }
 
 fn Slot.forget_profile(edit self) {
-  if @profile.take() is some(profile) { @former_peak = max(@former_peak, profile.peak()) }
+  if @profile.take() is some(profile) { @former = profile }
 }
 
 // A known drive that has outlasted its profile could do anything next.
@@ -448,7 +456,10 @@ fn Rack.measure(
     slot.profile = measurement.profile()
     slot.state = :running
     events.push(:at_speed(bay))
-    if slot.profile is not none { events.push(:learned(bay)) }
+    if slot.profile is none { return }
+    slot.former = none
+    slot.has_failed = false
+    events.push(:learned(bay))
   }
 }
 
@@ -506,6 +517,7 @@ fn Rack.switch_off(edit self, bay: Bay) {
 fn Rack.give_up(edit self, bay: Bay, fault: Fault, edit events: List<Event>) {
   @switch_off(bay)
   @slots[bay].state = :failed(fault)
+  @slots[bay].has_failed = true
   @slots[bay].forget_profile()
   events.push(:failed(bay, fault))
 }
@@ -604,11 +616,18 @@ pub fn Rack.start(edit self, bay: Bay) {
     }
   }
 
-  // An unknown drive has room for the worst case, and is measured, so by the type's claim it's
-  // alone.
-  claim if old @slots[bay].profile is none {
-    @slots[bay].state is :measuring(_)
-      and @base + @config.unknown_current <= @config.limit - @config.margin
+  // An unknown drive is measured, so by the type's claim it's alone.
+  spec was = (old @slots)[bay]
+  claim if was.profile is none { @slots[bay].state is :measuring(_) }
+
+  // It has room for all of the profile that it lost. If it lost none, or has failed since, it has
+  // room for `unknown_current`.
+  claim if was.profile is none and was.former is some(former) {
+    every age: Size { @base + draw(former, age) <= @config.limit - @config.margin }
+  }
+
+  claim if was.profile is none and (was.former is none or was.has_failed) {
+    @base + @config.unknown_current <= @config.limit - @config.margin
   }
 
   Shelf.power_on(bay)
@@ -644,5 +663,5 @@ pub fn Rack.clear_fault(edit self, bay: Bay) {
 
 pub fn Rack.forget(edit self, bay: Bay) {
   @slots[bay].profile = none
-  @slots[bay].former_peak = 0
+  @slots[bay].former = none
 }

@@ -2,7 +2,8 @@
 
 import ../bays { Bays }
 import ../spinup { Config, Event }
-import ./story { Story, usual_drives }
+import ./hardware { Drive }
+import ./story { Story, usual_drive, usual_drives }
 
 // Runs through `tick`, with another load on that tick alone.
 fn overload_on(edit story: Story, tick: Int, load: Int) -> List<(Int, Event)> {
@@ -20,4 +21,74 @@ test "a drive whose start was undone by a brief overload is served where its old
   expect overload_on(edit story, 10, 1_000) == [(1, :started(0)), (10, :postponed(0))]
   expect story.run_to(300)
     == [(90, :started(0)), (123, :at_speed(0)), (123, :learned(0)), (123, :served(only))]
+}
+
+test "a drive that has grown hungrier fails, and then needs the room of an unknown one" {
+  only = Bays.of([0])
+  var story = Story.new(Config { limit: 2_600 }, usual_drives(1))
+  story.shelf.put(0, usual_drive(0, peak: 2_900))
+  story.driver.request(only)
+  expect story.run_to(95) == [
+    (1, :started(0)),
+    (8, :postponed(0)),
+    (88, :started(0)),
+    (95, :failed(0, :overload)),
+    (95, :refused(only, only)),
+  ]
+
+  story.driver.retry(0)
+  story.driver.request(only)
+  expect story.run_to(400) == [(96, :no_room(0))] and story.shelf.powered.is_empty()
+}
+
+test "a drive that's replaced or forgotten can't go by the old peak" {
+  var story = Story.new(Config { limit: 2_600 }, usual_drives(1))
+  story.driver.request(Bays.of([0]))
+  _ = overload_on(edit story, 10, 1_000)
+  if each(true, false) { story.driver.forget(0) } else { story.shelf.put(0, usual_drive(50)) }
+  expect story.starts_to(300) == [] and story.row(0).status is :no_room
+}
+
+test "a new profile puts an end to an earlier peak and an earlier failure" {
+  only = Bays.of([0])
+  var story = Story.new(Config { limit: 5_000 }, [usual_drive(0, peak: 4_000)])
+  story.shelf.put(0, Drive { ..usual_drive(0), stuck_at: 10 })
+  story.driver.spin_up(only)
+  expect story.run_to(200).last() == (121, :failed(0, :no_speed))
+  story.shelf.put(0, usual_drive(0))
+  story.driver.retry(0)
+  expect story.run_to(298).last() == (234, :learned(0))
+  story.driver.spin_down(only)
+  _ = story.run_to(300)
+
+  story.driver.request(only)
+  expect overload_on(edit story, 310, 4_000).last() == (310, :postponed(0))
+  story.shelf.other_load = 2_751
+  expect story.run_to(400) == [(311, :no_room(0))]
+  story.shelf.other_load = 2_750
+  expect story.run_to(500).last() == (434, :served(only))
+}
+
+test "a drive that's measured again doesn't take the room of an earlier request" {
+  drives = [usual_drive(0, peak: 1_000), usual_drive(1), usual_drive(2)]
+  var story = Story.new(Config { limit: 2_650 }, drives)
+  story.driver.spin_up(Bays.of([0]))
+  _ = overload_on(edit story, 10, 2_000)
+  _ = story.run_to(each(10, 80, 89))
+  story.driver.request(Bays.of([1, 2]))
+  story.driver.request(Bays.of([0]))
+  _ = story.run_to(300)
+  expect story.shelf.powered == Bays.of([0, 1, 2])
+}
+
+test "a drive that passes two resting ones leaves room for both, to the milliamp" {
+  (limit, first) = each((u32(3_050), (101, 2)), (u32(3_049), (180, 0)))
+  pair = Bays.of([0, 1])
+  var story = Story.new(Config { limit }, usual_drives(3))
+  story.driver.spin_up(pair)
+  _ = story.run_to(99)
+  for bay in 0..2 { story.stall(bay) }
+  story.driver.request(pair)
+  story.driver.spin_up(Bays.of([2]))
+  expect story.starts_to(300).first() == first and story.shelf.powered.has_all(pair)
 }
