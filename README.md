@@ -57,7 +57,7 @@ For real hardware, provide the five operations in shelf.stet. The driver has no 
 On a full shelf, a tick takes about 2 µs with 24 requests waiting, and 0.35 ms with 10,000 (bench/main.stet).
 
 ## The real current can pass the limit
-The driver keeps its *prediction* within the limit. The real current can go over if a drive strays from its profile, starts over by itself or is pushed into a live bay, if a load fell while a drive was measured, if the other load rises, or if the sensor misreads. The driver sees that at its next reading, and only then undoes its starts. It sees nothing between ticks, or while the sensor is down.
+The driver keeps its *prediction* within the limit. The real current can go over if a drive strays from its profile, starts over by itself or is pushed into a live bay, if a load fell while a drive was measured, if the other load rises, or if the sensor misreads. The driver sees that at its next reading, and only then undoes its starts. It sees nothing between ticks, or while the sensor is down. Without a reading, it takes no drive to have eased off until it's at speed, and undoes the starts that relied on that. So a drive that merely sticks doesn't overload the supply, but a few missed readings can cost a healthy one a restart.
 
 **Drives that are merely slower are enough,** since their peaks run into the time that was given to others. Take 24 of the simulator's default drives on 14,000 mA, and let each need 38 ticks in place of the 32 that were learned. The current reaches 14,200 mA, and 14 starts are undone. Doubling the `margin` to 500 covers that, but not drives that need 39 ticks, and no margin is proved to be enough. So set `limit` below the current that trips your supply.
 

@@ -23,6 +23,17 @@ pub fn Profile.reserved(self, age: Int) -> Milliamps {
   max(@measured(age - 1), @measured(age))
 }
 
+// The most that the drive drew at any age from `first` through `last`.
+pub fn Profile.highest(self, first: Int, last: Int) -> Milliamps {
+  require first <= last
+  claim every age in first..=last { result >= @measured(age) }
+  claim any age in first..=last { result == @measured(age) }
+
+  var highest = @measured(last)
+  for age in first..last { highest = max(highest, @measured(age)) }
+  highest
+}
+
 // The age from which only `running` is reserved.
 pub fn Profile.settled_age(self) -> Int { @samples.size + 2 }
 

@@ -84,6 +84,11 @@ fn Slot.reserved(self, ahead: Size) -> Milliamps {
   if @state is :spinning(profile) { profile.reserved(@age + ahead) } else { 0 }
 }
 
+// The most that this bay's spin-up draws from `behind` ticks ago through `ahead` ticks from now.
+fn Slot.highest(self, behind: Size, ahead: Size) -> Milliamps {
+  if @state is :spinning(profile) { profile.highest(@age - behind, @age + ahead) } else { 0 }
+}
+
 // A profile, and the drive that it belongs to.
 pub data Learned { bay: Bay, drive: DriveId, profile: Profile }
 
@@ -102,6 +107,8 @@ pub type Rack {
   pub readonly now: Size = 0,
   start_count: Size = 0,
   pub readonly sensing: Sensing = :stale,
+  // For how many ticks in a row the sensor has been down.
+  missed_readings: Size = 0,
   // The last reading with no known drive spinning up, plus the running current of those that have
   // reached speed since.
   steady: Int = 0,
@@ -207,9 +214,17 @@ pub fn Rack.doubtful(self) -> Int { @base - @steady + @freed }
 // The total that's predicted for that many ticks from now, if nothing more starts.
 fn Rack.predicted(self, ahead: Size) -> Int {
   claim if ahead > 0 { result >= @total_ahead(ahead) }
-  claim if ahead == 1 { result == @total_ahead(0) + @rise_ahead() }
 
   @base + @slots.sum(slot => Int(slot.reserved(ahead)))
+}
+
+// The most that the next tick may draw. Any drive may have stuck since the last reading, so none is
+// taken to have eased off.
+fn Rack.highest_next(self) -> Int {
+  claim result >= @total_ahead(0) + @rise_ahead()
+  claim if @missed_readings == 0 { result == @total_ahead(0) + @rise_ahead() }
+
+  @base + @slots.sum(slot => Int(slot.highest(@missed_readings, 1)))
 }
 
 spec fn Rack.is_due(self, bay: Bay) -> Bool {
@@ -309,6 +324,7 @@ pub fn Rack.observe(edit self, edit events: List<Event>) {
   @now += 1
   @settling = 0
   reading = Shelf.read_current()
+  @missed_readings = if reading is none { @missed_readings + 1 } else { 0 }
   @sensing = if reading is none { :stale } else if @is_busy() { :busy } else { :quiet }
   was_steady = not @slots.any(slot => slot.state is :spinning(_))
   for bay in 0..bay_count {
@@ -317,6 +333,7 @@ pub fn Rack.observe(edit self, edit events: List<Event>) {
     invariant every other in 0..bay { is_confirmed(other, @slots[other]) }
     invariant cuts_were_made(old @slots, @slots)
     invariant answers(events) == answers(old events)
+    invariant @base >= old @base
     invariant reading is not none or @sensing is :stale
 
     @notice_change(bay, edit events)
@@ -335,7 +352,7 @@ pub fn Rack.observe(edit self, edit events: List<Event>) {
     invariant every other in 0..bay { has_own_profile((old @slots)[other], @slots[other]) }
     invariant cuts_were_made(old @slots, @slots)
     invariant answers(events) == answers(old events)
-    invariant @base == old @base + running_gained(old @slots, @slots, bay)
+    invariant @base >= old @base + running_gained(old @slots, @slots, bay)
     invariant @settling == rise_at_speed(old @slots, @slots, bay)
     invariant reading is not none or @sensing is :stale
 
@@ -375,9 +392,11 @@ fn Rack.notice_change(edit self, bay: Bay, edit events: List<Event>) {
   claim every other in 0..bay_count { other == bay or @slots[other] == (old @slots)[other] }
   claim cuts_were_made(old @slots, @slots)
   claim answers(events) == answers(old events)
+  claim @base >= old @base
 
   drive = Shelf.drive_in(bay)
   if drive == @slots[bay].drive { return }
+  @keep_hidden_current(bay)
   was_live = @slots[bay].has_power()
   if was_live { @switch_off(bay) }
   @slots[bay] = Slot.new(drive)
@@ -415,19 +434,42 @@ fn Rack.follow(edit self, bay: Bay, reading: Milliamps?, edit events: List<Event
       and @settling
         == old @settling + max(profile.running - draw(profile, old @slots[bay].age + 1), 0)
   } else {
-    @base == old @base and @settling == old @settling
+    @base >= old @base and @settling == old @settling
   }
 
   if not @slots[bay].is_starting() { return }
   @slots[bay].age += 1
   is_at_speed = Shelf.is_at_speed(bay)
   if not is_at_speed and @slots[bay].age >= @config.timeout_ticks {
+    @keep_hidden_current(bay)
     @give_up(bay, :no_speed, edit events)
   } else if @slots[bay].state is :spinning(profile) {
     if is_at_speed { @finish(bay, profile, edit events) }
   } else {
     @measure(bay, if @sensing is :stale { none } else { reading }, is_at_speed, edit events)
   }
+}
+
+// A dead motor draws less than its profile, which may have hidden from the last reading that
+// another drive hadn't eased off. So that much stays in the prediction if this bay's spin-up ends
+// early, with no new reading.
+fn Rack.keep_hidden_current(edit self, bay: Bay) {
+  claim @base >= old @base
+
+  if @missed_readings == 0 { return }
+  read_at = @now - @missed_readings
+  var own = 0, eased_off = 0
+  for other, slot in @slots {
+    :spinning(profile) = slot.state else continue
+    age = read_at - slot.started_at
+    if other == bay {
+      own = profile.measured(age)
+    } else {
+      eased_off += profile.highest(0, age) - profile.measured(age)
+    }
+  }
+
+  @base += min(own, eased_off)
 }
 
 // A drive that took over a quarter longer than its profile has changed, and is measured again next
@@ -473,12 +515,13 @@ fn Rack.shed_load(edit self, edit events: List<Event>) {
   }
 
   claim self == old self or @sensing is :stale
-  claim @total_ahead(0) == (old self).total_ahead(0)
+  claim @base >= old @base
+  claim if @missed_readings == 0 { @total_ahead(0) == (old self).total_ahead(0) }
   claim if @slots.any(slot => slot.is_starting()) {
     @total_ahead(0) + @rise_ahead() <= @config.limit
   }
 
-  while @predicted(1) > @config.limit {
+  while @highest_next() > @config.limit {
     starting = List.filled_by(bay_count, bay => bay).filter(bay => @slots[bay].is_starting())
     newest = starting.max_by(bay => @slots[bay].start_number) else return
 
@@ -487,11 +530,12 @@ fn Rack.shed_load(edit self, edit events: List<Event>) {
       @give_up(newest, :overload, edit events)
     } else {
       // Without this, a drive whose profile is too low could be started and postponed forever.
-      if starting.size == 1 { @slots[newest].forget_profile() }
+      // Only a reading can put a profile in doubt.
+      if starting.size == 1 and @missed_readings == 0 { @slots[newest].forget_profile() }
 
       // This drive may be drawing less than its profile says, and another more, so its current
       // isn't free until the sensor sees it go. So an overload undoes every start.
-      @base += @slots[newest].explained()
+      @base += @slots[newest].highest(@missed_readings, 0)
       @switch_off(newest)
       events.push(:postponed(newest))
     }

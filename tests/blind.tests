@@ -58,3 +58,51 @@ test "stuck drives never overload the supply, and an outage costs no healthy dri
   var rng = random.new(seed)
   for _ in 0..20 { boot_with_outages(edit rng) }
 }
+
+test "spin-ups go on without the sensor if they'd fit though none eased off" {
+  (limit, first, last, served) = each((u32(3_900), 30, 30, 49), (u32(4_250), 2, 100, 33))
+  both = Bays.of([0, 1])
+  var story = Story.new(Config { limit }, usual_drives(2))
+  story.driver.request(both)
+  log = outage(edit story, first, last) + story.run_to(100)
+  expect not log.any(((_, event)) => event is :postponed(_))
+  expect log.last() == (served, :served(both))
+}
+
+test "cutting a dead motor without a reading frees none of the current in its profile" {
+  // The last reading is just as predicted, since bay 1's excess makes up for bay 0's lack.
+  dead = Drive { id: 0, curve: [0] + List.filled(9, u32(1_000)), running: 400 }
+  stuck = Drive { id: 1, curve: [1_400] + List.filled(9, u32(400)), running: 400 }
+  late_peak = Drive { id: 2, curve: List.filled(9, u32(100)) + [2_000], running: 400 }
+  var story =
+    Story.new(Config { limit: 3_000, margin: 0, timeout_ticks: 10 }, [dead, stuck, late_peak])
+  for bay, drive in [dead, stuck] { story.shelf.put(bay, Drive { ..drive, stuck_at: 0 }) }
+  story.driver.spin_up(Bays.of([0]))
+  _ = story.run_to(3)
+  story.driver.spin_up(Bays.of([1, 2]))
+  expect story.starts_to(4) == [(4, 2), (4, 1)]
+  _ = outage(edit story, 8, 10)
+  if each(false, true) { story.shelf.put(0, none) }
+  _ = outage(edit story, 11, 30)
+  expect story.shelf.highest_current <= 3_000
+  expect story.driver.learned().any(entry => entry.bay == 2)
+}
+
+test "a start goes on without the sensor if the drive before it is pulled, and hid nothing" {
+  var story = Story.new(Config { limit: 3_900 }, usual_drives(2))
+  story.driver.spin_up(Bays.of([0, 1]))
+  _ = outage(edit story, 20, 20)
+  story.shelf.put(0, none)
+  expect outage(edit story, 21, 100) == [(21, :changed(0)), (49, :at_speed(1))]
+}
+
+test "the last start to be undone keeps its profile if there's no reading" {
+  late_peak = Drive { id: 1, curve: List.filled(20, u32(100)) + [2_000], running: 400 }
+  quick = Drive { id: 0, curve: List.filled(5, u32(100)), running: 400 }
+  var story = Story.new(Config { limit: 2_650 }, [quick, late_peak])
+  story.driver.spin_up(Bays.of([0, 1]))
+  _ = story.run_to(1)
+  story.shelf.other_load = 300
+  expect outage(edit story, 3, 30) == [(6, :at_speed(0)), (21, :postponed(1))]
+  expect story.driver.learned().size == 2
+}
