@@ -138,6 +138,11 @@ pub type Rack {
   claim every pub method except [observe] {
     @base == old @base and (@sensing == old @sensing or @sensing is :stale)
   }
+  // Nothing else lets time pass, and nothing shortens a rest.
+  claim every pub method except [observe] {
+    @now == old @now
+      and every bay in 0..bay_count { dates_cut((old @slots)[bay], @slots[bay], @now) }
+  }
 
 // Drives that are already at speed keep running. Any other may be partway through a spin-up that
 // can't be predicted, so it's switched off. A profile is only used if its drive is still in the
@@ -202,7 +207,7 @@ pub fn Rack.is_unpredictable(self) -> Bool { @slots.any(slot => slot.is_unpredic
 
 // For how many more ticks this drive has to rest. If it were measured while it still coasts, its
 // profile would be too low for a start from rest.
-pub fn Rack.rest_left(self, bay: Bay) -> Size {
+pub fn Rack.rest_left(self, bay: Bay) -> Int {
   if @slots[bay].profile is not none { return 0 }
   cut_at = @slots[bay].cut_at else return 0
   max(cut_at + @config.rest_ticks - @now, 0)
@@ -259,6 +264,18 @@ spec fn has_own_profile(was: Slot, now: Slot) -> Bool {
     or (now.drive == was.drive and (now.profile == was.profile or was.state is :measuring(_)))
 }
 
+// A cut is dated with its tick. That date stands until the next cut, or until another drive is put
+// into the unpowered bay.
+spec fn dates_cut(was: Slot, now: Slot, tick: Int) -> Bool {
+  if was.has_power() and not now.has_power() {
+    now.cut_at is some(cut_at) and cut_at == tick
+  } else if now.drive == was.drive {
+    now.cut_at == was.cut_at
+  } else {
+    now.cut_at is none and not now.has_power()
+  }
+}
+
 spec fn is_kept_or_cut(was: Slot, now: Slot) -> Bool {
   now == was or (not now.has_power() and has_own_profile(was, now))
 }
@@ -301,6 +318,8 @@ pub fn Rack.observe(edit self, edit events: List<Event>) {
 
   claim every bay in 0..bay_count { has_moved_on(bay, (old @slots)[bay], @slots[bay]) }
   claim every bay in 0..bay_count { has_own_profile((old @slots)[bay], @slots[bay]) }
+  claim @now == old @now + 1
+  claim every bay in 0..bay_count { dates_cut((old @slots)[bay], @slots[bay], @now) }
   claim cuts_were_made(old @slots, @slots)
   claim answers(events) == answers(old events)
 
@@ -333,6 +352,7 @@ pub fn Rack.observe(edit self, edit events: List<Event>) {
     invariant every other in 0..bay { is_confirmed(other, @slots[other]) }
     invariant cuts_were_made(old @slots, @slots)
     invariant answers(events) == answers(old events)
+    invariant every other in 0..bay_count { dates_cut((old @slots)[other], @slots[other], @now) }
     invariant @base >= old @base
     invariant reading is not none or @sensing is :stale
 
@@ -352,6 +372,7 @@ pub fn Rack.observe(edit self, edit events: List<Event>) {
     invariant every other in 0..bay { has_own_profile((old @slots)[other], @slots[other]) }
     invariant cuts_were_made(old @slots, @slots)
     invariant answers(events) == answers(old events)
+    invariant every other in 0..bay_count { dates_cut((old @slots)[other], @slots[other], @now) }
     invariant @base >= old @base + running_gained(old @slots, @slots, bay)
     invariant @settling == rise_at_speed(old @slots, @slots, bay)
     invariant reading is not none or @sensing is :stale
@@ -392,6 +413,7 @@ fn Rack.notice_change(edit self, bay: Bay, edit events: List<Event>) {
   claim every other in 0..bay_count { other == bay or @slots[other] == (old @slots)[other] }
   claim cuts_were_made(old @slots, @slots)
   claim answers(events) == answers(old events)
+  claim dates_cut((old @slots)[bay], @slots[bay], @now)
   claim @base >= old @base
 
   drive = Shelf.drive_in(bay)
@@ -408,6 +430,7 @@ fn Rack.notice_change(edit self, bay: Bay, edit events: List<Event>) {
 // chance, as an unknown drive, so that a dying one isn't restarted forever.
 fn Rack.check_speed(edit self, bay: Bay, edit events: List<Event>) {
   claim is_confirmed(bay, @slots[bay])
+  claim dates_cut((old @slots)[bay], @slots[bay], @now)
   claim is_kept_or_cut((old @slots)[bay], @slots[bay])
   claim every other in 0..bay_count { other == bay or @slots[other] == (old @slots)[other] }
   claim cuts_were_made(old @slots, @slots)
@@ -426,6 +449,8 @@ fn Rack.follow(edit self, bay: Bay, reading: Milliamps?, edit events: List<Event
   claim if (old self).is_due(bay) { is_up_or_cut(bay) }
   claim has_moved_on(bay, (old @slots)[bay], @slots[bay])
   claim has_own_profile((old @slots)[bay], @slots[bay])
+  claim dates_cut((old @slots)[bay], @slots[bay], @now)
+    and @slots[bay].drive == old @slots[bay].drive
   claim every other in 0..bay_count { other == bay or @slots[other] == (old @slots)[other] }
   claim cuts_were_made(old @slots, @slots)
   claim answers(events) == answers(old events)
@@ -508,6 +533,10 @@ fn Rack.measure(
 // Undoes the latest starts until the next tick is predicted to be within the limit.
 fn Rack.shed_load(edit self, edit events: List<Event>) {
   claim every bay in 0..bay_count { is_kept_or_cut((old @slots)[bay], @slots[bay]) }
+  claim every bay in 0..bay_count {
+    dates_cut((old @slots)[bay], @slots[bay], @now) and @slots[bay].drive == (old @slots)[bay].drive
+  }
+
   claim cuts_were_made(old @slots, @slots)
   claim answers(events) == answers(old events)
   claim every bay in 0..bay_count {
@@ -663,6 +692,11 @@ pub fn Rack.start(edit self, bay: Bay) {
   // An unknown drive is measured, so by the type's claim it's alone.
   spec was = (old @slots)[bay]
   claim if was.profile is none { @slots[bay].state is :measuring(_) }
+
+  // It has rested for as long as was set.
+  claim if was.profile is none and was.cut_at is some(cut_at) {
+    @now >= cut_at + @config.rest_ticks
+  }
 
   // It has room for all of the profile that it lost. If it lost none, or has failed since, it has
   // room for `unknown_current`.
