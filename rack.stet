@@ -126,6 +126,13 @@ pub type Rack {
       if @slots[bay].state is :measuring(_) and @slots[other].is_starting() { other == bay }
     }
   }
+  // Each failure is on record, and no call wipes it or gives a drive another's profile.
+  claim every bay in 0..bay_count {
+    @slots[bay].has_failed or @slots[bay].state is not :failed(_)
+  }
+  claim every pub method except [observe] {
+    every bay in 0..bay_count { has_own_profile((old @slots)[bay], @slots[bay]) }
+  }
   // Only a reading of the shelf takes a spin-up further, or finds a drive at speed.
   claim every pub method except [observe] {
     every bay, was in old @slots {
@@ -165,6 +172,8 @@ pub fn Rack.new(config: Config, learned: [Learned] = []) -> Rack {
       every entry in learned { entry.bay != bay or entry.drive != slot.drive }
     }
   }
+
+  claim every slot in result.slots { slot.former is none }
 
   var slots = [Slot.new(none); bay_count]
   for bay in 0..bay_count {
@@ -258,10 +267,14 @@ spec fn has_moved_on(bay: Bay, was: Slot, now: Slot) -> Bool {
   }
 }
 
-// A profile stays with its drive, and a new one only comes from a measurement.
+// A profile stays with its drive, even once it's lost, and so does the record of a failure. A new
+// one only comes from a measurement.
 spec fn has_own_profile(was: Slot, now: Slot) -> Bool {
-  now.profile is none
-    or (now.drive == was.drive and (now.profile == was.profile or was.state is :measuring(_)))
+  is_measured = now.drive == was.drive and was.state is :measuring(_) and now.state is :running
+  keeps_record = now.drive == was.drive and (now.has_failed or not was.has_failed)
+  was_own = now.former == was.former or now.former == was.profile
+  (now.profile is none or is_measured or (keeps_record and now.profile == was.profile))
+    and (now.former is none or (keeps_record and was_own))
 }
 
 // A cut is dated with its tick. That date stands until the next cut, or until another drive is put
@@ -381,7 +394,17 @@ pub fn Rack.observe(edit self, edit events: List<Event>) {
   }
 
   @update_base(reading, was_steady)
+  spec followed = @slots
   @shed_load(edit events)
+  prove every bay in 0..bay_count { has_own_profile((old @slots)[bay], @slots[bay]) } by {
+    cut_keeps_own_profile((old @slots)[bay], followed[bay], @slots[bay])
+  }
+}
+
+proof fn cut_keeps_own_profile(was: Slot, then: Slot, now: Slot) {
+  require has_own_profile(was, then), is_kept_or_cut(then, now)
+  require (now.state is :running) == (then.state is :running)
+  claim has_own_profile(was, now)
 }
 
 fn Rack.update_base(edit self, reading: Milliamps?, was_steady: Bool) {
