@@ -143,7 +143,9 @@ pub type Rack {
   }
   // Nor does anything else move the prediction's base, or make a stale reading good.
   claim every pub method except [observe] {
-    @base == old @base and (@sensing == old @sensing or @sensing is :stale)
+    @base == old @base
+      and @missed_readings == old @missed_readings
+      and (@sensing == old @sensing or @sensing is :stale)
   }
   // Nothing else lets time pass, and nothing shortens a rest.
   claim every pub method except [observe] {
@@ -235,6 +237,7 @@ fn Rack.predicted(self, ahead: Size) -> Int {
 // The most that the next tick may draw. Any drive may have stuck since the last reading, so none is
 // taken to have eased off.
 fn Rack.highest_next(self) -> Int {
+  claim @covers_sticking(result)
   claim result >= @total_ahead(0) + @rise_ahead()
   claim if @missed_readings == 0 { result == @total_ahead(0) + @rise_ahead() }
 
@@ -351,6 +354,12 @@ pub fn Rack.observe(edit self, edit events: List<Event>) {
     if sensed is some(total) and @slots.any(slot => slot.is_starting()) {
       total + @rise_ahead() + rise_at_speed(old @slots, @slots, bay_count) <= @config.limit
     }
+  }
+
+  // That goes on while the sensor is down, whichever drives have stuck since the last reading.
+  claim if @slots.any(slot => slot.is_starting()) { @covers_sticking(@config.limit) }
+  claim any Shelf.read_current() returned sensed {
+    @missed_readings == if sensed is none { old @missed_readings + 1 } else { 0 }
   }
 
   @now += 1
@@ -570,7 +579,12 @@ fn Rack.shed_load(edit self, edit events: List<Event>) {
   claim @base >= old @base
   claim if @missed_readings == 0 { @total_ahead(0) == (old self).total_ahead(0) }
   claim if @slots.any(slot => slot.is_starting()) {
-    @total_ahead(0) + @rise_ahead() <= @config.limit
+    @total_ahead(0) + @rise_ahead() <= @config.limit and @covers_sticking(@config.limit)
+  }
+
+  // With no reading, no drive loses its profile.
+  claim if @missed_readings > 0 and old @sensing is :stale {
+    every bay in 0..bay_count { @slots[bay].profile == (old @slots)[bay].profile }
   }
 
   while @highest_next() > @config.limit {
@@ -634,6 +648,16 @@ spec fn Rack.total_ahead(self, ahead: Int) -> Int {
 // How far the total rises at the next tick, if each spin-up's rises come and its falls don't.
 spec fn Rack.rise_ahead(self) -> Int {
   @slots.sum(slot => max(draw_ahead(slot, 1) - draw_ahead(slot, 0), 0))
+}
+
+// Whether `amount` is enough for the next tick, if each spin-up either goes on or has stuck at any
+// tick from the last reading on.
+spec fn Rack.covers_sticking(self, amount: Int) -> Bool {
+  every progress: [Int; bay_count] {
+    if every bay in 0..bay_count { -@missed_readings <= progress[bay] <= 1 } {
+      @base + range_list(0, bay_count).sum(bay => draw_ahead(@slots[bay], progress[bay])) <= amount
+    }
+  }
 }
 
 // The profile of this bay's drive, if it's a known one that has just reached speed.
