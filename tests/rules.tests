@@ -328,14 +328,20 @@ fn Trial.finish(edit self) {
 
 test "the rules hold, and the supply is never overloaded, as drives stick and are replaced" (
   seed: u32,
+  has_outages: Bool,
 ) {
   var trial = Trial.new(seed, margin: 0)
   for _ in 0..500 {
     trial.act()
+    if has_outages and trial.rng.chance(0.1) {
+      trial.shelf.sensor_error = if trial.shelf.sensor_error is none { 0 } else { none }
+    }
+
     trial.step()
     trial.check_new_starts_fit()
   }
 
+  trial.shelf.sensor_error = 0
   trial.finish()
   expect trial.shelf.highest_current <= trial.config.limit
   for entry in trial.driver.learned() {
