@@ -42,14 +42,14 @@ fn main() {
 }
 ```
 
-For real hardware, provide the five operations in shelf.stet. The driver has no clock, so call `tick` at a steady rate, even while it's idle. The defaults in config.stet suit four ticks a second. Currents are in milliamps.
+For real hardware, provide the five operations in shelf.stet. One reading of lost speed cuts a running drive, so if that signal can glitch, filter it in your `is_at_speed`. The driver has no clock, so call `tick` at a steady rate, even while it's idle. The defaults in config.stet suit four ticks a second. Currents are in milliamps.
 
 | Call | What it does |
 |-|-|
 | `tick()` | Reads the shelf, switches the bays that are due, and returns what happened (event.stet). |
 | `request(group)`, `cancel(group)` | Asks for a group of drives, or withdraws one request. A tick answers with `:served` or `:refused`. |
 | `spin_up(bays)`, `spin_down(bays)` | Starts drives that no request is waiting for, or stops them. |
-| `is_idle()` | Says whether the last tick found nothing to do. It doesn't know of calls made since, so tick first. |
+| `is_idle()` | Says whether the last tick found nothing to do, now or after a drive's rest. It doesn't know of calls made since, so tick first. |
 | `timetable()` | Gives each drive's status and times, past or planned. |
 | `learned()` | Gives the profiles as plain data. Save them for the next `Driver.new`, at the same tick rate. |
 | `retry(bay)`, `forget(bay)` | Lets a failed drive start again, or has a drive measured again. |
@@ -74,11 +74,13 @@ The planner only proposes starts. Each is checked as the driver runs, and it's p
 - Nothing starts without a reading from that tick, or from a prediction that sets out below that reading.
 - While the sensor is down, the load that's predicted beneath the spin-ups never falls, and it gains the running current of each known drive that reaches speed.
 - Starts are undone until the reading has room for all that the profiles rise by at the next tick, or none is left to undo. So a reading over the limit leaves no drive spinning up. A slower drive rises *later* than its profile, so this doesn't cover it.
+- While the sensor is down, starts are undone until the next tick's prediction fits even if any of the drives have stuck since the last reading, or none is left to undo. Undoing those costs no drive its profile.
 
 **Unknown drives**
 - A drive with no profile starts only when the driver has no other spinning up, and none starts until it's done.
+- A drive with no profile starts no sooner than `rest_ticks` after a tick last cut its power, whatever is retried or forgotten.
 - When a bay reports another drive, it loses its profile and its power. Until that tick, a drive that was pushed into a live bay spins up unchecked.
-- A saved profile is only used for the same drive in the same bay.
+- A saved profile is only used for the same drive in the same bay, and so is an old peak.
 
 **Overtakes**
 - A start is counted against exactly the waiting groups that have a drive switched off, unless that group or an earlier one needs it.
@@ -94,9 +96,9 @@ The planner only proposes starts. Each is checked as the driver runs, and it's p
 - A request waits until it's canceled or its group gets its one answer. That comes on the first tick that counts all of its drives as running, or finds one missing or failed.
 
 ## What's only tested
-- **The real current,** as against the predicted one. With an exact sensor and a steady load, it stays within the limit in random histories where drives stick and are replaced. Those use six shapes of curve, begin from saved profiles and running drives or from nothing, and restart the driver. With wear, stalls, live swaps, a bad sensor and a shifting load, they check only the other rules.
-- **That drives do start,** and so that a request is answered in the end. A driver that started nothing would pass the proofs. On random shelves of known, healthy drives, the earliest request is served if its drives fit one at a time, whatever is asked for after it.
-- **Planning:** that drives go in the favored order, and keep to the timetable. Later starts can slip if a drive only eases off after it's at speed, since they wait for the sensor to see that. Each start is the earliest that fits around those planned before it, which is compared with a plain search. The order is greedy, so a shorter timetable may exist.
-- That a learned profile matches its drive, which starts are undone first, when a drive fails for an overload or for losing speed, that a drive which is spun down does stop, and the timetable's rows and chart.
+- **The real current,** as against the predicted one. With an exact sensor and a steady load, it stays within the limit in random histories where drives stick and are replaced, and the sensor goes down. Those use six shapes of curve, begin from saved profiles and running drives or from nothing, and restart the driver. With wear, stalls, live swaps, a bad sensor and a shifting load, they check only the other rules.
+- **That drives do start,** and so that a request is answered in the end. A driver that started nothing would pass the proofs. On random shelves of known, healthy drives, the earliest request is served if its drives fit one at a time, whatever is asked for after it. After one brief overload, its drives are only left off if their peaks don't fit on top of what's running.
+- **Planning:** that drives go in the favored order, and keep to the timetable. Later starts can slip if a drive only eases off after it's at speed, since they wait for the sensor to see that. Each start is the earliest that fits around those planned before it, which is compared with a plain search. The order is greedy, so a shorter timetable may exist. A resting drive keeps its room while others pass it, and keeps the driver from being idle.
+- That a learned profile matches its drive, that an old peak is the latest profile's, which starts are undone first, that spin-ups which fit go on without the sensor, when a drive fails for an overload or for losing speed, that a drive which is spun down does stop, and the timetable's rows and chart.
 
 Indexes and sums that aren't proved safe are checked at run time.

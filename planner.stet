@@ -216,8 +216,8 @@ fn Draft.place_known(edit self, bay: Bay, profile: Profile, turn: Size) {
   @add_start(bay, delay, leeway)
 }
 
-// Others may pass an unknown drive for as long as it rests. Nothing can be planned after it, as
-// nobody knows how long it will take.
+// Others may pass an unknown drive for as long as it rests. Those that don't can't be given a time,
+// as nobody knows how long it will take.
 fn Draft.place_unknown(edit self, bay: Bay) {
   spare = @room() - @rack.slots[bay].worst_case(@rack.config)
   if spare < 0 { return @plan.no_room.add(bay) }
@@ -227,7 +227,8 @@ fn Draft.place_unknown(edit self, bay: Bay) {
 
   @hold(bay, spare - @held_current)
 
-  // Nor can the room of those after it be judged, unless it has an old profile to go by.
+  // If none can pass, they're only tried to see if they'd keep their room. That takes an old
+  // profile.
   if @measurement_due == 0 and @rack.slots[bay].expected_running() is none {
     @untried = Bays.empty()
   }

@@ -14,6 +14,7 @@ pub port Shelf {
   drive_in(bay: Bay) readonly -> DriveId?
 
   // Whether the bay has power and its drive is at speed. Each tick asks this of every powered bay.
+  // One false answer cuts a running drive, so filter a signal that glitches.
   is_at_speed(bay: Bay) readonly -> Bool
 
   // All that the supply is delivering at this instant, or none if the sensor can't be read.
