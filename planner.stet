@@ -227,8 +227,7 @@ fn Draft.place_unknown(edit self, bay: Bay) {
 
   @hold(bay, spare - @held_current)
 
-  // If none can pass, they're only tried to see if they'd keep their room. That takes an old
-  // profile.
+  // Once none can pass, the rest are only tried to judge their room, which takes an old profile.
   if @measurement_due == 0 and @rack.slots[bay].expected_running() is none {
     @untried = Bays.empty()
   }

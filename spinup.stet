@@ -111,7 +111,11 @@ pub fn Driver.retry(edit self, bay: Bay) { @rack.clear_fault(bay) }
 
 // Makes a drive unknown again. One sensor can't tell a hungry drive from a load that rose while it
 // was measured, so try this if a drive has no room that should have.
-pub fn Driver.forget(edit self, bay: Bay) { @rack.forget(bay) }
+pub fn Driver.forget(edit self, bay: Bay) {
+  claim @rack.slots[bay].profile is none and @rack.slots[bay].former is none
+
+  @rack.forget(bay)
+}
 
 spec fn is_unusable(state: rack.State) -> Bool { state is :empty | :failed(_) }
 
