@@ -1,3 +1,4 @@
+import ./drift { Drift }
 import ./shelf { Milliamps }
 
 pub type Timeout = u16 where it > 0
@@ -18,6 +19,8 @@ pub data Config {
   rest_ticks: u16 = 80,
   // How many drives may start ahead of a waiting group, apart from those that earlier groups need.
   max_overtakes: Size = 8,
+  // How far a known drive may run ahead of its profile or behind it, from 0 to 50.
+  drift_percent: Drift = 10,
 }
 
 // The most that the predicted total may be.

@@ -13,6 +13,8 @@ pub type Event =
   | changed(Bay)
   | started(Bay)
   | at_speed(Bay)
+  // A known drive isn't at speed, though it has had all the time that `drift_percent` allows.
+  | late(Bay)
   // The drive has a new profile.
   | learned(Bay)
   // It was running, and is no longer at speed, so its power was cut. It will be started again if

@@ -89,7 +89,7 @@ type Draft {
   // The drives that have no start, and those of them that have yet to be tried.
   unplaced: Bays,
   untried: Bays,
-  // In how many ticks the last spin-up so far will end.
+  // In how many ticks the last spin-up so far is due to end.
   busy_for: Int,
   // In how many ticks a held drive will be ready to be measured. Only earlier starts can pass it.
   measurement_due: Int = Int.max_value(),
@@ -102,7 +102,7 @@ fn Draft.new(rack: Rack, queue: Queue, waiting: Bays) -> Draft {
   for slot in rack.slots {
     :spinning(profile) = slot.state else continue
     headroom.reserve(Curve.of(profile), -slot.age)
-    busy_for = max(busy_for, profile.samples.size - slot.age)
+    busy_for = max(busy_for, profile.due_age(rack.config.drift_percent) - slot.age)
   }
 
   allowances = queue.groups.map(group => queue.max_overtakes - group.overtakes)
@@ -212,7 +212,7 @@ fn Draft.place_known(edit self, bay: Bay, profile: Profile, turn: Size) {
   }
 
   @headroom.reserve(curve, delay)
-  @busy_for = max(@busy_for, delay + profile.samples.size)
+  @busy_for = max(@busy_for, delay + profile.due_age(@rack.config.drift_percent))
   @add_start(bay, delay, leeway)
 }
 

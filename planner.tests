@@ -20,7 +20,8 @@ fn plan_for(peaks: [Milliamps?], requests: [List<Bay>] = [], max_overtakes: Size
 
   for bays in requests { queue.add(Bays.of(bays)) }
   with Shelf = edit shelf {
-    var rack = Rack.new(Config { limit: 100, margin: 0, unknown_current: 50 }, learned)
+    var rack =
+      Rack.new(Config { limit: 100, margin: 0, unknown_current: 50, drift_percent: 0 }, learned)
     var events = List<Event>()
     rack.observe(edit events)
     plan(rack, queue, Bays.whole_shelf())

@@ -1,5 +1,6 @@
 // What a drive draws as it spins up, and how that's learned from the shared sensor.
 
+import ./drift { Drift, age_to_reach }
 import ./shelf { Milliamps }
 
 // `samples` has one reading for each tick from power-on until the drive is at speed. From then on
@@ -33,6 +34,9 @@ pub fn Profile.highest(self, first: Int, last: Int) -> Milliamps {
   for age in first..last { highest = max(highest, @measured(age)) }
   highest
 }
+
+// The age by which a drive within the allowance is at speed.
+pub fn Profile.due_age(self, drift: Drift) -> Int { age_to_reach(@samples.size, drift) }
 
 // The age from which only `running` is reserved.
 pub fn Profile.settled_age(self) -> Int { @samples.size + 2 }

@@ -3,6 +3,7 @@
 
 import ./bays { Bay, Bays, bay_count }
 import ./config { Config }
+import ./drift { Drift }
 import ./event { Event, Fault, answers }
 import ./profile { Measurement, Profile }
 import ./shelf { DriveId, Milliamps, Shelf }
@@ -69,9 +70,13 @@ fn Slot.forget_profile(edit self) {
   if @profile.take() is some(profile) { @former = profile }
 }
 
-// A known drive that has outlasted its profile could do anything next.
-pub fn Slot.is_unpredictable(self) -> Bool {
-  @state is :measuring(_) or (@state is :spinning(profile) and @age >= profile.samples.size)
+// A known drive that's late could do anything next.
+pub fn Slot.is_unpredictable(self, drift: Drift) -> Bool {
+  @state is :measuring(_) or (@state is :spinning(profile) and @age >= profile.due_age(drift))
+}
+
+pub fn Slot.has_just_become_late(self, drift: Drift) -> Bool {
+  @state is :spinning(profile) and @age == profile.due_age(drift)
 }
 
 // How much of this tick's reading the profile of this bay's spin-up accounts for.
@@ -214,7 +219,9 @@ pub fn Rack.is_quiet(self) -> Bool { @sensing is :quiet and not @is_busy() }
 
 fn Rack.is_measuring(self) -> Bool { @slots.any(slot => slot.state is :measuring(_)) }
 
-pub fn Rack.is_unpredictable(self) -> Bool { @slots.any(slot => slot.is_unpredictable()) }
+pub fn Rack.is_unpredictable(self) -> Bool {
+  @slots.any(slot => slot.is_unpredictable(@config.drift_percent))
+}
 
 // For how many more ticks this drive has to rest. If it were measured while it still coasts, its
 // profile would be too low for a start from rest.
@@ -529,15 +536,16 @@ fn Rack.keep_hidden_current(edit self, bay: Bay) {
   @base += min(own, eased_off)
 }
 
-// A drive that took over a quarter longer than its profile has changed, and is measured again next
-// time.
+// A drive that was late, and took over a quarter longer than its profile, has changed. It's
+// measured again next time.
 fn Rack.finish(edit self, bay: Bay, profile: Profile, edit events: List<Event>) {
   @steady += profile.running
   @base += profile.running  // There may be no reading to show it.
   @settling += profile.running.saturating_sub(profile.measured(@slots[bay].age))
   edit slot = @slots[bay]
   slot.state = :running
-  if 4 * slot.age > 5 * profile.samples.size { slot.forget_profile() }
+  was_late = slot.age > profile.due_age(@config.drift_percent)
+  if was_late and 4 * slot.age > 5 * profile.samples.size { slot.forget_profile() }
   events.push(:at_speed(bay))
 }
 

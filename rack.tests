@@ -13,7 +13,10 @@ fn Rig.new(limit: Milliamps = 20_000, learned: [Learned] = []) -> Rig {
   var shelf = SimulatedShelf.new(other_load: 500)
   for bay in 0..3 { shelf.insert(bay, quick(u64(bay))) }
   rack = with Shelf = edit shelf {
-    Rack.new(Config { limit, margin: 0, timeout_ticks: 10, rest_ticks: 0 }, learned)
+    Rack.new(
+      Config { limit, margin: 0, timeout_ticks: 10, rest_ticks: 0, drift_percent: 0 },
+      learned,
+    )
   }
 
   var rig = Rig { shelf, rack }

@@ -7,6 +7,7 @@ pub module
 
 import ./bays { Bay, Bays, bay_count }
 import ./config
+import ./drift
 import ./event { answers }
 import ./planner { Plan }
 import ./profile
@@ -16,6 +17,7 @@ import ./shelf { Shelf }
 import ./timetable
 import ./shelf
 
+pub type Drift = drift.Drift
 pub type Timeout = config.Timeout
 
 pub type Config = config.Config
@@ -181,6 +183,7 @@ pub fn Driver.tick(edit self) -> List<Event> uses shelf.Shelf {
 
   var events = List<Event>()
   @rack.observe(edit events)
+  @report_late(edit events)
   for bay in @stopping.iter() {
     invariant answers(events).is_empty()
     invariant every other in 0..bay_count { @stopping.has(other) or not _rest.has_left(other) }
@@ -257,6 +260,14 @@ fn Driver.start(edit self, bay: Bay, edit events: List<Event>) {
   @rack.start(bay)
   @reported_no_room.remove(bay)
   events.push(:started(bay))
+}
+
+fn Driver.report_late(self, edit events: List<Event>) {
+  claim answers(events) == answers(old events)
+
+  for bay, slot in @rack.slots {
+    if slot.has_just_become_late(@rack.config.drift_percent) { events.push(:late(bay)) }
+  }
 }
 
 // This waits for the shelf to be quiet, since until then the prediction may be too high.

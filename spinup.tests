@@ -189,7 +189,7 @@ test "a drive that's being measured has no end yet, and an empty shelf has no ro
 // The simulator's default drives are measured, and then each wakes later, and peaks and tapers for
 // longer. Returns the highest current, and how many starts were undone.
 fn boot_slower_drives(wake_ticks: u16, margin: u32 = 250, rest_ticks: u16 = 80) -> (Int, Int) {
-  settings = Config { limit: 14_000, margin, rest_ticks }
+  settings = Config { limit: 14_000, margin, rest_ticks, drift_percent: 0 }
   var shelf = SimulatedShelf.new(), slower = SimulatedShelf.new()
   for bay in 0..24 {
     drive = SimulatedDrive { id: u64(bay) }
@@ -315,7 +315,7 @@ test "a drive that's later than its profile has no end in the timetable" {
   shelf.insert(0, SimulatedDrive { id: 0, is_stuck: true })
   profile = Profile { samples: List.filled(10, u32(2_000)), running: 400 }
   saved = [Learned { bay: 0, drive: 0, profile }]
-  var driver = driver_for(edit shelf, Config { limit: 9_000 }, saved)
+  var driver = driver_for(edit shelf, Config { limit: 9_000, drift_percent: 0 }, saved)
   driver.spin_up(everything)
   for _ in 0..10 { _ = shelf.step(edit driver) }
   expect driver.timetable().rows == [Row { bay: 0, status: :spinning_up, start: 1, end: 11 }]

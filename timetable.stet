@@ -38,6 +38,7 @@ pub data Row { bay: Bay, status: Status, start: Size? = none, end: Size? = none 
 pub data Timetable { now: Size, rows: List<Row> }
 
 pub fn of(rack: Rack, plan: Plan, wanted: Bays) -> Timetable {
+  drift = rack.config.drift_percent
   var rows = List<Row>()
   for bay, slot in rack.slots {
     (start, end) = (slot.started_at, slot.started_at + slot.age)
@@ -48,11 +49,16 @@ pub fn of(rack: Rack, plan: Plan, wanted: Bays) -> Timetable {
       } else {
         Row { bay, status: :off }
       }
-      :spinning(profile) if not slot.is_unpredictable() => Row {
+      :spinning(profile) if not slot.is_unpredictable(drift) => Row {
         bay,
         status: :spinning_up,
         start,
-        end: start + profile.samples.size,
+        end: start
+          + if slot.age < profile.samples.size {
+            profile.samples.size
+          } else {
+            profile.due_age(drift)
+          },
       }
       :spinning(_) | :measuring(_) => Row { bay, status: :spinning_up, start }
       :running if slot.age == 0 => Row { bay, status: :running }  // It ran before the driver did.

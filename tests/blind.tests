@@ -17,13 +17,18 @@ fn outage(edit story: Story, first: Int, last: Int) -> List<(Int, Event)> {
 }
 
 test "a start that relied on a stuck drive easing off is undone, though the sensor is down" {
-  var story = Story.new(Config { limit: 3_900 }, usual_drives(2))
+  var story = Story.new(Config { limit: 3_900, drift_percent: 0 }, usual_drives(2))
   story.shelf.put(0, Drive { ..usual_drive(0), stuck_at: 10 })
   story.driver.spin_up(Bays.of([0, 1]))
   log = outage(edit story, 20, 200)
   expect story.shelf.highest_current == 2_150
-  expect log
-    == [(1, :started(0)), (17, :started(1)), (23, :postponed(1)), (121, :failed(0, :no_speed))]
+  expect log == [
+    (1, :started(0)),
+    (17, :started(1)),
+    (23, :postponed(1)),
+    (33, :late(0)),
+    (121, :failed(0, :no_speed)),
+  ]
   expect story.driver.learned().map(entry => entry.bay) == [1]
   expect story.run_to(300) == [(201, :started(1)), (233, :at_speed(1))]
   expect story.shelf.highest_current == 2_150

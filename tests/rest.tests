@@ -112,7 +112,7 @@ test "a drive that's swapped into a live bay rests, and one that's put into a de
 }
 
 test "a drive may start until another's rest is over, and the timetable allows for it" {
-  var story = stalled(Config { limit: 6_000 }, usual_drives(3))
+  var story = stalled(Config { limit: 6_000, drift_percent: 0 }, usual_drives(3))
   story.driver.request(Bays.of([0]))
   _ = story.run_to(178)
   story.driver.request(Bays.of([1]))

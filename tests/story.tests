@@ -7,8 +7,21 @@ import ./hardware { Drive, Hardware }
 
 // It has the curve of the simulator's default drive.
 pub fn usual_drive(id: u64, peak: Milliamps = 2_000, running: Milliamps = 400) -> Drive {
-  taper = List.filled_by(14, at => u32(running + (Int(peak) - running) * (13 - at) / 14))
-  Drive { id, curve: List.filled(6, u32(150)) + List.filled(12, peak) + taper, running }
+  timed_drive(id, 6, 12, 14, peak, running)
+}
+
+// It wakes, holds its peak and tapers for that many ticks each.
+pub fn timed_drive(
+  id: u64,
+  wake: Size,
+  hold: Size,
+  taper: Size,
+  peak: Milliamps = 2_000,
+  running: Milliamps = 400,
+) -> Drive {
+  slope =
+    List.filled_by(taper, at => u32(running + (Int(peak) - running) * (taper - 1 - at) / taper))
+  Drive { id, curve: List.filled(wake, u32(150)) + List.filled(hold, peak) + slope, running }
 }
 
 pub fn usual_drives(count: Size) -> List<Drive> {
