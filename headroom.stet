@@ -1,20 +1,61 @@
 // How much current is spare at each coming tick, and where a profile first fits into it.
 
+import ./drift { Drift }
 import ./profile { Profile }
 
-// What's reserved for a drive at each tick after its start. The last amount goes on forever.
-pub type Curve { amounts: List<Int> } where amounts.size > 0
-
-pub fn Curve.of(profile: Profile) -> Curve {
-  Curve { amounts: List.filled_by(profile.settled_age(), at => Int(profile.reserved(at + 1))) }
+// One tick's current. `reserved` is for drives within the allowance. The others are the most that
+// each of the bounds in `Rack.next_ceiling` can make of those, not knowing that none has stuck.
+data Load {
+  reserved: Int = 0,
+  if_none_eased: Int = 0,
+  by_reading: Int = 0,
+  // A running total. What an earlier reading allows goes up by as much as this has since.
+  growth: Int = 0,
 }
 
-fn Curve.running(self) -> Int { @amounts[@amounts.size - 1] }
+fn Load.less(self, other: Load) -> Load {
+  Load {
+    reserved: @reserved - other.reserved,
+    if_none_eased: @if_none_eased - other.if_none_eased,
+    by_reading: @by_reading - other.by_reading,
+    growth: @growth - other.growth,
+  }
+}
 
-// `spare[0]` is for the next tick, and `settled` for every tick past the end of `spare`.
-pub type Headroom { spare: List<Int> = [], pub readonly settled: Int }
+// What's reserved for a drive at each tick after its start. The last amount goes on forever.
+pub type Curve { amounts: List<Load> } where amounts.size > 0
 
-pub fn Headroom.new(settled: Int) -> Headroom { Headroom { settled } }
+pub fn Curve.of(profile: Profile, drift: Drift) -> Curve {
+  due_age = profile.due_age(drift)
+  var amounts = List<Load>(), peak = 0, growth = 0
+  for age, now in profile.drifted_each(0, profile.settled_age(drift), drift) {
+    edge = profile.leading_edge(age, drift)
+    next = now.then(edge)
+    peak = max(peak, next.highest)
+    growth += edge.rise
+    amounts.push(Load {
+      reserved: next.highest,
+      if_none_eased: if age < due_age { peak } else { next.highest },
+      by_reading: Int(now.highest) + next.rise,
+      growth,
+    })
+  }
+
+  Curve { amounts }
+}
+
+fn Curve.running(self) -> Load { @amounts[@amounts.size - 1] }
+
+// `spare[0]` is for the next tick, and `beyond` for every tick past the end of `spare`.
+pub type Headroom { spare: List<Load>, beyond: Load }
+
+pub fn Headroom.new(settled: Int) -> Headroom {
+  beyond = Load { reserved: settled, if_none_eased: settled, by_reading: settled }
+  Headroom { spare: [beyond], beyond }
+}
+
+// What's spare once every drive is running.
+pub fn Headroom.settled(self) -> Int { @beyond.reserved }
 
 // Sets a curve aside for a start in `delay` ticks, which is negative if the drive has already
 // started.
@@ -22,36 +63,57 @@ pub simd fn Headroom.reserve(edit self, curve: Curve, delay: Int) {
   first = max(delay, 0)
   end = max(delay + curve.amounts.size, 0)
   running = curve.running()
-  @spare.grow_to(end, @settled)
-  for at in first..end { @spare[at] -= curve.amounts[at - delay] }
-  for edit spare in @spare[end..] { spare -= running }
-  @settled -= running
+  @spare.grow_to(end, @beyond)
+  for at in first..end { @spare[at] = @spare[at].less(curve.amounts[at - delay]) }
+  for edit spare in @spare[end..] { spare = spare.less(running) }
+  @beyond = @beyond.less(running)
+}
+
+// Notes what the real readings leave spare at the next tick, beside the curves so far.
+pub fn Headroom.set_sensed(edit self, spare: Int) { @spare[0].by_reading = spare }
+
+// What a start in `delay` ticks would leave spare at the tick `at`.
+fn Headroom.left(self, curve: Curve, delay: Int, at: Int) -> Load {
+  spare = @spare.get(at) else @beyond
+  if at < delay {
+    spare
+  } else {
+    spare.less(curve.amounts.get(at - delay) else curve.running())
+  }
+}
+
+// Whether it fits at that tick, and the rack will be able to tell, and so won't undo it.
+fn Headroom.fits_at(self, curve: Curve, delay: Int, at: Int) -> Bool {
+  left = @left(curve, delay, at)
+  if left.reserved < 0 { return false }
+  if left.if_none_eased >= 0 or left.by_reading >= 0 { return true }
+
+  // Any earlier reading would do. Trying them ever further apart keeps long profiles cheap.
+  var back = 1
+  loop {
+    then = @left(curve, delay, max(at - back, 0))
+    if then.by_reading >= then.growth - left.growth { return true }
+    if back >= at { return false }
+    back *= 2
+  }
 }
 
 // The least delay, from `earliest` on, at which the whole curve fits. It's none if there isn't one.
 pub fn Headroom.first_fit(self, curve: Curve, earliest: Size) -> Size? {
-  running = curve.running()
-  if running > @settled { return none }
-
-  // The curve's endless tail has to begin after the last tick that's too tight for it.
-  last = curve.amounts.size - 1
-  var delay = earliest
-  if @spare.find_last_where(spare => spare < running) is some(tight) {
-    delay = max(delay, tight - last)
-  }
+  if curve.running().reserved > @settled() { return none }
 
   // As in a Boyer-Moore search, comparing from the far end lets one clash rule out many delays.
-  var at = delay + last
+  var delay = earliest
+  var at = max(delay + curve.amounts.size, @spare.size) - 1
   while at >= delay {
-    spare = @spare.get(at) else @settled
-    if curve.amounts[at - delay] <= spare {
+    if @fits_at(curve, delay, at) {
       at -= 1
     } else if delay >= @spare.size {
       return none
     } else {
       delay += 1
-      while delay <= at and curve.amounts[at - delay] > spare { delay += 1 }
-      at = delay + last
+      while delay <= at and not @fits_at(curve, delay, at) { delay += 1 }
+      at = max(delay + curve.amounts.size, @spare.size) - 1
     }
   }
 

@@ -2,7 +2,7 @@
 // each check a start before it's made.
 
 import ./bays { Bay, Bays }
-import ./headroom { Curve, Headroom }
+import ./headroom { Headroom }
 import ./profile { Profile }
 import ./queue { Queue }
 import ./rack { Rack }
@@ -99,12 +99,13 @@ type Draft {
 
 fn Draft.new(rack: Rack, queue: Queue, waiting: Bays) -> Draft {
   var headroom = Headroom.new(rack.config.budget() - rack.base), busy_for = 0
-  for slot in rack.slots {
+  for bay, slot in rack.slots {
     :spinning(profile) = slot.state else continue
-    headroom.reserve(Curve.of(profile), -slot.age)
+    headroom.reserve(rack.curve(bay), -slot.age)
     busy_for = max(busy_for, profile.due_age(rack.config.drift_percent) - slot.age)
   }
 
+  headroom.set_sensed(rack.config.budget() - rack.next_ceiling())
   allowances = queue.groups.map(group => queue.max_overtakes - group.overtakes)
   resting = waiting.filter(bay => rack.rest_left(bay) > 0 and rack.has_room_to_measure(bay))
   Draft {
@@ -187,7 +188,7 @@ fn Draft.earliest_turn(self, bay: Bay) -> Size? {
 }
 
 // What may be spare once all the drives so far are running.
-fn Draft.room(self) -> Int { @headroom.settled + @rack.doubtful() }
+fn Draft.room(self) -> Int { @headroom.settled() + @rack.doubtful() }
 
 // The least delay at which a drive passes no start that can't spare its running current.
 fn Draft.earliest_for(self, running: Int) -> Size {
@@ -195,7 +196,8 @@ fn Draft.earliest_for(self, running: Int) -> Size {
 }
 
 fn Draft.place_known(edit self, bay: Bay, profile: Profile, turn: Size) {
-  curve = Curve.of(profile)
+  rack = @rack
+  curve = rack.curve(bay)
   leeway = @room() - @held_current - profile.peak()
   fit = @headroom.first_fit(curve, max(turn, @earliest_for(profile.running)))
   if fit is none and @room() < profile.peak() { return @plan.no_room.add(bay) }
@@ -212,7 +214,7 @@ fn Draft.place_known(edit self, bay: Bay, profile: Profile, turn: Size) {
   }
 
   @headroom.reserve(curve, delay)
-  @busy_for = max(@busy_for, delay + profile.due_age(@rack.config.drift_percent))
+  @busy_for = max(@busy_for, delay + profile.due_age(rack.config.drift_percent))
   @add_start(bay, delay, leeway)
 }
 

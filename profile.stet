@@ -1,6 +1,6 @@
 // What a drive draws as it spins up, and how that's learned from the shared sensor.
 
-import ./drift { Drift, age_to_reach }
+import ./drift { Drift, age_to_reach, least_progress, most_progress }
 import ./shelf { Milliamps }
 
 // `samples` has one reading for each tick from power-on until the drive is at speed. From then on
@@ -15,31 +15,84 @@ pub fn Profile.measured(self, age: Int) -> Milliamps {
   if age <= 0 { 0 } else if age <= @samples.size { @samples[age - 1] } else { @running }
 }
 
-// What's set aside for the drive at that age. Each sample is held for one more tick, so that the
-// sensor gets to see a drive's current fall before another drive is given the difference.
-pub fn Profile.reserved(self, age: Int) -> Milliamps {
-  require age >= 0
-  claim result >= @measured(age) and result >= @measured(age - 1)
+// A stretch of a profile, summed up. `rise` is the most that it goes up from any point to a later
+// one.
+internal data Span { lowest: Milliamps, highest: Milliamps, rise: Milliamps }
 
-  max(@measured(age - 1), @measured(age))
+fn Span.of(amount: Milliamps) -> Span { Span { lowest: amount, highest: amount, rise: 0 } }
+
+internal fn Span.then(self, later: Span) -> Span {
+  Span {
+    lowest: min(@lowest, later.lowest),
+    highest: max(@highest, later.highest),
+    rise: max(max(@rise, later.rise), later.highest.saturating_sub(@lowest)),
+  }
 }
 
-// The most that the drive drew at any age from `first` through `last`.
-pub fn Profile.highest(self, first: Int, last: Int) -> Milliamps {
+// What the drive drew at the ages from `first` through `last`.
+fn Profile.span(self, first: Int, last: Int) -> Span {
   require first <= last
-  claim every age in first..=last { result >= @measured(age) }
-  claim any age in first..=last { result == @measured(age) }
 
-  var highest = @measured(last)
-  for age in first..last { highest = max(highest, @measured(age)) }
-  highest
+  var span = Span.of(@measured(first))
+  for age in first..last { span = span.then(Span.of(@measured(age + 1))) }
+  span
+}
+
+// Where a drive within the allowance may be, at the ages from `first` through `last`.
+internal fn Profile.drifted(self, first: Int, last: Int, drift: Drift) -> Span {
+  @span(least_progress(first, drift), most_progress(last, drift))
+}
+
+// The most that such a drive draws at that age.
+internal fn Profile.highest_at(self, age: Int, drift: Drift) -> Milliamps {
+  @drifted(age, age, drift).highest
+}
+
+// Where it may get to on the tick after `age`, if it's as far ahead as it may be.
+internal fn Profile.leading_edge(self, age: Int, drift: Drift) -> Span {
+  @span(most_progress(age, drift), most_progress(age + 1, drift))
+}
+
+// Where it may be at each of `count` ages, in linear time. Neighboring spans share a pivot, and
+// each is joined from the part up to that pivot and the part from it.
+internal fn Profile.drifted_each(self, from: Size, count: Size, drift: Drift) -> List<Span> {
+  var spans = List<Span>()
+  var pivot = 0, end = 0, from_pivot = Span.of(0)
+  var to_pivot: List<Span> = [from_pivot]
+  for age in from..from + count {
+    (first, last) = (least_progress(age, drift), most_progress(age, drift))
+    if first > pivot {
+      (pivot, end, from_pivot) = (last, last, Span.of(@measured(last)))
+      to_pivot.clear()
+      to_pivot.push(from_pivot)
+      for back in 0..last - first {
+        to_pivot.push(Span.of(@measured(pivot - back - 1)).then(to_pivot[back]))
+      }
+    }
+
+    from_pivot = from_pivot.then(@span(end, last))
+    end = last
+    spans.push(to_pivot[pivot - first].then(from_pivot))
+  }
+
+  spans
+}
+
+// What's set aside for the drive on each of the `count` ticks after `age`. Each amount is held for
+// one more tick, so that the sensor gets to see a drive's current fall before another drive is
+// given the difference.
+internal fn Profile.reserved(self, age: Size, count: Size, drift: Drift) -> List<Int> {
+  spans = @drifted_each(age, count + 1, drift)
+  List.filled_by(count, at => Int(max(spans[at].highest, spans[at + 1].highest)))
 }
 
 // The age by which a drive within the allowance is at speed.
-pub fn Profile.due_age(self, drift: Drift) -> Int { age_to_reach(@samples.size, drift) }
+internal fn Profile.due_age(self, drift: Drift) -> Int { age_to_reach(@samples.size, drift) }
 
 // The age from which only `running` is reserved.
-pub fn Profile.settled_age(self) -> Int { @samples.size + 2 }
+internal fn Profile.settled_age(self, drift: Drift) -> Int {
+  age_to_reach(@samples.size + 1, drift) + 1
+}
 
 pub fn Profile.peak(self) -> Milliamps {
   claim result >= @running and every sample in @samples { result >= sample }

@@ -1,8 +1,19 @@
 const hump = Profile { samples: [1, 9, 5], running: 2 }
 
 expect List.filled_by(7, age => hump.measured(age)) == [0, 1, 9, 5, 2, 2, 2]
-expect List.filled_by(7, age => hump.reserved(age)) == [0, 1, 9, 9, 5, 2, 2]
-expect hump.settled_age() == 5 and hump.peak() == 9
+expect hump.reserved(0, 6, 0) == [1, 9, 9, 5, 2, 2]
+expect hump.reserved(0, 6, 10) == [9, 9, 9, 9, 5, 2]
+expect hump.settled_age(0) == 5 and hump.settled_age(10) == 6 and hump.peak() == 9
+
+test "the spans that share pivots are those that are found one by one" (
+  profile: Profile,
+  from: u8,
+  drift: Drift,
+) {
+  age = Int(from) % 20
+  expect profile.drifted_each(age, 60, drift)
+    == List.filled_by(60, at => profile.drifted(age + at, age + at, drift))
+}
 
 test "a measurement is what's read above the baseline, until a tick after the drive is at speed" {
   var measurement = Measurement.new(100)

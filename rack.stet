@@ -1,10 +1,12 @@
 // Keeps track of each bay, and is the only code that switches power. It decides whether a drive may
 // start, and leaves it to others to say which one should.
 
+import arrays
 import ./bays { Bay, Bays, bay_count }
 import ./config { Config }
 import ./drift { Drift }
 import ./event { Event, Fault, answers }
+import ./headroom { Curve }
 import ./profile { Measurement, Profile }
 import ./shelf { DriveId, Milliamps, Shelf }
 
@@ -66,6 +68,8 @@ pub fn Slot.expected_running(self) -> Milliamps? {
   if @has_failed { none } else { @profile?.running else @former?.running }
 }
 
+fn Slot.curve(self, drift: Drift) -> Curve? { @profile.map(profile => Curve.of(profile, drift)) }
+
 fn Slot.forget_profile(edit self) {
   if @profile.take() is some(profile) { @former = profile }
 }
@@ -79,19 +83,25 @@ pub fn Slot.has_just_become_late(self, drift: Drift) -> Bool {
   @state is :spinning(profile) and @age == profile.due_age(drift)
 }
 
-// How much of this tick's reading the profile of this bay's spin-up accounts for.
-fn Slot.explained(self) -> Milliamps {
-  if @state is :spinning(profile) { profile.measured(@age) } else { 0 }
-}
-
-// What's reserved for this bay's spin-up, that many ticks from now.
-fn Slot.reserved(self, ahead: Size) -> Milliamps {
-  if @state is :spinning(profile) { profile.reserved(@age + ahead) } else { 0 }
+// How much of this tick's reading the profile of this bay's spin-up can account for.
+fn Slot.explained(self, drift: Drift) -> Milliamps {
+  if @state is :spinning(profile) { profile.highest_at(@age, drift) } else { 0 }
 }
 
 // The most that this bay's spin-up draws from `behind` ticks ago through `ahead` ticks from now.
-fn Slot.highest(self, behind: Size, ahead: Size) -> Milliamps {
-  if @state is :spinning(profile) { profile.highest(@age - behind, @age + ahead) } else { 0 }
+fn Slot.highest(self, behind: Size, ahead: Size, drift: Drift) -> Milliamps {
+  :spinning(profile) = @state else return 0
+  profile.drifted(@age - behind, @age + ahead, drift).highest
+}
+
+// The most that its current can rise by at the next tick.
+fn Slot.rise(self, drift: Drift) -> Milliamps {
+  if @state is :spinning(profile) { profile.drifted(@age, @age + 1, drift).rise } else { 0 }
+}
+
+// The most that the next tick adds to all that it could have drawn on this one.
+fn Slot.growth(self, drift: Drift) -> Milliamps {
+  if @state is :spinning(profile) { profile.leading_edge(@age, drift).rise } else { 0 }
 }
 
 // A profile, and the drive that it belongs to.
@@ -109,6 +119,8 @@ pub type Sensing =
 pub type Rack {
   pub readonly config: Config,
   pub readonly slots: Slots,
+  // These come from each bay's latest profile, and are kept because every plan needs them.
+  curves: [Curve?; bay_count],
   pub readonly now: Size = 0,
   start_count: Size = 0,
   pub readonly sensing: Sensing = :stale,
@@ -124,6 +136,10 @@ pub type Rack {
   // The current that no spinning drive's profile accounts for, which is predicted to stay as it is.
   // It's `steady`, or more if the sensor says so.
   pub readonly base: Int = 0,
+  // The most that this tick could have drawn, as judged before it, and what the sensor last read.
+  // Both allow for the drives that reached speed on this tick to settle.
+  ceiling: Int = 0,
+  sensed: Int = 0,
 }
   // A drive that's being measured is the only one that's spinning up.
   claim every bay in 0..bay_count {
@@ -196,8 +212,12 @@ pub fn Rack.new(config: Config, learned: [Learned] = []) -> Rack {
     if slots[entry.bay].drive == entry.drive { slots[entry.bay].profile = entry.profile }
   }
 
-  Rack { config, slots }
+  curves = arrays.map(slots, slot => slot.curve(config.drift_percent))
+  Rack { config, slots, curves }
 }
+
+// What's reserved for a drive that's known, or is spinning up by a profile.
+pub fn Rack.curve(self, bay: Bay) -> read Curve { @curves[bay] else panic("the drive is unknown") }
 
 pub fn Rack.learned(self) -> List<Learned> {
   Bays.whole_shelf().iter().filter_map(bay => Learned {
@@ -234,13 +254,6 @@ pub fn Rack.rest_left(self, bay: Bay) -> Int {
 // How much of `base` may be gone by the next quiet tick. No start may count on that.
 pub fn Rack.doubtful(self) -> Int { @base - @steady + @freed }
 
-// The total that's predicted for that many ticks from now, if nothing more starts.
-fn Rack.predicted(self, ahead: Size) -> Int {
-  claim if ahead > 0 { result >= @total_ahead(ahead) }
-
-  @base + @slots.sum(slot => Int(slot.reserved(ahead)))
-}
-
 // The most that the next tick may draw. Any drive may have stuck since the last reading, so none is
 // taken to have eased off.
 fn Rack.highest_next(self) -> Int {
@@ -248,7 +261,23 @@ fn Rack.highest_next(self) -> Int {
   claim result >= @total_ahead(0) + @rise_ahead()
   claim if @missed_readings == 0 { result == @total_ahead(0) + @rise_ahead() }
 
-  @base + @slots.sum(slot => Int(slot.highest(@missed_readings, 1)))
+  @base + @slots.sum(slot => Int(slot.highest(@missed_readings, 1, @config.drift_percent)))
+}
+
+// The same, allowing for what a reading can hide. A drive that's behind draws less than it may, so
+// a stuck one can draw more unnoticed, until the first catches up. Three things each limit that,
+// and headroom.stet plans starts so that one of them always clears healthy drives.
+pub fn Rack.next_ceiling(self) -> Int {
+  drift = @config.drift_percent
+  if drift == 0 { return @highest_next() }
+  if_none_eased = @base + @slots.sum(slot => Int(slot.highest(slot.age, 1, drift)))
+  by_earlier_readings = @ceiling + @slots.sum(slot => Int(slot.growth(drift)))
+  var most = min(if_none_eased, by_earlier_readings)
+  if @missed_readings == 0 {
+    most = min(most, @sensed + @slots.sum(slot => Int(slot.rise(drift))))
+  }
+
+  max(@highest_next(), most)
 }
 
 spec fn Rack.is_due(self, bay: Bay) -> Bool {
@@ -369,9 +398,11 @@ pub fn Rack.observe(edit self, edit events: List<Event>) {
     @missed_readings == if sensed is none { old @missed_readings + 1 } else { 0 }
   }
 
+  @ceiling = @next_ceiling()
   @now += 1
   @settling = 0
   reading = Shelf.read_current()
+  if reading is some(total) { @sensed = total }
   @missed_readings = if reading is none { @missed_readings + 1 } else { 0 }
   @sensing = if reading is none { :stale } else if @is_busy() { :busy } else { :quiet }
   was_steady = not @slots.any(slot => slot.state is :spinning(_))
@@ -436,7 +467,9 @@ fn Rack.update_base(edit self, reading: Milliamps?, was_steady: Bool) {
   @base = max(@steady, total - @explained() + @settling)
 }
 
-fn Rack.explained(self) -> Int { @slots.sum(slot => Int(slot.explained())) }
+fn Rack.explained(self) -> Int {
+  @slots.sum(slot => Int(slot.explained(@config.drift_percent)))
+}
 
 fn Rack.notice_change(edit self, bay: Bay, edit events: List<Event>) {
   claim any Shelf.drive_in(asked) returned found { asked == bay and found == @slots[bay].drive }
@@ -521,15 +554,16 @@ fn Rack.keep_hidden_current(edit self, bay: Bay) {
   claim @base >= old @base
 
   if @missed_readings == 0 { return }
+  drift = @config.drift_percent
   read_at = @now - @missed_readings
   var own = 0, eased_off = 0
   for other, slot in @slots {
     :spinning(profile) = slot.state else continue
     age = read_at - slot.started_at
     if other == bay {
-      own = profile.measured(age)
+      own = profile.highest_at(age, drift)
     } else {
-      eased_off += profile.highest(0, age) - profile.measured(age)
+      eased_off += profile.drifted(0, age, drift).highest - profile.highest_at(age, drift)
     }
   }
 
@@ -539,12 +573,15 @@ fn Rack.keep_hidden_current(edit self, bay: Bay) {
 // A drive that was late, and took over a quarter longer than its profile, has changed. It's
 // measured again next time.
 fn Rack.finish(edit self, bay: Bay, profile: Profile, edit events: List<Event>) {
+  drift = @config.drift_percent
   @steady += profile.running
   @base += profile.running  // There may be no reading to show it.
-  @settling += profile.running.saturating_sub(profile.measured(@slots[bay].age))
+  @settling += profile.running.saturating_sub(profile.highest_at(@slots[bay].age, drift))
+  @ceiling += @slots[bay].growth(drift)
+  @sensed += @slots[bay].rise(drift)
   edit slot = @slots[bay]
   slot.state = :running
-  was_late = slot.age > profile.due_age(@config.drift_percent)
+  was_late = slot.age > profile.due_age(drift)
   if was_late and 4 * slot.age > 5 * profile.samples.size { slot.forget_profile() }
   events.push(:at_speed(bay))
 }
@@ -566,6 +603,7 @@ fn Rack.measure(
     if slot.profile is none { return }
     slot.former = none
     slot.has_failed = false
+    @curves[bay] = slot.curve(@config.drift_percent)
     events.push(:learned(bay))
   }
 }
@@ -595,7 +633,7 @@ fn Rack.shed_load(edit self, edit events: List<Event>) {
     every bay in 0..bay_count { @slots[bay].profile == (old @slots)[bay].profile }
   }
 
-  while @highest_next() > @config.limit {
+  while @next_ceiling() > @config.limit {
     starting = List.filled_by(bay_count, bay => bay).filter(bay => @slots[bay].is_starting())
     newest = starting.max_by(bay => @slots[bay].start_number) else return
 
@@ -609,7 +647,7 @@ fn Rack.shed_load(edit self, edit events: List<Event>) {
 
       // This drive may be drawing less than its profile says, and another more, so its current
       // isn't free until the sensor sees it go. So an overload undoes every start.
-      @base += @slots[newest].highest(@missed_readings, 0)
+      @base += @slots[newest].highest(@missed_readings, 0, @config.drift_percent)
       @switch_off(newest)
       events.push(:postponed(newest))
     }
@@ -709,14 +747,12 @@ fn Rack.has_room_for(self, profile: Profile) -> Bool {
     }
   }
 
-  var horizon = profile.settled_age()
-  for bay, slot in @slots {
-    invariant horizon > profile.samples.size
-    invariant every done in @slots[..bay] {
-      if done.state is :spinning(other) { done.age + horizon > other.samples.size }
+  drift = @config.drift_percent
+  var horizon = profile.settled_age(drift)
+  for slot in @slots {
+    if slot.state is :spinning(other) {
+      horizon = max(horizon, other.settled_age(drift) - slot.age)
     }
-
-    if slot.state is :spinning(other) { horizon = max(horizon, other.settled_age() - slot.age) }
   }
 
   // Past the horizon, nothing changes.
@@ -724,9 +760,14 @@ fn Rack.has_room_for(self, profile: Profile) -> Bool {
     if ahead >= horizon { @total_ahead(ahead) == @total_ahead(horizon) }
   }
 
-  every ahead in 1..=horizon {
-    @predicted(ahead) + profile.reserved(ahead) <= @config.budget()
+  var totals = profile.reserved(0, horizon, drift)
+  if @next_ceiling() + totals[0] > @config.budget() { return false }
+  for slot in @slots {
+    :spinning(other) = slot.state else continue
+    for at, amount in other.reserved(slot.age, horizon, drift) { totals[at] += amount }
   }
+
+  totals.all(total => @base + total <= @config.budget())
 }
 
 pub fn Rack.start(edit self, bay: Bay) {

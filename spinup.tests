@@ -20,7 +20,7 @@ fn answers_in(events: [Event]) -> List<Event> {
 }
 
 test "a full shelf starts one by one, and then far faster with what was learned" {
-  settings = Config { limit: 14_000 }
+  settings = Config { limit: 14_000, drift_percent: 0 }
   var shelf = shelf_of(24)
   var first = driver_for(edit shelf, settings)
   first.spin_up(everything)
@@ -115,13 +115,17 @@ test "a stream of popular requests passes a large group exactly as often as is a
 
 test "the timetable shows what has happened and what's planned" {
   var shelf = shelf_of(7)
-  var driver = driver_for(edit shelf, Config { limit: 5_000, timeout_ticks: 40 })
+  var driver = driver_for(edit shelf, Config { limit: 5_000, timeout_ticks: 40, drift_percent: 0 })
   driver.spin_up(Bays.of([0, 1, 2, 3]))
   _ = shelf.run(edit driver)
 
   shelf = shelf_of(7)
   shelf.insert(0, SimulatedDrive { id: 0, is_stuck: true })
-  driver = driver_for(edit shelf, Config { limit: 4_000, timeout_ticks: 40 }, driver.learned())
+  driver = driver_for(
+    edit shelf,
+    Config { limit: 4_000, timeout_ticks: 40, drift_percent: 0 },
+    driver.learned(),
+  )
   driver.spin_up(Bays.of([0, 1]))
   _ = shelf.run(edit driver)
   driver.spin_up(Bays.of([2, 3, 4]))
@@ -159,7 +163,7 @@ fn mixed_shelf(seed: u32) -> SimulatedShelf {
 }
 
 test "drives that keep to their profiles keep to the first timetable" (seed: u32, extra: u8) {
-  settings = Config { limit: 13_000 + 50 * u32(extra) }
+  settings = Config { limit: 13_000 + 50 * u32(extra), drift_percent: 0 }
   var shelf = mixed_shelf(seed)
   var driver = driver_for(edit shelf, settings)
   driver.spin_up(everything)

@@ -67,7 +67,7 @@ test "stuck drives never overload the supply, and an outage costs no healthy dri
 test "spin-ups go on without the sensor if they'd fit though none eased off" {
   (limit, first, last, served) = each((u32(3_900), 30, 30, 49), (u32(4_250), 2, 100, 33))
   both = Bays.of([0, 1])
-  var story = Story.new(Config { limit }, usual_drives(2))
+  var story = Story.new(Config { limit, drift_percent: 0 }, usual_drives(2))
   story.driver.request(both)
   log = outage(edit story, first, last) + story.run_to(100)
   expect not log.any(((_, event)) => event is :postponed(_))
@@ -79,8 +79,11 @@ test "cutting a dead motor without a reading frees none of the current in its pr
   dead = Drive { id: 0, curve: [0] + List.filled(9, u32(1_000)), running: 400 }
   stuck = Drive { id: 1, curve: [1_400] + List.filled(9, u32(400)), running: 400 }
   late_peak = Drive { id: 2, curve: List.filled(9, u32(100)) + [2_000], running: 400 }
-  var story =
-    Story.new(Config { limit: 3_000, margin: 0, timeout_ticks: 10 }, [dead, stuck, late_peak])
+  var story = Story.new(Config { limit: 3_000, margin: 0, timeout_ticks: 10, drift_percent: 0 }, [
+    dead,
+    stuck,
+    late_peak,
+  ])
   for bay, drive in [dead, stuck] { story.shelf.put(bay, Drive { ..drive, stuck_at: 0 }) }
   story.driver.spin_up(Bays.of([0]))
   _ = story.run_to(3)
@@ -94,7 +97,7 @@ test "cutting a dead motor without a reading frees none of the current in its pr
 }
 
 test "a start goes on without the sensor if the drive before it is pulled, and hid nothing" {
-  var story = Story.new(Config { limit: 3_900 }, usual_drives(2))
+  var story = Story.new(Config { limit: 3_900, drift_percent: 0 }, usual_drives(2))
   story.driver.spin_up(Bays.of([0, 1]))
   _ = outage(edit story, 20, 20)
   story.shelf.put(0, none)
@@ -104,7 +107,7 @@ test "a start goes on without the sensor if the drive before it is pulled, and h
 test "the last start to be undone keeps its profile if there's no reading" {
   late_peak = Drive { id: 1, curve: List.filled(20, u32(100)) + [2_000], running: 400 }
   quick = Drive { id: 0, curve: List.filled(5, u32(100)), running: 400 }
-  var story = Story.new(Config { limit: 2_650 }, [quick, late_peak])
+  var story = Story.new(Config { limit: 2_650, drift_percent: 0 }, [quick, late_peak])
   story.driver.spin_up(Bays.of([0, 1]))
   _ = story.run_to(1)
   story.shelf.other_load = 300
