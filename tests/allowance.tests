@@ -105,3 +105,12 @@ test "a second drive wakes as the first tapers, a few ticks later than with no d
   story.driver.spin_up(Bays.of([0, 1]))
   expect story.starts_to(99) == [(1, 0), (start, 1)]
 }
+
+// README.md quotes these numbers.
+test "a rise in the other load passes for an early drive, until that drive really wakes" {
+  var story = Story.new(Config { limit: 2_250 }, usual_drives(1))
+  story.driver.spin_up(Bays.of([0]))
+  _ = story.run_to(6)
+  story.shelf.other_load = 1_850
+  expect story.run_to(8) == [(8, :postponed(0))] and story.shelf.highest_current == 3_850
+}

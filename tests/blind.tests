@@ -3,7 +3,7 @@
 import random
 
 import ../bays { Bays }
-import ../spinup { Config, Event }
+import ../spinup { Config, Drift, Event }
 import ./hardware { Drive, random_drive }
 import ./story { Story, usual_drive, usual_drives }
 
@@ -35,8 +35,14 @@ test "a start that relied on a stuck drive easing off is undone, though the sens
 }
 
 // Boots drives of any shape, some of which stick at any point, as the sensor comes and goes.
-fn boot_with_outages(edit rng: random.Rng) {
-  config = Config { limit: u32(3_000 + rng.below(5_000)), margin: 0, timeout_ticks: 20 }
+fn boot_with_outages(edit rng: random.Rng, drift_percent: Drift) {
+  config = Config {
+    limit: u32(3_000 + rng.below(5_000)),
+    margin: 0,
+    timeout_ticks: 20,
+    drift_percent,
+  }
+
   drives = List.filled_by(10, _ => random_drive(edit rng))
   var story = Story.new(config, drives)
   healthy = Bays.whole_shelf().filter(bay => bay < drives.size and rng.chance(0.6))
@@ -59,9 +65,16 @@ fn boot_with_outages(edit rng: random.Rng) {
 
 test "stuck drives never overload the supply, and an outage costs no healthy drive its profile" (
   seed: u32,
+  drift: Drift,
 ) {
   var rng = random.new(seed)
-  for _ in 0..20 { boot_with_outages(edit rng) }
+  drift_percent = each(0, drift)
+  for _ in 0..20 { boot_with_outages(edit rng, drift_percent) }
+}
+
+test "the boots that overloaded the supply when spans were merely widened" {
+  var rng = random.new(57)
+  for _ in 0..20 { boot_with_outages(edit rng, 10) }
 }
 
 test "spin-ups go on without the sensor if they'd fit though none eased off" {

@@ -39,8 +39,11 @@ pub fn random_drive(edit rng: random.Rng) -> Drive {
 pub data Hardware {
   drives: List<Drive?> = List.filled(24, none),
   powered: Bays = Bays.empty(),
-  // How many ticks each drive has had power for.
+  // How far along its curve each drive is, how far ahead of its time with power that is, and how
+  // far the next tick takes it.
   ages: [Size; 24] = [0; 24],
+  leads: [Int; 24] = [0; 24],
+  steps: [Size; 24] = [1; 24],
   other_load: Int = 500,
   // This is none while the sensor is down.
   sensor_error: Int? = 0,
@@ -50,10 +53,39 @@ pub data Hardware {
 pub fn Hardware.put(edit self, bay: Bay, take drive: Drive?) {
   @drives[bay] = drive
   @ages[bay] = 0
+  @leads[bay] = 0
+}
+
+// On the next tick, each of these drives hurries or dawdles within the allowance, mostly as much as
+// it can. `haste` is the chance that it hurries.
+pub fn Hardware.wander(
+  edit self,
+  bays: Bays,
+  drift_percent: Int,
+  haste: F64,
+  edit rng: random.Rng,
+) {
+  for bay in bays.intersection(@powered).iter() {
+    if @is_up(bay) { continue }
+    slack = ((@ages[bay] - @leads[bay] + 1) * drift_percent).ceil_div(100)
+    (least, most) = (max(1 - slack - @leads[bay], 0), 1 + slack - @leads[bay])
+    @steps[bay] = if rng.chance(0.2) {
+      least + rng.below(most - least + 1)
+    } else if rng.chance(haste) {
+      most
+    } else {
+      least
+    }
+  }
 }
 
 pub fn Hardware.advance(edit self) {
-  for bay in @powered.iter() { @ages[bay] += 1 }
+  for bay in @powered.iter() {
+    @ages[bay] += @steps[bay]
+    @leads[bay] += @steps[bay] - 1
+  }
+
+  @steps = [1; 24]
   @highest_current = max(@highest_current, @current())
 }
 
@@ -82,5 +114,6 @@ pub Hardware is Shelf {
   fn power_off(edit self, bay: Bay) {
     @powered.remove(bay)
     @ages[bay] = 0
+    @leads[bay] = 0
   }
 }

@@ -36,7 +36,8 @@ fn left_off(edit rng: random.Rng, is_request: Bool, overloaded: [Int] = []) -> L
 
   first = Bays.of(List.filled_by(5, _ => rng.below(12)))
   needed = shelf.other_load + least_current(first.iter().map(bay => drives[bay]))
-  config = Config { limit: u32(needed + rng.below(3) * rng.below(800)), margin: 0 }
+  (drift_percent, haste) = (rng.below(3) * rng.below(26), rng.float())
+  config = Config { limit: u32(needed + rng.below(3) * rng.below(800)), margin: 0, drift_percent }
 
   // The room may come from drives that are only stopped once bay 12 is spinning up.
   leaving = Bays.of(List.filled_by(rng.below(4), at => 13 + at))
@@ -59,6 +60,7 @@ fn left_off(edit rng: random.Rng, is_request: Bool, overloaded: [Int] = []) -> L
 
     extra_load = if overloaded.has(tick) { config.limit } else { 0 }
     shelf.other_load += extra_load
+    shelf.wander(Bays.whole_shelf(), drift_percent, haste, edit rng)
     shelf.advance()
     _ = with Shelf = edit shelf { driver.tick() }
     shelf.other_load -= extra_load

@@ -5,7 +5,7 @@ import random
 
 import ../bays { Bay, Bays }
 import ../shelf { Shelf }
-import ../spinup { Config, Driver, Event, Learned, Profile, Timetable }
+import ../spinup { Config, Drift, Driver, Event, Learned, Profile, Timetable }
 import ./hardware { Drive, Hardware, random_drive }
 
 const noise = 30
@@ -23,13 +23,15 @@ type Trial {
   known: Bays,
   started_unknown: Bays = Bays.empty(),
   failed: Bays = Bays.empty(),
+  // These last started by a profile. The others keep time, so that what's learned can be checked.
+  drifting: Bays = Bays.empty(),
   ticks_spinning: [Int; 24] = [0; 24],
   // For how many more ticks each drive may be turning, since the driver cut its power.
   coasting: [Int; 24] = [0; 24],
 }
 
 // Some histories begin on a used shelf. The others begin by measuring half the drives.
-fn Trial.new(seed: u32, margin: u32) -> Trial {
+fn Trial.new(seed: u32, drift_percent: Drift, margin: u32) -> Trial {
   var rng = random.new(seed)
   config = Config {
     limit: u32(5_000 + rng.below(9_000)),
@@ -37,6 +39,7 @@ fn Trial.new(seed: u32, margin: u32) -> Trial {
     timeout_ticks: 20,
     rest_ticks: u16(rng.below(3) * rng.below(40)),
     max_overtakes: rng.below(5),
+    drift_percent,
   }
 
   var shelf = Hardware {}
@@ -197,10 +200,19 @@ fn Trial.answer(edit self, group: Bays) {
 
 fn Trial.step(edit self) {
   before = @shelf.powered
+  @shelf.wander(@drifting, @config.drift_percent, 0.5, edit @rng)
   @shelf.advance()
   events = with Shelf = edit @shelf { @driver.tick() }
   started = events.filter_map(event => if event is :started(bay) { bay } else { none })
   expect @shelf.powered.difference(before) == Bays.of(started)
+  for bay in started {
+    if @driver.learned().any(entry => entry.bay == bay) {
+      @drifting.add(bay)
+    } else {
+      @drifting.remove(bay)
+    }
+  }
+
   @check_answers(events)
   @check_overtakes(started)
   @check_spin_ups(started)
@@ -328,9 +340,10 @@ fn Trial.finish(edit self) {
 
 test "the rules hold, and the supply is never overloaded, as drives stick and are replaced" (
   seed: u32,
+  drift: Drift,
   has_outages: Bool,
 ) {
-  var trial = Trial.new(seed, margin: 0)
+  var trial = Trial.new(seed, each(0, drift), margin: 0)
   for _ in 0..500 {
     trial.act()
     if has_outages and trial.rng.chance(0.1) {
@@ -351,8 +364,8 @@ test "the rules hold, and the supply is never overloaded, as drives stick and ar
   }
 }
 
-fn run_with_sabotage(seed: u32) {
-  var trial = Trial.new(seed, margin: noise)
+fn run_with_sabotage(seed: u32, drift: Drift) {
+  var trial = Trial.new(seed, drift, margin: noise)
   for _ in 0..500 {
     trial.act()
     trial.sabotage()
@@ -369,6 +382,7 @@ fn run_with_sabotage(seed: u32) {
 
 test "the other rules hold with a bad sensor, a shifting load, wear, stalls and live swaps" (
   seed: u32,
+  drift: Drift,
 ) {
-  run_with_sabotage(seed)
+  run_with_sabotage(seed, each(0, drift))
 }
