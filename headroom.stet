@@ -23,15 +23,15 @@ fn Load.less(self, other: Load) -> Load {
 }
 
 // What's reserved for a drive at each tick after its start. The last amount goes on forever.
-pub type Curve { amounts: List<Load> } where amounts.size > 0
+pub type Curve { amounts: List<Load>, peak_at: Size } where peak_at < amounts.size
 
 pub fn Curve.of(profile: Profile, drift: Drift) -> Curve {
   due_age = profile.due_age(drift)
-  var amounts = List<Load>(), peak = 0, growth = 0
+  var amounts = List<Load>(), peak = 0, peak_at = 0, growth = 0
   for age, now in profile.drifted_each(0, profile.settled_age(drift), drift) {
     edge = profile.leading_edge(age, drift)
     next = now.then(edge)
-    peak = max(peak, next.highest)
+    if next.highest > peak { (peak, peak_at) = (next.highest, age) }
     growth += edge.rise
     amounts.push(Load {
       reserved: next.highest,
@@ -41,7 +41,7 @@ pub fn Curve.of(profile: Profile, drift: Drift) -> Curve {
     })
   }
 
-  Curve { amounts }
+  Curve { amounts, peak_at }
 }
 
 fn Curve.running(self) -> Load { @amounts[@amounts.size - 1] }
@@ -102,20 +102,22 @@ fn Headroom.fits_at(self, curve: Curve, delay: Int, at: Int) -> Bool {
 pub fn Headroom.first_fit(self, curve: Curve, earliest: Size) -> Size? {
   if curve.running().reserved > @settled() { return none }
 
-  // As in a Boyer-Moore search, comparing from the far end lets one clash rule out many delays.
+  peak = curve.amounts[curve.peak_at].reserved
   var delay = earliest
-  var at = max(delay + curve.amounts.size, @spare.size) - 1
-  while at >= delay {
-    if @fits_at(curve, delay, at) {
-      at -= 1
-    } else if delay >= @spare.size {
-      return none
+  loop {
+    // The peak alone rules out most delays, and if it fits past `spare`, so does the rest.
+    while @spare.get(delay + curve.peak_at) is some(spare) and spare.reserved < peak { delay += 1 }
+    end = if peak <= @settled() {
+      @spare.size
     } else {
-      delay += 1
-      while delay <= at and not @fits_at(curve, delay, at) { delay += 1 }
-      at = max(delay + curve.amounts.size, @spare.size) - 1
+      max(delay + curve.amounts.size, @spare.size)
     }
-  }
 
-  delay
+    // As in a Boyer-Moore search, comparing from the far end lets one clash rule out many delays.
+    var at = end - 1
+    while at >= delay and @fits_at(curve, delay, at) { at -= 1 }
+    if at < delay { return delay }
+    if delay >= @spare.size { return none }
+    while delay <= at and not @fits_at(curve, delay, at) { delay += 1 }
+  }
 }
