@@ -23,6 +23,15 @@ fn secondhand_drive(id: u64) -> SimulatedDrive {
   }
 }
 
+// The same drive on another day, when it wakes and tapers up to a tick sooner or later.
+fn drifted(drive: SimulatedDrive, edit rng: random.Rng) -> SimulatedDrive {
+  SimulatedDrive {
+    ..drive,
+    wake_ticks: u16(drive.wake_ticks + rng.between(-1, 1)),
+    taper_ticks: u16(drive.taper_ticks + rng.between(-1, 1)),
+  }
+}
+
 fn basement_shelf() -> SimulatedShelf {
   var shelf = SimulatedShelf.new(other_load: 600, noise: 20)
   for bay in 0..bay_count { shelf.insert(bay, secondhand_drive(u64(bay))) }
@@ -46,8 +55,15 @@ fn first_boot() -> List<Learned> {
 }
 
 fn second_boot(learned: [Learned]) {
-  Console.print("\nSecond boot: bay 9 has seized, and requests are waiting for two arrays.")
+  Console.print(
+    "\nSecond boot: the drives have drifted, bay 9 has seized, and two arrays are requested."
+  )
   var shelf = basement_shelf()
+  var rng = random.new(2)
+  for bay in 0..bay_count {
+    shelf.insert(bay, drifted(secondhand_drive(u64(bay)), edit rng))
+  }
+
   shelf.insert(9, SimulatedDrive { ..secondhand_drive(9), is_stuck: true })
   var driver = with Shelf = edit shelf { Driver.new(config, learned) }
   driver.spin_up(Bays.whole_shelf())
@@ -61,6 +77,7 @@ fn second_boot(learned: [Learned]) {
       seconds = ticks / ticks_per_second
       match event {
         :served(group) => Console.print("At {seconds} s, bays {group} are ready.")
+        :late(bay) => Console.print("At {seconds} s, bay {bay} is late.")
         :postponed(bay) => Console.print("At {seconds} s, bay {bay} is postponed.")
         :failed(bay, fault) => Console.print("At {seconds} s, bay {bay} {fault.description}.")
         else => {}
