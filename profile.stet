@@ -1,6 +1,6 @@
 // What a drive draws as it spins up, and how that's learned from the shared sensor.
 
-import ./drift { Drift, age_to_reach, least_progress, most_progress }
+import ./drift { Drift, age_to_reach, allowed_slack, least_progress, most_progress }
 import ./shelf { Milliamps }
 
 // `samples` has one reading for each tick from power-on until the drive is at speed. From then on
@@ -13,6 +13,29 @@ pub fn Profile.measured(self, age: Int) -> Milliamps {
   claim if age > @samples.size { result == @running }
 
   if age <= 0 { 0 } else if age <= @samples.size { @samples[age - 1] } else { @running }
+}
+
+// Claims use these, which share no code with the prediction that they check.
+internal spec fn draw(profile: Profile, age: Int) -> Int {
+  if age <= 0 { 0 } else { profile.samples.get(age - 1) else profile.running }
+}
+
+spec fn stays_under(profile: Profile, first: Int, last: Int, amount: Int) -> Bool {
+  every age in first..=last { draw(profile, age) <= amount }
+}
+
+internal spec fn most_between(profile: Profile, first: Int, last: Int) -> Int {
+  decreases last - first
+  claim stays_under(profile, first, last, result)
+  claim last < first or any age in first..=last { result == draw(profile, age) }
+
+  if last <= first { return draw(profile, last) }
+  max(most_between(profile, first, last - 1), draw(profile, last))
+}
+
+// The most that a drive within the allowance draws at that age.
+internal spec fn most_drawn(profile: Profile, age: Int, drift: Drift) -> Int {
+  most_between(profile, age - allowed_slack(age, drift), age + allowed_slack(age, drift))
 }
 
 // A stretch of a profile, summed up. `rise` is the most that it goes up from any point to a later
@@ -32,9 +55,22 @@ internal fn Span.then(self, later: Span) -> Span {
 // What the drive drew at the ages from `first` through `last`.
 fn Profile.span(self, first: Int, last: Int) -> Span {
   require first <= last
+  claim result.highest == most_between(self, first, last)
+  claim every age in first..=last {
+    every later in age..=last { draw(self, later) - draw(self, age) <= result.rise }
+  }
 
   var span = Span.of(@measured(first))
-  for age in first..last { span = span.then(Span.of(@measured(age + 1))) }
+  for age in first..last {
+    invariant span.highest == most_between(self, first, age)
+    invariant every done in first..=age { span.lowest <= draw(self, done) }
+    invariant every done in first..=age {
+      every later in done..=age { draw(self, later) - draw(self, done) <= span.rise }
+    }
+
+    span = span.then(Span.of(@measured(age + 1)))
+  }
+
   span
 }
 
@@ -56,16 +92,31 @@ internal fn Profile.leading_edge(self, age: Int, drift: Drift) -> Span {
 // Where it may be at each of `count` ages, in linear time. Neighboring spans share a pivot, and
 // each is joined from the part up to that pivot and the part from it.
 internal fn Profile.drifted_each(self, from: Size, count: Size, drift: Drift) -> List<Span> {
+  claim result.size == count
+  claim every at in 0..count { result[at].highest >= most_drawn(self, from + at, drift) }
+
   var spans = List<Span>()
   var pivot = 0, end = 0, from_pivot = Span.of(0)
   var to_pivot: List<Span> = [from_pivot]
   for age in from..from + count {
+    invariant spans.size == age - from
+    invariant every at in 0..spans.size { spans[at].highest >= most_drawn(self, from + at, drift) }
+    invariant stays_under(self, pivot, end, from_pivot.highest)
+    invariant every at in 0..to_pivot.size {
+      stays_under(self, pivot - at, pivot, to_pivot[at].highest)
+    }
+
     (first, last) = (least_progress(age, drift), most_progress(age, drift))
     if first > pivot {
       (pivot, end, from_pivot) = (last, last, Span.of(@measured(last)))
       to_pivot.clear()
       to_pivot.push(from_pivot)
       for back in 0..last - first {
+        invariant to_pivot.size == back + 1
+        invariant every at in 0..to_pivot.size {
+          stays_under(self, pivot - at, pivot, to_pivot[at].highest)
+        }
+
         to_pivot.push(Span.of(@measured(pivot - back - 1)).then(to_pivot[back]))
       }
     }
@@ -82,6 +133,11 @@ internal fn Profile.drifted_each(self, from: Size, count: Size, drift: Drift) ->
 // one more tick, so that the sensor gets to see a drive's current fall before another drive is
 // given the difference.
 internal fn Profile.reserved(self, age: Size, count: Size, drift: Drift) -> List<Int> {
+  claim result.size == count
+  claim every at in 0..count {
+    result[at] >= max(most_drawn(self, age + at, drift), most_drawn(self, age + at + 1, drift))
+  }
+
   spans = @drifted_each(age, count + 1, drift)
   List.filled_by(count, at => Int(max(spans[at].highest, spans[at + 1].highest)))
 }

@@ -4,10 +4,10 @@
 import arrays
 import ./bays { Bay, Bays, bay_count }
 import ./config { Config }
-import ./drift { Drift }
+import ./drift { Drift, allowed_slack }
 import ./event { Event, Fault, answers }
 import ./headroom { Curve }
-import ./profile { Measurement, Profile }
+import ./profile { Measurement, Profile, draw, most_drawn }
 import ./shelf { DriveId, Milliamps, Shelf }
 
 pub type State =
@@ -85,11 +85,22 @@ pub fn Slot.has_just_become_late(self, drift: Drift) -> Bool {
 
 // How much of this tick's reading the profile of this bay's spin-up can account for.
 fn Slot.explained(self, drift: Drift) -> Milliamps {
+  claim result == draw_ahead(self, 0, drift)
+
   if @state is :spinning(profile) { profile.highest_at(@age, drift) } else { 0 }
 }
 
 // The most that this bay's spin-up draws from `behind` ticks ago through `ahead` ticks from now.
 fn Slot.highest(self, behind: Size, ahead: Size, drift: Drift) -> Milliamps {
+  spec at_ends = max(draw_ahead(self, 0, drift), draw_ahead(self, ahead, drift))
+  claim result >= at_ends
+  claim if behind == 0 and ahead <= 1 { result == at_ends }
+  claim every progress: Int {
+    if is_allowed(progress, @age - behind, @age + ahead, drift) {
+      draw_at(self, progress) <= result
+    }
+  }
+
   :spinning(profile) = @state else return 0
   profile.drifted(@age - behind, @age + ahead, drift).highest
 }
@@ -268,6 +279,9 @@ fn Rack.highest_next(self) -> Int {
 // a stuck one can draw more unnoticed, until the first catches up. Three things each limit that,
 // and headroom.stet plans starts so that one of them always clears healthy drives.
 pub fn Rack.next_ceiling(self) -> Int {
+  claim @covers_sticking(result)
+  claim result >= @total_ahead(0) + @rise_ahead()
+
   drift = @config.drift_percent
   if drift == 0 { return @highest_next() }
   if_none_eased = @base + @slots.sum(slot => Int(slot.highest(slot.age, 1, drift)))
@@ -388,7 +402,8 @@ pub fn Rack.observe(edit self, edit events: List<Event>) {
   // after an overload. This counts on no fall in current, not even an undone drive's.
   claim any Shelf.read_current() returned sensed {
     if sensed is some(total) and @slots.any(slot => slot.is_starting()) {
-      total + @rise_ahead() + rise_at_speed(old @slots, @slots, bay_count) <= @config.limit
+      total + @rise_ahead() + rise_at_speed(old @slots, @slots, bay_count, @config.drift_percent)
+        <= @config.limit
     }
   }
 
@@ -434,7 +449,7 @@ pub fn Rack.observe(edit self, edit events: List<Event>) {
     invariant answers(events) == answers(old events)
     invariant every other in 0..bay_count { dates_cut((old @slots)[other], @slots[other], @now) }
     invariant @base >= old @base + running_gained(old @slots, @slots, bay)
-    invariant @settling == rise_at_speed(old @slots, @slots, bay)
+    invariant @settling == rise_at_speed(old @slots, @slots, bay, @config.drift_percent)
     invariant reading is not none or @sensing is :stale
 
     @follow(bay, reading, edit events)
@@ -529,7 +544,10 @@ fn Rack.follow(edit self, bay: Bay, reading: Milliamps?, edit events: List<Event
   claim if old @slots[bay].state is :spinning(profile) and @slots[bay].state is :running {
     @base == old @base + profile.running
       and @settling
-        == old @settling + max(profile.running - draw(profile, old @slots[bay].age + 1), 0)
+        == old @settling + max(
+          profile.running - most_drawn(profile, old @slots[bay].age + 1, @config.drift_percent),
+          0,
+        )
   } else {
     @base >= old @base and @settling == old @settling
   }
@@ -679,29 +697,46 @@ fn Rack.give_up(edit self, bay: Bay, fault: Fault, edit events: List<Event>) {
 }
 
 // The claims below use these, which share no code with the prediction that they check.
-spec fn draw(profile: Profile, age: Int) -> Int {
-  if age <= 0 { 0 } else { profile.samples.get(age - 1) else profile.running }
+spec fn draw_at(slot: Slot, progress: Int) -> Int {
+  if slot.state is :spinning(profile) { draw(profile, progress) } else { 0 }
 }
 
-spec fn draw_ahead(slot: Slot, ahead: Int) -> Int {
-  if slot.state is :spinning(profile) { draw(profile, slot.age + ahead) } else { 0 }
+spec fn draw_ahead(slot: Slot, ahead: Int, drift: Drift) -> Int {
+  if slot.state is :spinning(profile) { most_drawn(profile, slot.age + ahead, drift) } else { 0 }
 }
 
+// The most that's predicted for that many ticks from now, however the drives drift.
 spec fn Rack.total_ahead(self, ahead: Int) -> Int {
-  @base + @slots.sum(slot => draw_ahead(slot, ahead))
+  @base + @slots.sum(slot => draw_ahead(slot, ahead, @config.drift_percent))
 }
 
-// How far the total rises at the next tick, if each spin-up's rises come and its falls don't.
+// How far that rises at the next tick, if each spin-up's rises come and its falls don't.
 spec fn Rack.rise_ahead(self) -> Int {
-  @slots.sum(slot => max(draw_ahead(slot, 1) - draw_ahead(slot, 0), 0))
+  drift = @config.drift_percent
+  @slots.sum(slot => max(draw_ahead(slot, 1, drift) - draw_ahead(slot, 0, drift), 0))
 }
 
-// Whether `amount` is enough for the next tick, if each spin-up either goes on or has stuck at any
-// tick from the last reading on.
+// How far along its profile each bay's spin-up really is.
+type Progress = [Int; bay_count]
+
+spec fn Rack.drawn_at(self, progress: Progress) -> Int {
+  range_list(0, bay_count).sum(bay => draw_at(@slots[bay], progress[bay]))
+}
+
+// Whether the allowance lets a drive be that far along at some age from `first` through `last`.
+spec fn is_allowed(progress: Int, first: Int, last: Int, drift: Drift) -> Bool {
+  first - allowed_slack(first, drift) <= progress <= last + allowed_slack(last, drift)
+}
+
+// Whether `amount` is enough for the next tick, if each spin-up either goes on within the allowance
+// or has stuck at any tick from the last reading on.
 spec fn Rack.covers_sticking(self, amount: Int) -> Bool {
-  every progress: [Int; bay_count] {
-    if every bay in 0..bay_count { -@missed_readings <= progress[bay] <= 1 } {
-      @base + range_list(0, bay_count).sum(bay => draw_ahead(@slots[bay], progress[bay])) <= amount
+  every progress: Progress {
+    if every bay in 0..bay_count {
+      age = @slots[bay].age
+      is_allowed(progress[bay], age - @missed_readings, age + 1, @config.drift_percent)
+    } {
+      @base + @drawn_at(progress) <= amount
     }
   }
 }
@@ -718,9 +753,9 @@ spec fn running_gained(was: Slots, now: Slots, end: Int) -> Int {
 }
 
 // How far their current has yet to rise.
-spec fn rise_at_speed(was: Slots, now: Slots, end: Int) -> Int {
+spec fn rise_at_speed(was: Slots, now: Slots, end: Int, drift: Drift) -> Int {
   range_list(0, end).sum(bay => if just_finished(was, now, bay) is some(profile) {
-    max(profile.running - draw(profile, was[bay].age + 1), 0)
+    max(profile.running - most_drawn(profile, was[bay].age + 1, drift), 0)
   } else {
     0
   })
@@ -738,18 +773,29 @@ pub fn Rack.has_room_to_measure(self, bay: Bay) -> Bool {
   @base + @slots[bay].worst_case(@config) <= @config.budget()
 }
 
+spec fn has_settled(profile: Profile, age: Int, drift: Drift) -> Bool {
+  age - allowed_slack(age, drift) > profile.samples.size
+}
+
 // This looks past the drive's own spin-up, since its running current has to fit under the peaks of
 // slower drives.
 fn Rack.has_room_for(self, profile: Profile) -> Bool {
   claim if result {
     every ahead: Size {
-      ahead == 0 or @total_ahead(ahead) + draw(profile, ahead) <= @config.budget()
+      ahead == 0
+        or @total_ahead(ahead) + most_drawn(profile, ahead, @config.drift_percent)
+          <= @config.budget()
     }
   }
 
   drift = @config.drift_percent
   var horizon = profile.settled_age(drift)
-  for slot in @slots {
+  for bay, slot in @slots {
+    invariant has_settled(profile, horizon, drift)
+    invariant every done in @slots[..bay] {
+      if done.state is :spinning(other) { has_settled(other, done.age + horizon, drift) }
+    }
+
     if slot.state is :spinning(other) {
       horizon = max(horizon, other.settled_age(drift) - slot.age)
     }
@@ -762,7 +808,14 @@ fn Rack.has_room_for(self, profile: Profile) -> Bool {
 
   var totals = profile.reserved(0, horizon, drift)
   if @next_ceiling() + totals[0] > @config.budget() { return false }
-  for slot in @slots {
+  for bay, slot in @slots {
+    invariant totals.size == horizon
+    invariant every at in 0..horizon {
+      totals[at]
+        >= most_drawn(profile, at + 1, drift)
+          + @slots[..bay].sum(done => draw_ahead(done, at + 1, drift))
+    }
+
     :spinning(other) = slot.state else continue
     for at, amount in other.reserved(slot.age, horizon, drift) { totals[at] += amount }
   }
@@ -781,7 +834,8 @@ pub fn Rack.start(edit self, bay: Bay) {
   claim if old @slots[bay].profile is some(profile) {
     @slots[bay].state == :spinning(profile) and every ahead: Size {
       ahead == 0
-        or (old self).total_ahead(ahead) + draw(profile, ahead) <= @config.limit - @config.margin
+        or (old self).total_ahead(ahead) + most_drawn(profile, ahead, @config.drift_percent)
+          <= @config.limit - @config.margin
     }
   }
 
