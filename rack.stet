@@ -74,12 +74,21 @@ fn Slot.forget_profile(edit self) {
   if @profile.take() is some(profile) { @former = profile }
 }
 
+// Whether this is a known drive's spin-up, and the allowance would have it over by that age.
+spec fn is_late_at(slot: Slot, age: Int, drift: Drift) -> Bool {
+  slot.state is :spinning(profile) and age - allowed_slack(age, drift) >= profile.samples.size
+}
+
 // A known drive that's late could do anything next.
 pub fn Slot.is_unpredictable(self, drift: Drift) -> Bool {
+  claim result == (@state is :measuring(_) or is_late_at(self, @age, drift))
+
   @state is :measuring(_) or (@state is :spinning(profile) and @age >= profile.due_age(drift))
 }
 
 pub fn Slot.has_just_become_late(self, drift: Drift) -> Bool {
+  claim result == (is_late_at(self, @age, drift) and not is_late_at(self, @age - 1, drift))
+
   @state is :spinning(profile) and @age == profile.due_age(drift)
 }
 
@@ -107,6 +116,12 @@ fn Slot.highest(self, behind: Size, ahead: Size, drift: Drift) -> Milliamps {
 
 // The most that its current can rise by at the next tick.
 fn Slot.rise(self, drift: Drift) -> Milliamps {
+  claim every now: Int {
+    every next: Int {
+      if could_move(@age, now, next, drift) { draw_at(self, next) <= draw_at(self, now) + result }
+    }
+  }
+
   if @state is :spinning(profile) { profile.drifted(@age, @age + 1, drift).rise } else { 0 }
 }
 
@@ -279,6 +294,7 @@ fn Rack.highest_next(self) -> Int {
 // a stuck one can draw more unnoticed, until the first catches up. Three things each limit that,
 // and headroom.stet plans starts so that one of them always clears healthy drives.
 pub fn Rack.next_ceiling(self) -> Int {
+  claim if @config.drift_percent > 0 { @covers_hiding(result) }
   claim @covers_sticking(result)
   claim result >= @total_ahead(0) + @rise_ahead()
 
@@ -286,9 +302,24 @@ pub fn Rack.next_ceiling(self) -> Int {
   if drift == 0 { return @highest_next() }
   if_none_eased = @base + @slots.sum(slot => Int(slot.highest(slot.age, 1, drift)))
   by_earlier_readings = @ceiling + @slots.sum(slot => Int(slot.growth(drift)))
+  prove every real: Reality {
+    if @could_be(real) { real.other_load + @drawn_at(real.next) <= if_none_eased }
+  }
+
+  prove every real: Reality {
+    if @could_be(real) {
+      real.other_load + @drawn_at(real.next) <= by_earlier_readings
+    }
+  }
+
   var most = min(if_none_eased, by_earlier_readings)
   if @missed_readings == 0 {
-    most = min(most, @sensed + @slots.sum(slot => Int(slot.rise(drift))))
+    rise = @slots.sum(slot => Int(slot.rise(drift)))
+    prove every real: Reality {
+      if @could_be(real) { @drawn_at(real.next) <= @drawn_at(real.now) + rise }
+    }
+
+    most = min(most, @sensed + rise)
   }
 
   max(@highest_next(), most)
@@ -413,6 +444,9 @@ pub fn Rack.observe(edit self, edit events: List<Event>) {
     @missed_readings == if sensed is none { old @missed_readings + 1 } else { 0 }
   }
 
+  // It also allows for a stuck drive that the drift of others has hidden from the readings.
+  claim if @slots.any(slot => slot.is_starting()) { @next_ceiling() <= @config.limit }
+
   @ceiling = @next_ceiling()
   @now += 1
   @settling = 0
@@ -448,6 +482,10 @@ pub fn Rack.observe(edit self, edit events: List<Event>) {
     invariant cuts_were_made(old @slots, @slots)
     invariant answers(events) == answers(old events)
     invariant every other in 0..bay_count { dates_cut((old @slots)[other], @slots[other], @now) }
+    invariant every other in 0..bay {
+      (old @slots)[other].has_power() or not @slots[other].has_power()
+    }
+
     invariant @base >= old @base + running_gained(old @slots, @slots, bay)
     invariant @settling == rise_at_speed(old @slots, @slots, bay, @config.drift_percent)
     invariant reading is not none or @sensing is :stale
@@ -458,9 +496,21 @@ pub fn Rack.observe(edit self, edit events: List<Event>) {
   @update_base(reading, was_steady)
   spec followed = @slots
   @shed_load(edit events)
+  prove cuts_were_made(old @slots, followed) and cuts_were_made(followed, @slots)
+  prove cuts_were_made(old @slots, @slots)
+  prove every bay in 0..bay_count { dates_cut((old @slots)[bay], @slots[bay], @now) } by {
+    cut_keeps_date((old @slots)[bay], followed[bay], @slots[bay], @now)
+  }
+
   prove every bay in 0..bay_count { has_own_profile((old @slots)[bay], @slots[bay]) } by {
     cut_keeps_own_profile((old @slots)[bay], followed[bay], @slots[bay])
   }
+}
+
+proof fn cut_keeps_date(was: Slot, then: Slot, now: Slot, tick: Int) {
+  require dates_cut(was, then, tick), dates_cut(then, now, tick), is_kept_or_cut(then, now)
+  require now.drive == then.drive, was.has_power() or not then.has_power()
+  claim dates_cut(was, now, tick)
 }
 
 proof fn cut_keeps_own_profile(was: Slot, then: Slot, now: Slot) {
@@ -550,6 +600,16 @@ fn Rack.follow(edit self, bay: Bay, reading: Milliamps?, edit events: List<Event
         )
   } else {
     @base >= old @base and @settling == old @settling
+  }
+
+  claim (old @slots)[bay].has_power() or not @slots[bay].has_power()
+
+  // Slowness costs a drive its profile just if it was late, and took over a quarter longer.
+  spec was = (old @slots)[bay]
+  claim if was.state is :spinning(profile) and @slots[bay].state is :running {
+    is_slow = is_late_at(was, was.age, @config.drift_percent)
+      and 4 * (was.age + 1) > 5 * profile.samples.size
+    if is_slow { @slots[bay].profile is none } else { @slots[bay].profile == was.profile }
   }
 
   if not @slots[bay].is_starting() { return }
@@ -646,6 +706,8 @@ fn Rack.shed_load(edit self, edit events: List<Event>) {
     @total_ahead(0) + @rise_ahead() <= @config.limit and @covers_sticking(@config.limit)
   }
 
+  claim if @slots.any(slot => slot.is_starting()) { @next_ceiling() <= @config.limit }
+
   // With no reading, no drive loses its profile.
   claim if @missed_readings > 0 and old @sensing is :stale {
     every bay in 0..bay_count { @slots[bay].profile == (old @slots)[bay].profile }
@@ -741,6 +803,36 @@ spec fn Rack.covers_sticking(self, amount: Int) -> Bool {
   }
 }
 
+// Whether `amount` is enough for the next tick, however long ago any drives stuck. It supposes that
+// the rest of the load is within `base`, that `sensed` isn't too low, and that `ceiling` was
+// enough.
+spec fn Rack.covers_hiding(self, amount: Int) -> Bool {
+  every real: Reality {
+    if @could_be(real) { real.other_load + @drawn_at(real.next) <= amount }
+  }
+}
+
+// Where the spin-ups are, where they'll be on the next tick, and as near to there as they could
+// already be.
+data Reality { other_load: Int, now: Progress, next: Progress, nearest: Progress }
+
+spec fn Rack.could_be(self, real: Reality) -> Bool {
+  real.other_load <= @base
+    and (@missed_readings > 0 or real.other_load + @drawn_at(real.now) <= @sensed)
+    and real.other_load + @drawn_at(real.nearest) <= @ceiling
+    and every bay in 0..bay_count {
+      (age, drift) = (@slots[bay].age, @config.drift_percent)
+      could_move(age, real.now[bay], real.next[bay], drift)
+        and real.nearest[bay] == min(real.next[bay], age + allowed_slack(age, drift))
+    }
+}
+
+// A drive either stays where it is, or goes on from within the allowance.
+spec fn could_move(age: Int, now: Int, next: Int, drift: Drift) -> Bool {
+  is_allowed(next, 0, age + 1, drift)
+    and (now == next or (now < next and is_allowed(now, age, age, drift)))
+}
+
 // The profile of this bay's drive, if it's a known one that has just reached speed.
 spec fn just_finished(was: Slots, now: Slots, bay: Int) -> Profile? {
   if not 0 <= bay < bay_count or now[bay].state is not :running { return none }
@@ -763,6 +855,9 @@ spec fn rise_at_speed(was: Slots, now: Slots, end: Int, drift: Drift) -> Int {
 
 pub fn Rack.can_start(self, bay: Bay) -> Bool {
   claim if result { @slots[bay].state is :off and @sensing is not :stale }
+  claim if result {
+    every slot in @slots { not is_late_at(slot, slot.age, @config.drift_percent) }
+  }
 
   if @slots[bay].state is not :off or @sensing is :stale or @is_unpredictable() { return false }
   if @slots[bay].profile is some(profile) { return @has_room_for(profile) }
@@ -780,6 +875,10 @@ spec fn has_settled(profile: Profile, age: Int, drift: Drift) -> Bool {
 // This looks past the drive's own spin-up, since its running current has to fit under the peaks of
 // slower drives.
 fn Rack.has_room_for(self, profile: Profile) -> Bool {
+  claim if result {
+    @next_ceiling() + most_drawn(profile, 1, @config.drift_percent) <= @config.budget()
+  }
+
   claim if result {
     every ahead: Size {
       ahead == 0
@@ -837,6 +936,13 @@ pub fn Rack.start(edit self, bay: Bay) {
         or (old self).total_ahead(ahead) + most_drawn(profile, ahead, @config.drift_percent)
           <= @config.limit - @config.margin
     }
+  }
+
+  // Its first tick, which comes before any start can be undone, also fits beside what may be
+  // hidden.
+  claim if old @slots[bay].profile is some(profile) {
+    (old self).next_ceiling() + most_drawn(profile, 1, @config.drift_percent)
+      <= @config.limit - @config.margin
   }
 
   // An unknown drive is measured, so by the type's claim it's alone.

@@ -264,8 +264,19 @@ fn Driver.start(edit self, bay: Bay, edit events: List<Event>) {
 
 fn Driver.report_late(self, edit events: List<Event>) {
   claim answers(events) == answers(old events)
+  claim every bay in 0..bay_count {
+    events.count_of(:late(bay))
+      == (old events).count_of(:late(bay))
+        + Int(@rack.slots[bay].has_just_become_late(@rack.config.drift_percent))
+  }
 
   for bay, slot in @rack.slots {
+    invariant every other in 0..bay_count {
+      events.count_of(:late(other))
+        == (old events).count_of(:late(other))
+          + Int(other < bay and @rack.slots[other].has_just_become_late(@rack.config.drift_percent))
+    }
+
     if slot.has_just_become_late(@rack.config.drift_percent) { events.push(:late(bay)) }
   }
 }

@@ -3,6 +3,8 @@
 import random
 
 import ../bays { Bays }
+import ../rack { Rack }
+import ../shelf { Shelf }
 import ../spinup { Config, Drift, Event }
 import ./hardware { Drive, random_drive }
 import ./story { Story, timed_drive }
@@ -90,5 +92,36 @@ test "drifting drives never overload the supply, though some stick and the senso
     }
 
     expect boot.story.shelf.highest_current <= boot.config.limit
+  }
+}
+
+// This finds a bound that's too low even where no limit happens to fall in the gap.
+test "the rack's ceiling is never below the real current of the next tick" (
+  seed: u32,
+  drift: Drift,
+) {
+  var rng = random.new(seed)
+  for _ in 0..20 {
+    config = Config { limit: 100_000, drift_percent: drift }
+    drives = List.filled_by(4, _ => random_drive(edit rng))
+    story = Story.new(config, drives)
+    var shelf = copy story.shelf, events = List<Event>()
+    if rng.chance(0.5) {
+      shelf.put(0, Drive { ..drives[0], stuck_at: rng.below(drives[0].curve.size) })
+    }
+
+    var rack = with Shelf = edit shelf { Rack.new(config, story.driver.learned()) }
+    for _ in 0..40 {
+      shelf.sensor_error = if rng.chance(0.2) { none } else { 0 }
+      bay = rng.below(4)
+      with Shelf = edit shelf {
+        rack.observe(edit events)
+        if rack.can_start(bay) { rack.start(bay) }
+      }
+
+      shelf.wander(Bays.whole_shelf(), drift, 0.5, edit rng)
+      shelf.advance()
+      expect shelf.current() <= rack.next_ceiling()
+    }
   }
 }
