@@ -19,7 +19,7 @@
 ## Other rules
 - `drift_percent` is 0 to 50. After A ticks of power, a drive's slack is that share of A, rounded up. It's within the allowance if it follows its profile's curve, never further ahead or behind than its slack, and is at speed at the end. It never goes back along the curve, and draws its running current from the tick after it's at speed.
 - A known drive is late if it isn't at speed at its due age, the least at which its age less its slack reaches its profile's length. `late` comes on that tick, unless the drive loses its power on it.
-- A row of the timetable ends when its profile does, then at its due age, and has no end once it's late. Planned starts take each drive to need until its due age, and move up as the shelf shows that it doesn't.
+- A row of the timetable ends when its profile does, then at its due age, and has no end once it's late. Planned starts take each drive to need until its due age, and may move as drives reach speed, or as readings rule out that one has stuck.
 - One overtake is one drive that starts while a group still has one switched off, unless that group or an earlier one needs it.
 - A group that can never fit waits, and is reported. Once its overtakes are used up, it holds back later ones.
 - A bay identifies its drive without power.

@@ -4,13 +4,13 @@ A driver for a shelf of 24 disks that would trip their power supply if they all 
 ## Try it
     stet run demo/main.stet
 
-The demo boots a simulated shelf on a 14 A supply. Measuring the drives one by one takes 208 s. With what was learned, the next boot takes 48 s, though a drive has seized. Here's part of its timetable, in ticks:
+The demo boots a simulated shelf on a 14 A supply. Measuring the drives one by one takes 208 s. With what was learned, the next boot takes 55 s, though the drives run a little early or late, and one has seized. Here's part of its timetable, in ticks:
 
     bay  start    end
-     22      1     20  ####....................................  running
-     17      7     50  .#########..............................  running
-      8     31     68  ......########..........................  running
-      9    133    193  ..........................#############.  cut: didn't reach speed
+     22      1     22  ####....................................  running
+     17     10     52  .########...............................  running
+      8     38     77  ......#######...........................  running
+      9    160    220  ..........................###########...  cut: didn't reach speed
 
 ## Use it
 Add the package with `stet add DIR local/spinup`, where DIR is this folder.
@@ -50,16 +50,33 @@ For real hardware, provide the five operations in shelf.stet. One reading of los
 | `request(group)`, `cancel(group)` | Asks for a group of drives, or withdraws one request. A tick answers with `:served` or `:refused`. |
 | `spin_up(bays)`, `spin_down(bays)` | Starts drives that no request is waiting for, or stops them. |
 | `is_idle()` | Says whether the last tick found nothing to do, now or after a drive's rest. It doesn't know of calls made since, so tick first. |
-| `timetable()` | Gives each drive's status and times, past or planned. |
+| `timetable()` | Gives each drive's status and times, past or planned. Planned starts allow for drift, so they may move. |
 | `learned()` | Gives the profiles as plain data. Save them for the next `Driver.new`, at the same tick rate. |
 | `retry(bay)`, `forget(bay)` | Lets a failed drive start again, or has a drive measured again. |
 
-On a full shelf, a tick takes about 2 µs with 24 requests waiting, and 0.35 ms with 10,000 (bench/main.stet).
+On a full shelf, a tick takes about 10 µs with 24 requests waiting, and 0.4 ms with 10,000 (bench/main.stet).
+
+## Drives may run early or late
+`drift_percent` is from 0 to 50, and 10 by default. A drive's *slack* is that share of the ticks that it has had power, rounded up. A known drive is *within the allowance* if it follows its profile's curve, never further ahead or behind than its slack. Starts leave room for all such drift, and none is undone for it.
+
+A drive is *late* if it isn't at speed when its slack has run out, which for 32 samples at 10 percent is after 36 ticks. The event `:late` then names its bay, and nothing starts until it's at speed or cut. The timeout isn't stretched, so keep `timeout_ticks` above that time.
+
+**To choose the setting,** compare each drive's times in the timetable over a few boots, cold and warm. Take the largest difference from its profile's length as a percentage of the time that it took, and add a little. Raise it if healthy drives are `:late` or `:postponed`, since the waking may drift more than the whole. One drive that keeps being late is aging.
+
+**It costs time,** even if no drive drifts. 24 of the simulator's default drives on 14,000 mA are all at speed on these ticks:
+
+| `drift_percent` | 0 | 1 | 5 | 10 | 25 | 50 |
+|-|-|-|-|-|-|-|
+| Tick | 141 | 153 | 157 | 165 | 207 | 225 |
+
+Part of that is because a drive that's behind can hide a stuck one from the sensor. Starts are kept far enough apart for the readings to tell in time. At 50, that leaves these drives going in batches. A drive that starts alone needs no more room at any setting.
 
 ## The real current can pass the limit
-The driver keeps its *prediction* within the limit. The real current can go over if a drive strays from its profile, starts over by itself or is pushed into a live bay, if a load fell while a drive was measured, if the other load rises, or if the sensor misreads. The driver sees that at its next reading, and only then undoes its starts. It sees nothing between ticks, or while the sensor is down. Without a reading, it takes no drive to have eased off until it's at speed, and undoes the starts that relied on that. So a drive that merely sticks doesn't overload the supply, but a few missed readings can cost a healthy one a restart.
+The driver keeps its *prediction* within the limit. The real current can go over if a drive strays beyond the allowance, starts over by itself or is pushed into a live bay, if a load fell while a drive was measured, if the other load rises, or if the sensor misreads. The driver sees that at its next reading, and only then undoes its starts. It sees nothing between ticks, or while the sensor is down. Without a reading, it takes no drive to have eased off until it's at speed, and undoes the starts that relied on that. So a drive that merely sticks doesn't overload the supply, but a few missed readings can cost a healthy one a restart.
 
-**Drives that are merely slower are enough,** since their peaks run into the time that was given to others. Take 24 of the simulator's default drives on 14,000 mA, and let each need 38 ticks in place of the 32 that were learned. The current reaches 14,200 mA, and 14 starts are undone. Doubling the `margin` to 500 covers that, but not drives that need 39 ticks, and no margin is proved to be enough. So set `limit` below the current that trips your supply.
+**One sensor can't always tell an early drive from a rise in the other load.** As much of a reading as drift could explain is put down to drift. On the tick when a default drive may have woken early, that hides a rise of up to 1,850 mA, so a supply of 2,250 mA can see 3,850 when the drive does wake. A reading over the limit still undoes every start.
+
+**Drives that are slower than you allow for are enough too,** since their peaks run into the time that was given to others. Take 24 of the simulator's default drives on 14,000 mA, and let each need 38 ticks in place of the 32 that were learned. With `drift_percent` 0, the current reaches 14,200 mA, and 14 starts are undone. Doubling the `margin` to 500 covers that, but not drives that need 39 ticks, and no margin is proved to be enough. At 10 percent, those of 38 ticks reach 13,300 mA with 3 starts undone, and at 20 none is. So set `limit` below the current that trips your supply.
 
 ## A drive rests before it's measured
 A drive that's still coasting takes little current to reach speed, so a profile that was learned then would be too low. Once the driver has cut a drive's power, it therefore waits `rest_ticks` before it measures it. Known drives don't rest, and other drives may start meanwhile.
@@ -70,11 +87,16 @@ A drive that's still coasting takes little current to reach speed, so a profile 
 The planner only proposes starts. Each is checked as the driver runs, and it's proved that a tick can't switch a bay on without those checks, that a new driver switches none on, and that the checks give the rules on starting below. The proofs believe what the shelf reports, and that its switches work.
 
 **The limit**
-- With a known drive added, the predicted total is within the limit, less the margin, at every coming tick. A new, replaced or forgotten drive has room for `unknown_current`. One that's measured again has room for its old peak, and for `unknown_current` too if it has failed since.
+- With a known drive added, the predicted total is within the limit, less the margin, at every coming tick, however the drives drift within the allowance. A new, replaced or forgotten drive has room for `unknown_current`. One that's measured again has room for its old peak, and for `unknown_current` too if it has failed since.
 - Nothing starts without a reading from that tick, or from a prediction that sets out below that reading.
 - While the sensor is down, the load that's predicted beneath the spin-ups never falls, and it gains the running current of each known drive that reaches speed.
-- Starts are undone until the reading has room for all that the profiles rise by at the next tick, or none is left to undo. So a reading over the limit leaves no drive spinning up. A slower drive rises *later* than its profile, so this doesn't cover it.
-- While the sensor is down, starts are undone until the next tick's prediction fits even if any of the drives have stuck since the last reading, or none is left to undo. Undoing those costs no drive its profile.
+- Starts are undone until the reading has room for all that the prediction for each spin-up rises by at the next tick, or none is left to undo. So a reading over the limit leaves no drive spinning up. That prediction is the most that the allowance gives, so this alone doesn't cover a drive that's catching up.
+- While the sensor is down, starts are undone until the next tick's prediction fits even if any of the drives have drifted within the allowance or stuck since the last reading, or none is left to undo. Undoing those costs no drive its profile.
+- With drift allowed, starts are also undone until a ceiling on the next tick fits, and a known drive's first tick has to fit on top of it. That ceiling covers drives that stuck at any time, provided that the last tick's did, and that the driver's figures for the reading and the other load aren't too low. That those hold from tick to tick is only tested.
+
+**Late drives**
+- Nothing starts while a drive is late. The step that reports late drives names just those that became late on that tick, once each.
+- A known drive loses its profile as it reaches speed just if it was late and took over a quarter longer than the profile.
 
 **Unknown drives**
 - A drive with no profile starts only when the driver has no other spinning up, and none starts until it's done.
@@ -96,9 +118,10 @@ The planner only proposes starts. Each is checked as the driver runs, and it's p
 - A request waits until it's canceled or its group gets its one answer. That comes on the first tick that counts all of its drives as running, or finds one missing or failed.
 
 ## What's only tested
-- **The real current,** as against the predicted one. With an exact sensor and a steady load, it stays within the limit in random histories where drives stick and are replaced, and the sensor goes down. Those use six shapes of curve, begin from saved profiles and running drives or from nothing, and restart the driver. With wear, stalls, live swaps, a bad sensor and a shifting load, they check only the other rules.
+- **The real current,** as against the predicted one. With an exact sensor and a steady load, it stays within the limit in random histories where drives drift unevenly at any setting, stick and are replaced, and the sensor goes down. Those use six shapes of curve, begin from saved profiles and running drives or from nothing, and restart the driver. With wear, stalls, live swaps, a bad sensor and a shifting load, they check only the other rules.
+- **That drift undoes no start,** and costs no profile, on random shelves of known drives within the allowance, with an exact sensor and a steady load.
 - **That drives do start,** and so that a request is answered in the end. A driver that started nothing would pass the proofs. On random shelves of known, healthy drives, the earliest request is served if its drives fit one at a time, whatever is asked for after it. After one brief overload, its drives are only left off if their peaks don't fit on top of what's running.
-- **Planning:** that drives go in the favored order, and keep to the timetable. Later starts can slip if a drive only eases off after it's at speed, since they wait for the sensor to see that. Each start is the earliest that fits around those planned before it, which is compared with a plain search. The order is greedy, so a shorter timetable may exist. A resting drive keeps its room while others pass it, and keeps the driver from being idle.
-- That a learned profile matches its drive, that an old peak is the latest profile's, which starts are undone first, that spin-ups which fit go on without the sensor, when a drive fails for an overload or for losing speed, that a drive which is spun down does stop, and the timetable's rows and chart.
+- **Planning:** that drives go in the favored order, and keep to the timetable if no drift is allowed. Later starts can slip if a drive only eases off after it's at speed, since they wait for the sensor to see that. Each start is the earliest that fits around those planned before it, which is compared with a plain search. The order is greedy, so a shorter timetable may exist. A resting drive keeps its room while others pass it, and keeps the driver from being idle.
+- That a learned profile matches its drive, that an old peak is the latest profile's, which starts are undone first, that spin-ups which fit go on without the sensor, when a drive fails for an overload or for losing speed, that a drive which is spun down does stop, that a tick returns `:late` once for each late spin-up, and the timetable's rows and chart.
 
 Indexes and sums that aren't proved safe are checked at run time.

@@ -192,8 +192,13 @@ test "a drive that's being measured has no end yet, and an empty shelf has no ro
 
 // The simulator's default drives are measured, and then each wakes later, and peaks and tapers for
 // longer. Returns the highest current, and how many starts were undone.
-fn boot_slower_drives(wake_ticks: u16, margin: u32 = 250, rest_ticks: u16 = 80) -> (Int, Int) {
-  settings = Config { limit: 14_000, margin, rest_ticks, drift_percent: 0 }
+fn boot_slower_drives(
+  wake_ticks: u16,
+  margin: u32 = 250,
+  rest_ticks: u16 = 80,
+  drift_percent: Drift = 0,
+) -> (Int, Int) {
+  settings = Config { limit: 14_000, margin, rest_ticks, drift_percent }
   var shelf = SimulatedShelf.new(), slower = SimulatedShelf.new()
   for bay in 0..24 {
     drive = SimulatedDrive { id: u64(bay) }
@@ -225,6 +230,11 @@ test "slower drives can pass the limit until the next reading, even with a wider
   expect boot_slower_drives(wake_ticks: 8, rest_ticks: 0) == (14_200, 15)
   expect boot_slower_drives(wake_ticks: 8, margin: 500) == (13_550, 8)
   expect boot_slower_drives(wake_ticks: 9, margin: 500) == (14_050, 12)
+}
+
+test "those drives start with nothing undone once the allowance covers them" {
+  expect boot_slower_drives(wake_ticks: 8, drift_percent: 10) == (13_300, 3)
+  expect boot_slower_drives(wake_ticks: 8, drift_percent: 20) == (13_100, 0)
 }
 
 test "of two starts on one tick, the later request's is undone" {

@@ -63,10 +63,12 @@ test "a full shelf is at speed by tick 200, whether or not its drives wake early
   expect every bay in 0..24 { story.shelf.is_up(bay) }
 }
 
-test "with no drift allowed, a full shelf takes 141 ticks" {
-  var story = Story.new(Config { limit: 14_000, drift_percent: 0 }, usual_drives(24))
+// README.md quotes these numbers.
+test "a full shelf takes 141 ticks with no drift allowed, and longer with more" {
+  (drift_percent, end) = each((0, 141), (1, 153), (5, 157), (10, 165), (25, 207), (50, 225))
+  var story = Story.new(Config { limit: 14_000, drift_percent }, usual_drives(24))
   story.driver.spin_up(Bays.whole_shelf())
-  expect story.run_to(300).last() == (141, :at_speed(23))
+  expect story.run_to(300).last() == (end, :at_speed(23))
 }
 
 test "a full shelf of quick and slow drives starts with no mishap" {
