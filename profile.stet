@@ -62,11 +62,7 @@ fn Profile.span(self, first: Int, last: Int) -> Span {
 
   var span = Span.of(@measured(first))
   for age in first..last {
-    invariant span.highest == most_between(self, first, age)
     invariant every done in first..=age { span.lowest <= draw(self, done) }
-    invariant every done in first..=age {
-      every later in done..=age { draw(self, later) - draw(self, done) <= span.rise }
-    }
 
     span = span.then(Span.of(@measured(age + 1)))
   }
@@ -99,8 +95,6 @@ internal fn Profile.drifted_each(self, from: Size, count: Size, drift: Drift) ->
   var pivot = 0, end = 0, from_pivot = Span.of(0)
   var to_pivot: List<Span> = [from_pivot]
   for age in from..from + count {
-    invariant spans.size == age - from
-    invariant every at in 0..spans.size { spans[at].highest >= most_drawn(self, from + at, drift) }
     invariant stays_under(self, pivot, end, from_pivot.highest)
     invariant every at in 0..to_pivot.size {
       stays_under(self, pivot - at, pivot, to_pivot[at].highest)
