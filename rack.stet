@@ -1,7 +1,6 @@
 // Keeps track of each bay, and is the only code that switches power. It decides whether a drive may
 // start, and leaves it to others to say which one should.
 
-import arrays
 import ./bays { Bay, Bays, bay_count }
 import ./config { Config }
 import ./drift { Drift, allowed_slack }
@@ -146,7 +145,7 @@ pub type Rack {
   pub readonly config: Config,
   pub readonly slots: Slots,
   // These come from each bay's latest profile, and are kept because every plan needs them.
-  curves: [Curve?; bay_count],
+  curves: List<Curve?>,
   pub readonly now: Size = 0,
   start_count: Size = 0,
   pub readonly sensing: Sensing = :stale,
@@ -238,7 +237,7 @@ pub fn Rack.new(config: Config, learned: [Learned] = []) -> Rack {
     if slots[entry.bay].drive == entry.drive { slots[entry.bay].profile = entry.profile }
   }
 
-  curves = arrays.map(slots, slot => slot.curve(config.drift_percent))
+  curves = slots.map(slot => slot.curve(config.drift_percent))
   Rack { config, slots, curves }
 }
 
