@@ -1,8 +1,7 @@
 # Notes
 
 ## Open questions
-- **May a start wait longer than drift alone calls for?** Here it may. A drive that's behind can hide a stuck one from the sensor, in a reading that healthy drives could give too. Rule 9 would then have a start undone, and rule 10 wouldn't. So a start also waits until no such reading can matter, and with no reading, what the last ones may have hidden is counted as well as the wider spans.
-- **What if a drive's due age is past the timeout?** Here the timeout wins over rule 10, so a drive within the allowance can fail and lose its profile.
+- **May an urgent group overtake more often than `max_overtakes`?** Here it may not. The ticket favors it over every other group, whatever their sizes, but doesn't lift rule 3. So by default, an urgent group with nine drives of its own to start waits for every earlier group.
 
 ## Rules that must always hold
 1. A drive starts only if the predicted total stays within my supply's limit for all of its spin-up, however the drives drift within my allowance.
@@ -14,17 +13,23 @@
 7. One brief overload from another load never leaves a healthy, known drive waiting for ever where its old peak fits on top of what's running.
 8. A known drive that merely sticks never takes the real current past my limit, even while the sensor is down, given exact profiles and readings and a steady load.
 9. Known drives within my allowance never take the real current past my limit, even if some then stick or the sensor goes down, given exact readings and a steady load.
-10. While the sensor works and all the drives are known and within my allowance, no start is undone and no profile is lost, given exact readings and a steady load.
+10. While the sensor works and all the drives are known and within my allowance, no start is undone and no profile is lost, given exact readings and a steady load. The timeout wins over this, if a drive's due age is past it.
+11. No drive loses its power to make way for an urgent group.
+12. Hurrying never adds a request or loses one, and each group still gets its one answer.
 
 ## Other rules
 - `drift_percent` is 0 to 50. After A ticks of power, a drive's slack is that share of A, rounded up. It's within the allowance if it follows its profile's curve, never further ahead or behind than its slack, and is at speed at the end. It never goes back along the curve, and draws its running current from the tick after it's at speed.
+- A start may wait longer than drift alone calls for. A drive that's behind can hide a stuck one from the sensor, so a start also waits until no such reading can matter. With no reading, what the last ones may have hidden is counted as well as the wider spans.
 - A known drive is late if it isn't at speed at its due age, the least at which its age less its slack reaches its profile's length. `late` comes on that tick, unless the drive loses its power on it.
 - A row of the timetable ends when its profile does, then at its due age, and has no end once it's late. Planned starts take each drive to need until its due age, and may move as drives reach speed, or as readings rule out that one has stuck.
 - One overtake is one drive that starts while a group still has one switched off, unless that group or an earlier one needs it.
 - A group that can never fit waits, and is reported. Once its overtakes are used up, it holds back later ones.
 - A bay identifies its drive without power.
-- The favored group is the one with the most requests for each drive that it has left to start, and the earlier one wins a tie. Within a group, the largest surge goes first. Drives that no request needs fill the gaps, which counts as overtaking.
-- A drive only fills a gap if those that it passes would still have room with it running. Groups go in order of arrival if the favored order is seen to put an earlier one's room at risk, which can't be seen past a drive that needs `unknown_current` and has rested. Requests may leave no room for later ones, or for a drive that only `spin_up` asked for.
+- `hurry` makes a waiting group urgent until it's served or refused, or its last request is canceled. It keeps its place in the order of arrival, and its count of overtakes.
+- Urgent groups are favored over all others, in the order in which they were first hurried.
+- An urgent group doesn't pass an earlier one that has too few overtakes left for all of it, or whose room it would put at risk. The groups up to that one then go first, in their usual order, and the rest stay behind the urgent one, even those that were hurried after it.
+- Of the groups that aren't urgent, the favored one is the one with the most requests for each drive that it has left to start, and the earlier one wins a tie. Within a group, the largest surge goes first. Drives that no request needs fill the gaps, which counts as overtaking.
+- A drive only fills a gap if those that it passes would still have room with it running. Groups go in order of arrival if the favored order is seen to put an earlier one's room at risk, which can't be seen past a drive that needs `unknown_current` and has rested. An urgent group then still goes as early in that order as is safe. Requests may leave no room for later ones, or for a drive that only `spin_up` asked for.
 - Requests for the same bays are one group, with one place in the queue and one answer.
 - A group is refused as soon as any of its bays is empty or has failed. Drives that were already started for a refused or canceled group keep running.
 - Nothing starts on a tick when the sensor fails or a bay loses power, or while a known drive is late.
