@@ -71,7 +71,9 @@ type Order = favored | arrival
 
 fn plan_in(order: Order, rack: Rack, queue: Queue, waiting: Bays) -> Plan {
   var draft = Draft.new(rack, queue, waiting)
-  while draft.next_group(order) is some(bays) { draft.place_all(bays) }
+  urgent: List<Size> = if order is :favored { queue.urgent() } else { [] }
+  while draft.next_for_urgent(order, urgent) is some(bays) { draft.place_all(bays) }
+  while draft.next_group(order, queue.groups.size) is some(bays) { draft.place_all(bays) }
   draft.place_all(waiting)
   draft.place_measurement()
   take draft.plan
@@ -120,12 +122,39 @@ fn Draft.new(rack: Rack, queue: Queue, waiting: Bays) -> Draft {
   }
 }
 
-// The favored group has the most requests for each drive that it has left to start. It only passes
-// earlier groups if all those drives may, since part of a group serves nobody.
-fn Draft.next_group(self, order: Order) -> Bays? {
+// The first of the `urgent` groups that has drives left to try. If it has to wait for earlier
+// groups, this is the next of those instead, so that no other gets ahead of it meanwhile.
+fn Draft.next_for_urgent(self, order: Order, urgent: [Size]) -> Bays? {
+  var among = @queue.groups.size
+  for at in urgent {
+    bays = @queue.groups[at].bays
+    if at >= among or not bays.has_any(@untried) { continue }
+    blocker = @last_short_of_overtakes(at) else return bays
+    among = blocker + 1
+  }
+
+  if among < @queue.groups.size { @next_group(order, among) } else { none }
+}
+
+// The last group that can't be overtaken as often as it would be if the one at `passer` went next.
+fn Draft.last_short_of_overtakes(self, passer: Size) -> Size? {
+  var overtaking = @queue.groups[passer].bays.intersection(@untried)
+  var last: Size? = none
+  for at, group in @queue.groups[..passer] {
+    overtaking = overtaking.difference(group.bays)
+    if group.bays.has_any(@untried) and overtaking.count() > @allowances[at] { last = at }
+  }
+
+  last
+}
+
+// Chooses from the first `among` groups. The favored one has the most requests for each drive that
+// it has left to start. It only passes earlier groups if all those drives may, since part of a
+// group serves nobody.
+fn Draft.next_group(self, order: Order, among: Size) -> Bays? {
   var best: Bays? = none
   var best_requests = 0, best_drives = 1, allowance = Int.max_value()
-  for at, group in @queue.groups {
+  for at, group in @queue.groups[..among] {
     drives = group.bays.intersection(@untried).count()
     if drives == 0 { continue }
     if order is :arrival { return group.bays }

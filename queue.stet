@@ -2,7 +2,13 @@
 
 import ./bays { Bay, Bays }
 
-pub data Group { bays: Bays, requests: Size = 1, overtakes: Size = 0 }
+pub data Group {
+  bays: Bays,
+  requests: Size = 1,
+  overtakes: Size = 0,
+  // Only an urgent group has one. It's higher for those that were hurried later.
+  hurry_number: Size? = none,
+}
 
 // The groups are in the order of their first requests.
 pub type Queue { pub readonly max_overtakes: Size, pub readonly groups: List<Group> = [] }
@@ -67,6 +73,28 @@ pub fn Queue.cancel(edit self, bays: Bays) -> Bool {
   @groups[at].requests -= 1
   if @groups[at].requests == 0 { @groups.remove(at) }
   true
+}
+
+// Makes the group with exactly these bays urgent. Returns false if there's none.
+pub fn Queue.hurry(edit self, bays: Bays) -> Bool {
+  at = @groups.find_where(group => group.bays == bays) else return false
+  if @groups[at].hurry_number is none {
+    latest = @groups.filter_map(group => group.hurry_number).max() else 0
+    @groups[at].hurry_number = latest + 1
+  }
+
+  true
+}
+
+// The places of the urgent groups, in the order in which they were hurried.
+pub fn Queue.urgent(self) -> List<Size> {
+  var numbered = List<(Size, Size)>()
+  for at, group in @groups {
+    if group.hurry_number is some(number) { numbered.push((number, at)) }
+  }
+
+  numbered.sort()
+  numbered.map(((_, at)) => at)
 }
 
 pub fn Queue.retain(edit self, keep: fn(Group) -> Bool) {

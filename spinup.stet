@@ -52,7 +52,9 @@ pub unique type Driver {
   // Nothing gives a waiting group's overtakes back, so it can't be overtaken without end.
   claim every method { @queue.keeps_counts_of(old @queue) }
   // These few say exactly what they do to the waiting requests, and no other touches them.
-  claim every pub method except [request, cancel, tick] { @queue.groups == old @queue.groups }
+  claim every pub method except [request, cancel, hurry, tick] {
+    @queue.groups == old @queue.groups
+  }
   // Only the caller can have a drive stopped.
   claim every pub method except [spin_down] { (old @stopping).has_all(@stopping) }
 
@@ -88,6 +90,20 @@ pub fn Driver.cancel(edit self, group: Bays) -> Bool {
   }
 
   @queue.cancel(group)
+}
+
+// Favors exactly this group over all that weren't hurried before it, for as long as it waits.
+// Earlier groups keep their room and their limit on overtakes. Returns false if it isn't waiting.
+pub fn Driver.hurry(edit self, group: Bays) -> Bool {
+  // Every group keeps its place, its requests and its count.
+  claim @queue.groups.size == old @queue.groups.size
+  claim every at, was in old @queue.groups {
+    @queue.groups[at].bays == was.bays
+      and @queue.groups[at].requests == was.requests
+      and @queue.groups[at].overtakes == was.overtakes
+  }
+
+  @queue.hurry(group)
 }
 
 // Starts these drives with the current that requests leave over, and keeps them running.

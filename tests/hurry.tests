@@ -1,0 +1,174 @@
+// A group that's hurried goes ahead of the others.
+
+import ../bays { Bay, Bays }
+import ../spinup { Config }
+import ./hardware { Drive }
+import ./story { Story, usual_drive, usual_drives }
+
+// The usual drives start one by one on this, on ticks 1, 17, 36, 59 and 85.
+const small = Config { limit: 3_900, drift_percent: 0 }
+
+fn asked_for(groups: [List<Bay>], config: Config, drives: [Drive]) -> Story {
+  var story = Story.new(config, drives)
+  for bays in groups { story.request(bays) }
+  story
+}
+
+fn small_shelf(groups: [List<Bay>], max_overtakes: Size = 8) -> Story {
+  asked_for(groups, Config { ..small, max_overtakes }, usual_drives(5))
+}
+
+fn Story.request(edit self, bays: [Bay]) { @driver.request(Bays.of(bays)) }
+
+fn Story.cancel(edit self, bays: [Bay]) -> Bool { @driver.cancel(Bays.of(bays)) }
+
+fn Story.hurry(edit self, bays: [Bay]) -> Bool { @driver.hurry(Bays.of(bays)) }
+
+// Each is written as what@tick.
+data Outcome { starts: Text, served: Text }
+
+// Runs until all is done, in which time no drive may lose its power.
+fn Story.outcome(edit self) -> Outcome {
+  var starts = List<Text>(), served = List<Text>()
+  for (tick, event) in @run_to(@now + 300) {
+    expect event is :started(_) | :at_speed(_) | :learned(_) | :served(_) | :no_room(_)
+    if event is :started(bay) { starts.push("{bay}@{tick}") }
+    if event is :served(group) { served.push("{group}@{tick}") }
+  }
+
+  Outcome { starts: starts.join(" "), served: served.join(" ") }
+}
+
+test "a film that's hurried is served before the backup's nine pairs" {
+  var story = Story.new(Config { limit: 14_000 }, usual_drives(24))
+  for bay in 0..18 by 2 { story.request([bay, bay + 1]) }
+  film: List<Bay> = [18, 19, 20, 21, 22, 23]
+  story.request(film)
+  expect story.hurry(film)
+  served = story.outcome().served
+  expect served.starts_with("{film}@33 [0, 1]@53 ") and served.ends_with(" [16, 17]@165")
+}
+
+test "an urgent group goes before a smaller one with far more requests" {
+  var story = small_shelf([])
+  for _ in 0..1_000 { story.request([0]) }
+  story.request([1])
+  story.request([2, 3, 4])
+  expect story.hurry([2, 3, 4])
+  Outcome { starts, served } = story.outcome()
+  expect starts.starts_with("2@1 3@17 4@36 ") and served == "[2, 3, 4]@68 [0]@91 [1]@117"
+}
+
+test "urgent groups go in the order in which they were first hurried" {
+  var story = small_shelf([[0], [1], [2]])
+  expect story.hurry([2]) and story.hurry([1]) and story.hurry([2])
+  expect story.outcome().served == "[2]@33 [1]@49 [0]@68"
+}
+
+test "the next tick's timetable has the new order, and a spin-up carries on" {
+  var story = small_shelf([[0], [1], [2]])
+  expect story.run_to(5) == [(1, :started(0))]
+  expect story.hurry([2]) and story.run_to(6) == []
+  expect story.row(2).status is :planned and story.row(2).start == 17
+  expect story.row(1).status is :planned and story.row(1).start == 36
+  expect story.outcome().served == "[0]@33 [2]@49 [1]@68"
+}
+
+test "only a group that's waiting can be hurried, by exactly its bays" {
+  var story = small_shelf([[0, 1]])
+  story.driver.spin_up(Bays.of([2]))
+  expect not (story.hurry([1]) or story.hurry([0, 1, 2]) or story.hurry([2]) or story.hurry([]))
+  expect story.outcome() == Outcome { starts: "0@1 1@17 2@36", served: "[0, 1]@49" }
+}
+
+test "a group stays urgent until its last request is canceled" {
+  var story = small_shelf([[0], [1], [1]])
+  expect story.hurry([1]) and story.cancel([1])
+  if each(true, false) {
+    expect story.outcome().served == "[1]@33 [0]@49"
+  } else {
+    expect story.cancel([1])
+    story.request([1])
+    expect story.outcome().served == "[0]@33 [1]@49"
+  }
+}
+
+test "a request that joins an urgent group shares that, even if the first is canceled" {
+  var story = small_shelf([[0], [1]])
+  expect story.hurry([1])
+  story.request([1])
+  expect story.cancel([1]) and story.outcome().served == "[1]@33 [0]@49"
+}
+
+test "a group that was served is no longer urgent" {
+  var story = small_shelf([[1]])
+  expect story.hurry([1]) and story.run_to(33).last() == (33, :served(Bays.of([1])))
+  expect not story.hurry([1]) and story.run_to(40) == []
+  story.driver.spin_down(Bays.of([1]))
+  expect story.run_to(50) == [(41, :stopped(1))]
+  story.request([0])
+  story.request([1])
+  expect story.outcome().served == "[0]@83 [1]@99"
+}
+
+test "a group that was refused is no longer urgent" {
+  var story = small_shelf([[1]])
+  story.shelf.put(1, none)
+  expect story.hurry([1]) and story.run_to(1).last() == (1, :refused(Bays.of([1]), Bays.of([1])))
+  expect not story.hurry([1])
+  story.shelf.put(1, usual_drive(1))
+  story.request([0])
+  story.request([1])
+  expect story.starts_to(300) == [(2, 0), (35, 1)]
+}
+
+test "an urgent group doesn't take an earlier one's room" {
+  drives = [usual_drive(0, peak: 2_600), usual_drive(1)]
+  var story = asked_for([[0], [1]], Config { ..small, limit: 2_900 }, drives)
+  expect story.hurry([1])
+  expect story.outcome() == Outcome { starts: "0@1 1@26", served: "[0]@33 [1]@58" }
+}
+
+test "urgent groups overtake only as often as is allowed" {
+  (max_overtakes, starts) = each((0, "0@1 1@17 2@36"), (1, "2@1 0@17 1@36"), (2, "2@1 1@17 0@36"))
+  var story = small_shelf([[0], [1], [2]], max_overtakes)
+  expect story.hurry([2]) and story.hurry([1]) and story.outcome().starts == starts
+}
+
+test "an urgent group needs no overtakes for drives that an earlier one needs too" {
+  var story = small_shelf([[0, 1, 2, 3], [2, 3]], max_overtakes: 0)
+  expect story.hurry([2, 3]) and story.outcome().served == "[2, 3]@49 [0, 1, 2, 3]@91"
+}
+
+test "an urgent group that's too large to pass an earlier one still goes before later ones" {
+  var story = small_shelf([[0], [1, 2], [3], [3]], max_overtakes: 1)
+  expect story.hurry([1, 2])
+  if each(true, false) { expect story.hurry([3]) }
+  expect story.outcome().served == "[0]@33 [1, 2]@68 [3]@91"
+}
+
+test "the groups that an urgent one waits for keep their own order" {
+  var story = small_shelf([[0], [1], [2, 3]], max_overtakes: 1)
+  expect story.hurry([2, 3])
+  if each(true, false) { expect story.hurry([1]) } else { story.request([1]) }
+  expect story.outcome().served == "[1]@33 [0]@49 [2, 3]@91"
+}
+
+test "a small drive fills a gap among an urgent group's starts" {
+  drives = usual_drives(2) + [usual_drive(2, peak: 100, running: 10)]
+  var story = asked_for([[2], [0, 1]], small, drives)
+  expect story.hurry([0, 1]) and story.outcome().starts == "0@1 2@1 1@17"
+}
+
+test "an urgent drive that's unknown goes first, and alone" {
+  var story = small_shelf([[0], [1]])
+  story.driver.forget(1)
+  expect story.hurry([1]) and story.outcome().starts == "1@1 0@34"
+}
+
+test "an urgent group waits for a measurement that has begun" {
+  var story = small_shelf([[0], [1], [2]])
+  story.driver.forget(0)
+  expect story.starts_to(1) == [(1, 0)] and story.hurry([2])
+  expect story.outcome().starts == "2@34 1@53"
+}
