@@ -41,7 +41,21 @@ pub fn plan(rack: Rack, queue: Queue, wanted: Bays) -> Plan {
 
   // The running current of those who overtake a group could leave it no room at all.
   fair = plan_in(:arrival, rack, queue, waiting)
-  if fair.groups_with_room(queue) > favored.groups_with_room(queue) { fair } else { favored }
+  if fair.is_safer_than(favored, queue) { fair } else { favored }
+}
+
+fn Plan.is_safer_than(self, other: Plan, queue: Queue) -> Bool {
+  (own, others) = (@groups_with_room(queue), other.groups_with_room(queue))
+  if own != others { return own > others }
+
+  // A group that's short of room either way doesn't let an urgent one take the next group's.
+  last_urgent = queue.urgent().max() else return false
+  groups_before(other.worse_off_than(self), queue) < last_urgent
+}
+
+// The drives that are less sure of their room than they are in the other plan.
+fn Plan.worse_off_than(self, other: Plan) -> Bays {
+  @at_risk().difference(other.at_risk()).union(@no_room.difference(other.no_room))
 }
 
 // The drives that have no room, or would lose it if their starts slipped.
@@ -67,16 +81,14 @@ fn groups_before(bays: Bays, queue: Queue) -> Size {
   queue.groups.find_where(group => group.bays.has_any(bays)) else queue.groups.size
 }
 
+// How groups are ordered, apart from urgent ones, which go as early in either order as they may.
 type Order = favored | arrival
 
 fn plan_in(order: Order, rack: Rack, queue: Queue, waiting: Bays) -> Plan {
   var draft = Draft.new(rack, queue, waiting)
-  urgent: List<Size> = if order is :favored { queue.urgent() } else { [] }
+  urgent = queue.urgent()
   while draft.next_for_urgent(order, urgent) is some(bays) { draft.place_all(bays) }
-  while draft.next_group(order, queue.groups.size) is some(bays) { draft.place_all(bays) }
-  draft.place_all(waiting)
-  draft.place_measurement()
-  take draft.plan
+  draft.finish(order)
 }
 
 // A plan in the making. A start never moves once it's placed, so a drive can only use the gaps that
@@ -122,6 +134,14 @@ fn Draft.new(rack: Rack, queue: Queue, waiting: Bays) -> Draft {
   }
 }
 
+// Places all the drives that are left, as if no group were urgent.
+fn Draft.finish(take self, order: Order) -> Plan {
+  while @next_group(order, @queue.groups.size) is some(bays) { @place_all(bays) }
+  @place_all(@untried)
+  @place_measurement()
+  take @plan
+}
+
 // The first of the `urgent` groups that has drives left to try. If it has to wait for earlier
 // groups, this is the next of those instead, so that no other gets ahead of it meanwhile.
 fn Draft.next_for_urgent(self, order: Order, urgent: [Size]) -> Bays? {
@@ -129,11 +149,26 @@ fn Draft.next_for_urgent(self, order: Order, urgent: [Size]) -> Bays? {
   for at in urgent {
     bays = @queue.groups[at].bays
     if at >= among or not bays.has_any(@untried) { continue }
-    blocker = @last_short_of_overtakes(at) else return bays
+    blocker = @last_blocker(at, order) else return bays
     among = blocker + 1
   }
 
   if among < @queue.groups.size { @next_group(order, among) } else { none }
+}
+
+// The last group that keeps the one at `passer` from going next. The favored order doesn't look at
+// room, since `plan` judges that once it's finished.
+fn Draft.last_blocker(self, passer: Size, order: Order) -> Size? {
+  if @last_short_of_overtakes(passer) is some(at) { return at }
+  if order is :arrival { @last_short_of_room(passer) } else { none }
+}
+
+// The last earlier group that would be less sure of its room if the one at `passer` went next.
+fn Draft.last_short_of_room(self, passer: Size) -> Size? {
+  var passed = copy self
+  passed.place_all(@queue.groups[passer].bays)
+  harmed = passed.finish(:arrival).worse_off_than((copy self).finish(:arrival))
+  harmed.iter().map(bay => @queue.groups_ahead_of(bay)).filter(at => at < passer).max()
 }
 
 // The last group that can't be overtaken as often as it would be if the one at `passer` went next.

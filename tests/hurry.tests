@@ -129,6 +129,52 @@ test "an urgent group doesn't take an earlier one's room" {
   expect story.outcome() == Outcome { starts: "0@1 1@26", served: "[0]@33 [1]@58" }
 }
 
+// The hungry bay only has room to start with up to `spare` other drives running.
+fn hungry_shelf(hungry: Bay, spare: u32, groups: [List<Bay>]) -> Story {
+  var drives = usual_drives(5) + [usual_drive(5, peak: 9_000)]
+  drives[hungry] = usual_drive(u64(hungry), peak: 3_650 - 400 * spare)
+  asked_for(groups, small, drives)
+}
+
+// The bays in the order of their starts, which the next tick's timetable has to foretell.
+fn Story.order(edit self) -> List<Bay> {
+  var starts = @starts_to(@now + 1)
+  planned = @driver.timetable().rows.filter_map(row => (Int(try row.start), row.bay))
+  starts.append(@starts_to(@now + 300))
+  expect starts == planned
+  starts.map(((_, bay)) => bay)
+}
+
+test "an urgent group goes straight after the one whose room it would take" {
+  var story = hungry_shelf(0, 0, [[0], [1], [2], [3]])
+  expect story.hurry([3]) and story.order() == [0, 3, 1, 2]
+}
+
+test "an urgent group goes first if it's only a popular one that puts the room at risk" {
+  var story = hungry_shelf(0, 1, [[0], [1], [1], [2]])
+  expect story.hurry([2]) and story.order() == [2, 0, 1]
+}
+
+test "as many urgent groups go first as an earlier one has room for" {
+  var story = hungry_shelf(0, 1, [[0], [1], [2], [3]])
+  expect story.hurry([3]) and story.hurry([2]) and story.order() == [3, 0, 2, 1]
+}
+
+test "an urgent group doesn't take the room of one that's behind a drive that can never fit" {
+  var story = hungry_shelf(0, 0, [[5], [0], [1]])
+  expect story.hurry([1]) and story.order() == [0, 1]
+}
+
+test "an urgent group may take a later one's room" {
+  var story = hungry_shelf(2, 0, [[0], [1], [2], [2]])
+  expect story.hurry([1]) and story.order() == [1, 0]
+}
+
+test "an urgent group that can never fit doesn't hold up the others" {
+  var story = hungry_shelf(0, 0, [[0], [5], [1]])
+  expect story.hurry([5]) and story.order() == [0, 1] and story.row(5).status is :no_room
+}
+
 test "urgent groups overtake only as often as is allowed" {
   (max_overtakes, starts) = each((0, "0@1 1@17 2@36"), (1, "2@1 0@17 1@36"), (2, "2@1 1@17 0@36"))
   var story = small_shelf([[0], [1], [2]], max_overtakes)

@@ -23,9 +23,14 @@ fn least_current(drives: [Drive]) -> Int {
 data LeftOff { peak: Int, spare: Int }
 
 // Asks for a few drives that fit, and returns those that don't start. If they're requested, others
-// are asked for as the ticks go by. On the ticks in `overloaded`, another load takes the whole
-// supply.
-fn left_off(edit rng: random.Rng, is_request: Bool, overloaded: [Int] = []) -> List<LeftOff> {
+// are asked for as the ticks go by, and may be hurried. On the ticks in `overloaded`, another load
+// takes the whole supply.
+fn left_off(
+  edit rng: random.Rng,
+  is_request: Bool,
+  has_hurries: Bool,
+  overloaded: [Int] = [],
+) -> List<LeftOff> {
   var shelf = Hardware {}, saved = List<Learned>()
   drives = List.filled_by(16, _ => random_drive(edit rng))
   for bay, drive in drives {
@@ -56,6 +61,7 @@ fn left_off(edit rng: random.Rng, is_request: Bool, overloaded: [Int] = []) -> L
     if is_request and tick < 30 and rng.chance(0.3) {
       later = Bays.of(List.filled_by(1 + rng.below(2), _ => rng.below(12)))
       if rng.chance(0.5) { driver.request(later) } else { driver.spin_up(later) }
+      if has_hurries { _ = driver.hurry(later) }
     }
 
     extra_load = if overloaded.has(tick) { config.limit } else { 0 }
@@ -79,7 +85,8 @@ test "drives that fit one at a time all start, whatever is asked for after their
   is_request: Bool,
 ) {
   var rng = random.new(seed)
-  for _ in 0..20 { expect left_off(edit rng, is_request) == [] }
+  has_hurries = is_request and each(false, true)
+  for _ in 0..20 { expect left_off(edit rng, is_request, has_hurries) == [] }
 }
 
 test "after one brief overload, a drive is only left off if its peak doesn't fit" (
@@ -87,9 +94,12 @@ test "after one brief overload, a drive is only left off if its peak doesn't fit
   is_request: Bool,
 ) {
   var rng = random.new(seed)
+  has_hurries = is_request and each(false, true)
   for _ in 0..20 {
     from = rng.below(40)
     overloaded = List.filled_by(1 + rng.below(3), at => from + at)
-    expect left_off(edit rng, is_request, overloaded).filter(off => off.peak <= off.spare) == []
+    expect left_off(edit rng, is_request, has_hurries, overloaded)
+        .filter(off => off.peak <= off.spare)
+      == []
   }
 }
