@@ -1,9 +1,11 @@
 // A group that's hurried goes ahead of the others.
 
+import random
+
 import ../bays { Bay, Bays }
-import ../spinup { Config }
-import ./hardware { Drive }
-import ./story { Story, usual_drive, usual_drives }
+import ../spinup { Config, Drift }
+import ./hardware { Drive, random_drive }
+import ./story { Story, timed_drive, usual_drive, usual_drives }
 
 // The usual drives start one by one on this, on ticks 1, 17, 36, 59 and 85.
 const small = Config { limit: 3_900, drift_percent: 0 }
@@ -217,4 +219,54 @@ test "an urgent group waits for a measurement that has begun" {
   story.driver.forget(0)
   expect story.starts_to(1) == [(1, 0)] and story.hurry([2])
   expect story.outcome().starts == "2@34 1@53"
+}
+
+test "however groups are hurried, no drive loses its power and each group is served once" (
+  seed: u32,
+  drift_percent: Drift,
+) {
+  var rng = random.new(seed), waiting = List<Bays>()
+
+  // The smallest of these supplies can start any of the drives with the others all running.
+  (limit, max_overtakes) = (u32(8_750 + rng.below(2_000)), rng.below(10))
+  drives = List.filled_by(12, _ => random_drive(edit rng))
+  var story = Story.new(Config { limit, max_overtakes, drift_percent }, drives)
+  for tick in 1..500 {
+    if tick < 30 {
+      bays = List.filled_by(1 + rng.below(5), _ => Bay(rng.below(12)))
+      story.request(bays)
+      waiting.push_unique(Bays.of(bays))
+    }
+
+    if rng.chance(0.3) and rng.choice(waiting) is some(group) { expect story.driver.hurry(group) }
+    story.shelf.wander(Bays.whole_shelf(), drift_percent, 0.5, edit rng)
+    before = story.shelf.powered
+    for (_, event) in story.run_to(tick) {
+      expect event is :started(_) | :at_speed(_) | :served(_)
+      if event is :served(group) {
+        waiting.remove(waiting.find(group) else panic("a second answer"))
+      }
+    }
+
+    expect story.shelf.powered.has_all(before)
+  }
+
+  expect waiting == [] and story.shelf.highest_current <= limit
+}
+
+test "with room and overtakes to spare, an urgent group is served as soon as if it were alone" (
+  seed: u32,
+) {
+  var rng = random.new(seed)
+  config = Config { limit: u32(7_000 + rng.below(2_000)), max_overtakes: 5, drift_percent: 0 }
+  drives = List.filled_by(
+    12,
+    bay => timed_drive(u64(bay), rng.below(12), 1 + rng.below(12), 1 + rng.below(12)),
+  )
+  groups = List.filled_by(8, _ => List.filled_by(1 + rng.below(5), _ => Bay(rng.below(12))))
+  for bays in groups {
+    var alone = asked_for([bays], config, drives), crowded = asked_for(groups, config, drives)
+    answer = alone.run_to(200).last() else panic("nothing happened")
+    expect answer.1 is :served(_) and crowded.hurry(bays) and crowded.run_to(200).has(answer)
+  }
 }

@@ -17,6 +17,7 @@ type Trial {
   config: Config,
   shelf: Hardware,
   driver: Driver,
+  has_hurries: Bool,
   // The rest is the referee's own record.
   waiting: List<Request> = [],
   // A drive is known by a saved profile, or once the driver has taken it from rest to speed.
@@ -31,7 +32,7 @@ type Trial {
 }
 
 // Some histories begin on a used shelf. The others begin by measuring half the drives.
-fn Trial.new(seed: u32, drift_percent: Drift, margin: u32) -> Trial {
+fn Trial.new(seed: u32, drift_percent: Drift, margin: u32, has_hurries: Bool) -> Trial {
   var rng = random.new(seed)
   config = Config {
     limit: u32(5_000 + rng.below(9_000)),
@@ -51,7 +52,7 @@ fn Trial.new(seed: u32, drift_percent: Drift, margin: u32) -> Trial {
     .filter(bay => saved.any(entry => entry.bay == bay and shelf.drives[bay]?.id == entry.drive))
 
   driver = with Shelf = edit shelf { Driver.new(config, saved) }
-  var trial = Trial { rng, config, shelf, driver, known }
+  var trial = Trial { rng, config, shelf, driver, has_hurries, known }
   if not is_used {
     trial.driver.spin_up(Bays.whole_shelf().filter(bay => bay < 12))
     trial.settle()
@@ -145,6 +146,15 @@ fn Trial.act(edit self) {
     58 => @cancel(Bays.of(bays))
     else => @driver.forget(bays[0])
   }
+
+  if @has_hurries and @rng.chance(0.1) { @hurry() }
+}
+
+// The referee keeps no record of this, since its rules are the same for urgent groups.
+fn Trial.hurry(edit self) {
+  var group = Bays.of([@rng.below(12)])
+  if @rng.chance(0.8) and @rng.choice(@waiting) is some(request) { group = Bays.of(request.bays) }
+  expect @driver.hurry(group) == @waiting.any(request => Bays.of(request.bays) == group)
 }
 
 // The mishaps that it can't see coming, and that may overload the supply.
@@ -342,8 +352,9 @@ test "the rules hold, and the supply is never overloaded, as drives stick and ar
   seed: u32,
   drift: Drift,
   has_outages: Bool,
+  has_hurries: Bool,
 ) {
-  var trial = Trial.new(seed, each(0, drift), margin: 0)
+  var trial = Trial.new(seed, each(0, drift), margin: 0, has_hurries: has_hurries)
   for _ in 0..500 {
     trial.act()
     if has_outages and trial.rng.chance(0.1) {
@@ -364,8 +375,8 @@ test "the rules hold, and the supply is never overloaded, as drives stick and ar
   }
 }
 
-fn run_with_sabotage(seed: u32, drift: Drift) {
-  var trial = Trial.new(seed, drift, margin: noise)
+fn run_with_sabotage(seed: u32, drift: Drift, has_hurries: Bool) {
+  var trial = Trial.new(seed, drift, margin: noise, has_hurries: has_hurries)
   for _ in 0..500 {
     trial.act()
     trial.sabotage()
@@ -383,6 +394,7 @@ fn run_with_sabotage(seed: u32, drift: Drift) {
 test "the other rules hold with a bad sensor, a shifting load, wear, stalls and live swaps" (
   seed: u32,
   drift: Drift,
+  has_hurries: Bool,
 ) {
-  run_with_sabotage(seed, each(0, drift))
+  run_with_sabotage(seed, each(0, drift), has_hurries)
 }
