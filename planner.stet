@@ -36,21 +36,11 @@ pub fn plan(rack: Rack, queue: Queue, wanted: Bays) -> Plan {
   waiting = rack.bays_where(slot => slot.state is :off).intersection(wanted.union(queue.needed()))
   if waiting.is_empty() or rack.is_unpredictable() { return Plan {} }
 
-  favored = plan_in(:favored, rack, queue, waiting)
-  if not favored.at_risk().has_any(queue.needed()) { return favored }
-
-  // The running current of those who overtake a group could leave it no room at all.
-  fair = plan_in(:arrival, rack, queue, waiting)
-  if fair.is_safer_than(favored, queue) { fair } else { favored }
-}
-
-fn Plan.is_safer_than(self, other: Plan, queue: Queue) -> Bool {
-  (own, others) = (@groups_with_room(queue), other.groups_with_room(queue))
-  if own != others { return own > others }
-
-  // A group that's short of room either way doesn't let an urgent one take the next group's.
-  last_urgent = queue.urgent().max() else return false
-  groups_before(other.worse_off_than(self), queue) < last_urgent
+  var draft = Draft.new(rack, queue, waiting)
+  urgent = queue.urgent()
+  while draft.next_for_urgent(urgent) is some(bays) { draft.place_all(bays) }
+  (_, finished) = draft.finish()
+  finished
 }
 
 // The drives that are less sure of their room than they are in the other plan.
@@ -81,15 +71,7 @@ fn groups_before(bays: Bays, queue: Queue) -> Size {
   queue.groups.find_where(group => group.bays.has_any(bays)) else queue.groups.size
 }
 
-// How groups are ordered, apart from urgent ones, which go as early in either order as they may.
 type Order = favored | arrival
-
-fn plan_in(order: Order, rack: Rack, queue: Queue, waiting: Bays) -> Plan {
-  var draft = Draft.new(rack, queue, waiting)
-  urgent = queue.urgent()
-  while draft.next_for_urgent(order, urgent) is some(bays) { draft.place_all(bays) }
-  draft.finish(order)
-}
 
 // A plan in the making. A start never moves once it's placed, so a drive can only use the gaps that
 // more favored ones leave.
@@ -134,8 +116,18 @@ fn Draft.new(rack: Rack, queue: Queue, waiting: Bays) -> Draft {
   }
 }
 
-// Places all the drives that are left, as if no group were urgent.
-fn Draft.finish(take self, order: Order) -> Plan {
+// The plan if no group were urgent from here on, and the order that it takes the groups in.
+fn Draft.finish(self) -> (Order, Plan) {
+  favored = @finish_in(:favored)
+  if not favored.at_risk().has_any(@queue.needed()) { return (:favored, favored) }
+
+  // The running current of those who overtake a group could leave it no room at all.
+  fair = @finish_in(:arrival)
+  is_safer = fair.groups_with_room(@queue) > favored.groups_with_room(@queue)
+  if is_safer { (:arrival, fair) } else { (:favored, favored) }
+}
+
+fn Draft.finish_in(take self, order: Order) -> Plan {
   while @next_group(order, @queue.groups.size) is some(bays) { @place_all(bays) }
   @place_all(@untried)
   @place_measurement()
@@ -144,31 +136,34 @@ fn Draft.finish(take self, order: Order) -> Plan {
 
 // The first of the `urgent` groups that has drives left to try. If it has to wait for earlier
 // groups, this is the next of those instead, so that no other gets ahead of it meanwhile.
-fn Draft.next_for_urgent(self, order: Order, urgent: [Size]) -> Bays? {
-  var among = @queue.groups.size
-  for at in urgent {
-    bays = @queue.groups[at].bays
-    if at >= among or not bays.has_any(@untried) { continue }
-    blocker = @last_blocker(at, order) else return bays
-    among = blocker + 1
+fn Draft.next_for_urgent(self, urgent: [Size]) -> Bays? {
+  groups = @queue.groups
+  left = urgent.filter(at => groups[at].bays.has_any(@untried))
+  if left.is_empty() { return none }
+
+  (order, usual) = @finish()
+  var among = groups.size
+  for at in left {
+    if at >= among { continue }
+    blocker = @last_short_of_overtakes(at) else @last_short_of_room(groups[at].bays, at, usual)
+    among = 1 + (blocker else return groups[at].bays)
   }
 
-  if among < @queue.groups.size { @next_group(order, among) } else { none }
+  // Those may owe their room to a later group that shares a drive, and usually goes before them.
+  if @next_group(order, among) is some(bays) and @last_short_of_room(bays, left[0], usual) is none {
+    return bays
+  }
+
+  @next_group(order, groups.size)
 }
 
-// The last group that keeps the one at `passer` from going next. The favored order doesn't look at
-// room, since `plan` judges that once it's finished.
-fn Draft.last_blocker(self, passer: Size, order: Order) -> Size? {
-  if @last_short_of_overtakes(passer) is some(at) { return at }
-  if order is :arrival { @last_short_of_room(passer) } else { none }
-}
-
-// The last earlier group that would be less sure of its room if the one at `passer` went next.
-fn Draft.last_short_of_room(self, passer: Size) -> Size? {
-  var passed = copy self
-  passed.place_all(@queue.groups[passer].bays)
-  harmed = passed.finish(:arrival).worse_off_than((copy self).finish(:arrival))
-  harmed.iter().map(bay => @queue.groups_ahead_of(bay)).filter(at => at < passer).max()
+// The last group, up to the one at `through`, that would be less sure of its room than it is in the
+// usual plan if these bays went next.
+fn Draft.last_short_of_room(take self, bays: Bays, through: Size, usual: Plan) -> Size? {
+  @place_all(bays)
+  (_, passed) = @finish()
+  harmed = passed.worse_off_than(usual).iter().map(bay => @queue.groups_ahead_of(bay))
+  harmed.filter(at => at <= through).max()
 }
 
 // The last group that can't be overtaken as often as it would be if the one at `passer` went next.

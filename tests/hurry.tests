@@ -167,6 +167,16 @@ test "an urgent group doesn't take the room of one that's behind a drive that ca
   expect story.hurry([1]) and story.order() == [0, 1]
 }
 
+test "an urgent group doesn't take room that an earlier one only has in the favored order" {
+  var story = hungry_shelf(2, 0, [[0, 1], [2], [3]])
+  expect story.hurry([3]) and story.order() == [2, 3, 0, 1]
+}
+
+test "nor room that an earlier one owes to a later group with the same drive" {
+  var story = hungry_shelf(2, 0, [[0], [1, 2], [3], [2], [2]])
+  expect story.hurry([3]) and story.order() == [2, 3, 0, 1]
+}
+
 test "an urgent group may take a later one's room" {
   var story = hungry_shelf(2, 0, [[0], [1], [2], [2]])
   expect story.hurry([1]) and story.order() == [1, 0]
