@@ -127,11 +127,12 @@ fn Draft.finish(self) -> (Order, Plan) {
   if is_safer { (:arrival, fair) } else { (:favored, favored) }
 }
 
-fn Draft.finish_in(take self, order: Order) -> Plan {
-  while @next_group(order, @queue.groups.size) is some(bays) { @place_all(bays) }
-  @place_all(@untried)
-  @place_measurement()
-  take @plan
+fn Draft.finish_in(self, order: Order) -> Plan {
+  var draft = copy self
+  while draft.next_group(order, @queue.groups.size) is some(bays) { draft.place_all(bays) }
+  draft.place_all(@untried)
+  draft.place_measurement()
+  take draft.plan
 }
 
 // The first of the `urgent` groups that has drives left to try. If it has to wait for earlier
@@ -159,9 +160,10 @@ fn Draft.next_for_urgent(self, urgent: [Size]) -> Bays? {
 
 // The last group, up to the one at `through`, that would be less sure of its room than it is in the
 // usual plan if these bays went next.
-fn Draft.last_short_of_room(take self, bays: Bays, through: Size, usual: Plan) -> Size? {
-  @place_all(bays)
-  (_, passed) = @finish()
+fn Draft.last_short_of_room(self, bays: Bays, through: Size, usual: Plan) -> Size? {
+  var draft = copy self
+  draft.place_all(bays)
+  (_, passed) = draft.finish()
   harmed = passed.worse_off_than(usual).iter().map(bay => @queue.groups_ahead_of(bay))
   harmed.filter(at => at <= through).max()
 }
