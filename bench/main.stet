@@ -19,7 +19,8 @@ fn full_shelf(scale: u16) -> SimulatedShelf {
   shelf
 }
 
-fn time_boot(scale: u16, requests: Size) {
+// The requests that are hurried are the last ones.
+fn time_boot(scale: u16, requests: Size, hurried: Size = 0) {
   config = Config { limit: 14_000, timeout_ticks: 65_535 }
   var shelf = full_shelf(scale)
   var driver = with Shelf = edit shelf { Driver.new(config) }
@@ -31,19 +32,23 @@ fn time_boot(scale: u16, requests: Size) {
   began = Clock.monotonic()
   var rng = random.new(1)
   driver.spin_up(Bays.whole_shelf())
-  for _ in 0..requests {
-    driver.request(Bays.whole_shelf().filter(_ => rng.chance(0.25)))
+  for at in 0..requests {
+    group = Bays.whole_shelf().filter(_ => rng.chance(0.25))
+    driver.request(group)
+    if at >= requests - hurried { _ = driver.hurry(group) }
   }
 
   _ = shelf.run(edit driver)
   taken = Clock.monotonic() - began
   ticks = driver.timetable().now
-  Console.print(
-    "{requests} requests, {shelf.powered.count()} drives up, {ticks} ticks: {taken / ticks} each"
-  )
+  asked = "{requests} requests, {hurried} hurried"
+  Console.print("{asked}, {shelf.powered.count()} drives up, {ticks} ticks: {taken / ticks} each")
 }
 
 fn main() {
   for requests in [0, 24, 10_000] { time_boot(1, requests) }
   time_boot(10, 24)
+  for requests in [24, 10_000] {
+    for hurried in [1, requests] { time_boot(1, requests, hurried) }
+  }
 }
