@@ -33,6 +33,15 @@ pub spec fn Queue.keeps_counts_of(self, earlier: Queue) -> Bool {
   }
 }
 
+// Whether each group is exactly as urgent as it was before, and no new one is urgent.
+pub spec fn Queue.keeps_urgency_of(self, earlier: Queue) -> Bool {
+  every group in @groups {
+    (every was in earlier.groups {
+      was.bays != group.bays or was.hurry_number == group.hurry_number
+    }) and (group.hurry_number is none or any was in earlier.groups { was.bays == group.bays })
+  }
+}
+
 // Requests for the same bays share a group, which keeps its place and its count.
 pub fn Queue.add(edit self, bays: Bays) {
   claim @groups.size >= old @groups.size
@@ -138,6 +147,7 @@ pub fn Queue.admit(edit self, bay: Bay, off: Bays) -> Bool {
   claim every at, group in old @groups {
     @groups[at].bays == group.bays
       and @groups[at].requests == group.requests
+      and @groups[at].hurry_number == group.hurry_number
       and @groups[at].overtakes
         == group.overtakes + Int(result and overtakes(old @groups, at, bay, off))
   }

@@ -51,6 +51,8 @@ pub unique type Driver {
   claim every method { @rack.config == old @rack.config }
   // Nothing gives a waiting group's overtakes back, so it can't be overtaken without end.
   claim every method { @queue.keeps_counts_of(old @queue) }
+  // Only the caller makes a group urgent, and it stays so for just as long as it waits.
+  claim every method except [hurry] { @queue.keeps_urgency_of(old @queue) }
   // These few say exactly what they do to the waiting requests, and no other touches them.
   claim every pub method except [request, cancel, hurry, tick] {
     @queue.groups == old @queue.groups
@@ -95,12 +97,29 @@ pub fn Driver.cancel(edit self, group: Bays) -> Bool {
 // Favors exactly this group over all that weren't hurried before it, for as long as it waits.
 // Earlier groups keep their room and their limit on overtakes. Returns false if it isn't waiting.
 pub fn Driver.hurry(edit self, group: Bays) -> Bool {
+  claim result == ((old @queue).requests_for(group) > 0)
+
+  // No drive is switched off, or marked to be.
+  claim never uses Shelf
+  claim identical(@rack, old @rack) and @wanted == old @wanted and @stopping == old @stopping
+
   // Every group keeps its place, its requests and its count.
   claim @queue.groups.size == old @queue.groups.size
   claim every at, was in old @queue.groups {
     @queue.groups[at].bays == was.bays
       and @queue.groups[at].requests == was.requests
       and @queue.groups[at].overtakes == was.overtakes
+  }
+
+  // If this group wasn't urgent, it now ranks behind all that were. No other rank changes.
+  claim every at, was in old @queue.groups {
+    if was.bays == group and was.hurry_number is none {
+      @queue.groups[at].hurry_number is some(own) and every other in old @queue.groups {
+        if other.hurry_number is some(number) { number < own }
+      }
+    } else {
+      @queue.groups[at].hurry_number == was.hurry_number
+    }
   }
 
   @queue.hurry(group)
@@ -262,6 +281,7 @@ fn Driver.start(edit self, bay: Bay, edit events: List<Event>) {
       and every earlier in 0..=at { not groups[earlier].bays.has(bay) }
     @queue.groups[at].bays == group.bays
       and @queue.groups[at].requests == group.requests
+      and @queue.groups[at].hurry_number == group.hurry_number
       and @queue.groups[at].overtakes == group.overtakes + Int(is_overtaken)
   }
 
