@@ -48,13 +48,26 @@ For real hardware, provide the five operations in shelf.stet. One reading of los
 |-|-|
 | `tick()` | Reads the shelf, switches the bays that are due, and returns what happened (event.stet). |
 | `request(group)`, `cancel(group)` | Asks for a group of drives, or withdraws one request. A tick answers with `:served` or `:refused`. |
+| `hurry(group)` | Makes a waiting group urgent, so that it's favored over the others. Answers false, and changes nothing, unless requests are waiting for exactly those bays. |
 | `spin_up(bays)`, `spin_down(bays)` | Starts drives that no request is waiting for, or stops them. |
 | `is_idle()` | Says whether the last tick found nothing to do, now or after a drive's rest. It doesn't know of calls made since, so tick first. |
 | `timetable()` | Gives each drive's status and times, past or planned. Planned starts allow for drift, so they may move. |
 | `learned()` | Gives the profiles as plain data. Save them for the next `Driver.new`, at the same tick rate. |
 | `retry(bay)`, `forget(bay)` | Lets a failed drive start again, or has a drive measured again. |
 
-On a full shelf, a tick takes about 10 µs with 24 requests waiting, and 0.4 ms with 10,000 (bench/main.stet).
+On a full shelf, a tick takes about 10 µs with 24 requests waiting, and 0.4 ms with 10,000 (bench/main.stet). It takes about seven times as long if they're all urgent.
+
+## Hurry a group that you're waiting for
+Call `request(group)`, and then `hurry(group)`. From the next tick, that group is *urgent*: it's favored over every group that isn't, whatever their sizes and requests, and the timetable shows the new order. Other drives still fill the gaps. On 14,000 mA, six default drives that are asked for after nine pairs are served on tick 33 if they're hurried, and on 165 if not.
+
+Urgent groups go in the order in which they were hurried, and hurrying one again answers true and changes nothing. A group stays urgent until it's served or refused, or its last request is canceled. Requests that join it meanwhile share that, and a later one is ordinary.
+
+**An urgent group can still be kept waiting by:**
+- **Spin-ups that have begun.** No drive loses its power to make way. Nothing starts while a drive is being measured or is late, or on a tick when the sensor fails or a bay loses power.
+- **Groups that were hurried before it,** and those that they wait for.
+- **`max_overtakes`.** It only passes an earlier group that has an overtake left for each of its drives, apart from those that this group or an earlier one needs too. The default is 8, so set it to at least the size of your largest array, and higher to allow for overtakes that are already used. An earlier group that can never fit holds it back once its overtakes are gone, until you cancel that group or make room.
+- **An earlier group's room.** It doesn't pass a group that might not fit with the urgent drives running. Whether for room or for overtakes, it also waits for those that usually go before that group and came before it.
+- **Its own drives.** Each has to fit on top of what's running, and an unknown one has to rest and then spin up alone.
 
 ## Drives may run early or late
 `drift_percent` is from 0 to 50, and 10 by default. A drive's *slack* is that share of the ticks that it has had power, rounded up. A known drive is *within the allowance* if it follows its profile's curve, never further ahead or behind than its slack. Starts leave room for all such drift, and none is undone for it.
@@ -117,11 +130,16 @@ The planner only proposes starts. Each is checked as the driver runs, and it's p
 - A group is only refused for bays that are empty or have failed, and the answer names exactly those.
 - A request waits until it's canceled or its group gets its one answer. That comes on the first tick that counts all of its drives as running, or finds one missing or failed.
 
+**Hurrying**
+- `hurry` answers true just if a request is waiting for exactly those bays. It switches no drive and marks none to be stopped, and every group keeps its place, its requests and its count of overtakes. All the rules above hold for urgent groups too.
+- A group that's newly hurried is ranked behind those that were already urgent. It keeps that rank for as long as it waits, and no group is urgent unless it was hurried. That the planner follows the ranks is only tested.
+
 ## What's only tested
 - **The real current,** as against the predicted one. With an exact sensor and a steady load, it stays within the limit in random histories where drives drift unevenly at any setting, stick and are replaced, and the sensor goes down. Those use six shapes of curve, begin from saved profiles and running drives or from nothing, and restart the driver. With wear, stalls, live swaps, a bad sensor and a shifting load, they check only the other rules.
 - **That drift undoes no start,** and costs no profile, on random shelves of known drives within the allowance, with an exact sensor and a steady load.
 - **That drives do start,** and so that a request is answered in the end. A driver that started nothing would pass the proofs. On random shelves of known, healthy drives, the earliest request is served if its drives fit one at a time, whatever is asked for after it. After one brief overload, its drives are only left off if their peaks don't fit on top of what's running.
 - **Planning:** that drives go in the favored order, and keep to the timetable if no drift is allowed. Later starts can slip if a drive only eases off after it's at speed, since they wait for the sensor to see that. Each start is the earliest that fits around those planned before it, which is compared with a plain search. The order is greedy, so a shorter timetable may exist. A resting drive keeps its room while others pass it, and keeps the driver from being idle.
+- **That an urgent group goes first,** and spares earlier groups' room. On random shelves of known, healthy drives with room for all, no start is undone however groups are hurried. With no drift, and overtakes to spare, an urgent group is served as soon as if it were alone. Room is judged by each tick's plan, so on a supply that's too small for all the requests, hurrying can still change which of those after the earliest are left without.
 - That a learned profile matches its drive, that an old peak is the latest profile's, which starts are undone first, that spin-ups which fit go on without the sensor, when a drive fails for an overload or for losing speed, that a drive which is spun down does stop, that a tick returns `:late` once for each late spin-up, and the timetable's rows and chart.
 
 Indexes and sums that aren't proved safe are checked at run time.
