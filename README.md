@@ -65,8 +65,9 @@ Urgent groups go in the order in which they were hurried, and hurrying one again
 **An urgent group can still be kept waiting by:**
 - **Spin-ups that have begun.** No drive loses its power to make way. Nothing starts while a drive is being measured or is late, or on a tick when the sensor fails or a bay loses power.
 - **Groups that were hurried before it,** and those that they wait for.
-- **`max_overtakes`.** It only passes an earlier group that has an overtake left for each of its drives, apart from those that this group or an earlier one needs too. The default is 8, so set it to at least the size of your largest array, and higher to allow for overtakes that are already used. An earlier group that can never fit holds it back once its overtakes are gone, until you cancel that group or make room.
-- **An earlier group's room.** It doesn't pass a group that might not fit with the urgent drives running. Whether for room or for overtakes, it also waits for those that usually go before that group and came before it.
+- **`max_overtakes`.** It only passes an earlier group that has an overtake left for each urgent drive. A drive doesn't count if that earlier group, or one before it, needs it too. The default is 8, so set it to at least the size of your largest array, and higher to allow for overtakes that are already used. An earlier group that can never fit holds it back once its overtakes are gone, until you cancel that group or make room.
+- **An earlier group's room.** It doesn't pass a group that might not fit with the urgent drives running.
+- **Groups that came before one that it can't pass,** if they'd usually go ahead of that one.
 - **Its own drives.** Each has to fit on top of what's running, and an unknown one has to rest and then spin up alone.
 
 ## Drives may run early or late
