@@ -101,22 +101,24 @@ A drive that's still coasting takes little current to reach speed, so a profile 
 The planner only proposes starts. Each is checked as the driver runs, and it's proved that a tick can't switch a bay on without those checks, that a new driver switches none on, and that the checks give the rules on starting below. The proofs believe what the shelf reports, and that its switches work.
 
 **The limit**
-- With a known drive added, the predicted total is within the limit, less the margin, at every coming tick, however the drives drift within the allowance. A new, replaced or forgotten drive has room for `unknown_current`. One that's measured again has room for its old peak, and for `unknown_current` too if it has failed since.
-- Nothing starts without a reading from that tick, or from a prediction that sets out below that reading.
-- While the sensor is down, the load that's predicted beneath the spin-ups never falls, and it gains the running current of each known drive that reaches speed.
-- Starts are undone until the reading has room for all that the prediction for each spin-up rises by at the next tick, or none is left to undo. So a reading over the limit leaves no drive spinning up. That prediction is the most that the allowance gives, so this alone doesn't cover a drive that's catching up.
-- While the sensor is down, starts are undone until the next tick's prediction fits even if any of the drives have drifted within the allowance or stuck since the last reading, or none is left to undo. Undoing those costs no drive its profile.
-- With drift allowed, starts are also undone until a ceiling on the next tick fits, and a known drive's first tick has to fit on top of it. That ceiling covers drives that stuck at any time, provided that the last tick's did, and that the driver's figures for the reading and the other load aren't too low. That those hold from tick to tick is only tested.
+
+These rules are about the driver's prediction: the profiles of the known drives that are spinning up, on top of a *base* for the running drives and the other load. It's proved that no start goes by a prediction that sets out below the sensor's reading. That the base still covers the running drives when a spin-up draws less than predicted is only tested.
+- A known drive starts only if the predicted total stays within the limit, less the margin, at every coming tick, however the drives drift within the allowance.
+- A new, replaced or forgotten drive starts only with room for `unknown_current`. One that's measured again has room for the old peak that the driver remembers, and for `unknown_current` too if it has failed since.
+- Nothing starts without a reading from that tick.
+- A reading over the limit leaves no drive spinning up. After a lower one, spin-ups go on only if it leaves room for each one's predicted rise at the next tick.
+- While the sensor is down, the base never falls, and it gains the running current of each known drive that reaches speed. Spin-ups go on only if the next tick fits, even if known drives have drifted within the allowance or stuck since the last reading. A start that's undone then costs no drive its profile.
+- A drive that's behind can hide a stuck one from the sensor. So with drift allowed, a known drive starts or goes on only if the next tick has room for that too. This is proved for one tick at a time, supposing that the driver's figures so far aren't too low. That they never are is only tested.
 
 **Late drives**
-- Nothing starts while a drive is late. The step that reports late drives names just those that became late on that tick, once each.
-- A known drive loses its profile as it reaches speed just if it was late and took over a quarter longer than the profile.
+- Nothing starts while a drive is late.
+- Slowness costs a drive its profile just if it was late, and took over a quarter longer than the profile.
 
 **Unknown drives**
 - A drive with no profile starts only when the driver has no other spinning up, and none starts until it's done.
 - A drive with no profile starts no sooner than `rest_ticks` after a tick last cut its power, whatever is retried or forgotten.
 - When a bay reports another drive, it loses its profile and its power. Until that tick, a drive that was pushed into a live bay spins up unchecked.
-- A saved profile is only used for the same drive in the same bay, and so is an old peak.
+- A saved profile is only used for the drive and the bay that it names. An old peak stays with its drive and its bay too.
 
 **Overtakes**
 - A start is counted against exactly the waiting groups that have a drive switched off, unless that group or an earlier one needs it.
@@ -128,8 +130,8 @@ The planner only proposes starts. Each is checked as the driver runs, and it's p
 
 **Requests**
 - A group is only served if each of its drives has said on that tick that it's at speed, and hasn't since been switched off.
-- A group is only refused for bays that are empty or have failed, and the answer names exactly those.
-- A request waits until it's canceled or its group gets its one answer. That comes on the first tick that counts all of its drives as running, or finds one missing or failed.
+- A group is only refused for bays that the driver counts as empty or failed, and the answer names exactly those. That it counts the right bays is only tested.
+- A request waits until it's canceled or its group gets its one answer. That comes on the first tick that counts all of its drives as running, or one of its bays as empty or failed.
 
 **Hurrying**
 - `hurry` answers true just if a request is waiting for exactly those bays. It switches no drive and marks none to be stopped, and every group keeps its place, its requests and its count of overtakes. All the rules above hold for urgent groups too.
@@ -140,7 +142,7 @@ The planner only proposes starts. Each is checked as the driver runs, and it's p
 - **That drift undoes no start,** and costs no profile, on random shelves of known drives within the allowance, with an exact sensor and a steady load.
 - **That drives do start,** and so that a request is answered in the end. A driver that started nothing would pass the proofs. On random shelves of known, healthy drives, the earliest request is served if its drives fit one at a time, whatever is asked for after it. After one brief overload, its drives are only left off if their peaks don't fit on top of what's running.
 - **Planning:** that drives go in the favored order, and keep to the timetable if no drift is allowed. Later starts can slip if a drive only eases off after it's at speed, since they wait for the sensor to see that. Each start is the earliest that fits around those planned before it, which is compared with a plain search. The order is greedy, so a shorter timetable may exist. A resting drive keeps its room while others pass it, and keeps the driver from being idle.
-- **That an urgent group goes first,** and spares earlier groups' room. On random shelves of known, healthy drives with room for all, no start is undone however groups are hurried. With no drift, and overtakes to spare, an urgent group is served as soon as if it were alone. Room is judged by each tick's plan, so on a supply that's too small for all the requests, hurrying can still change which of those after the earliest are left without.
-- That a learned profile matches its drive, that an old peak is the latest profile's, which starts are undone first, that spin-ups which fit go on without the sensor, when a drive fails for an overload or for losing speed, that a drive which is spun down does stop, that a tick returns `:late` once for each late spin-up, and the timetable's rows and chart.
+- **That an urgent group goes first,** and spares earlier groups' room. On random shelves of known, healthy drives with room for all, no start is undone however groups are hurried. With no drift, and overtakes to spare, an urgent group is served as soon as if it were alone. Room is judged by each tick's plan, so on a supply that's too small for all the requests, hurrying can still change which of those after the earliest are left without. Sparing room is only tested with known drives, and REVIEWS.md has two bugs in it: with a new drive waiting, or with groups that share drives, hurrying can leave an earlier request unanswered on a supply that's large enough for all.
+- That a learned profile matches its drive and is saved under that drive's id, that the driver remembers the peak of the latest profile that a drive lost, which starts are undone first, that spin-ups which fit go on without the sensor, when a drive fails for an overload or for losing speed, that a drive which is spun down does stop, that a tick returns `:late` once for each late spin-up, and the timetable's rows and chart.
 
 Indexes and sums that aren't proved safe are checked at run time.
