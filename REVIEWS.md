@@ -42,3 +42,61 @@ README.md or NOTES.md allows each of these, but each could hurt.
 6. **On a supply that's too small for all, it can cost the urgent group its answer.** Limit 3,100, and bays 2 and 3 have peaks of 2,400 and 3,000. Request [1, 2, 3], [0, 2, 4] and [0, 1, 2]. The last is served on 92, or never if it's hurried.
 7. **By default, hurrying nine drives may do nothing, though `hurry` answers true.** Limit 14,000. Request the seven pairs from [0, 1] to [12, 13], and then bays 15 to 23 as one group. It's served last, on 154, hurried or not. This is the open question in NOTES.md.
 8. **A request that can never fit stops all later ones.** Limit 6,000, and bay 0 has a peak of 7,000. Request [0] to [10], one by one. [9] and [10] never start, and no event names them. Only bay 0 gets `:no_room`.
+
+## 2027-01-08, second review, at 114b762
+Four more bugs, none of which needs `hurry`. In three, the earliest request is never answered, though its drives fit. Those need a supply that's nearly full. The fourth is a wrong timetable. The cases follow the conventions above, and the numbers go on from there.
+
+### What I tried
+- Stops and lost profiles while a request waits, by hand and on 40,000 random tight shelves.
+- 640,000 more tight shelves of known drives, with an earliest group of 2 to 17. It was always served, unless drift and missed readings came together (item 12).
+- The first timetable against the real starts, on 40,000 shelves with several requests. It always held if no groups shared a drive.
+- 28,000 full shelves that were learned and then booted through a noisy sensor, half with a stuck drive. Every healthy drive started, and none was undone more than five times.
+- Faster tick rates, with profiles of up to about 3,200 samples. Nothing hung or panicked.
+- A drive that has grown hungrier, a known one that's restarted as it coasts, and ids that drop out for a tick.
+- README.md's example, imported from another project. It works, its profiles survive a trip through JSON, and one with no samples is refused.
+
+### Bug 3. While a drive that was spun down is still spinning up, a later request takes an earlier one's room
+**Input.** Limit 3,300, and bay 0 has a peak of 2,800. Spin up bay 1. After tick 5, spin it down, request [0], and then request [2].
+
+**Right answer.** Both are served. Without the request for [2], bay 1 stops on 33 and [0] is served on 66, and bay 2 fits on top of that. If the same calls come after tick 33, they're served on 67 and 95. README.md says that with known, healthy drives "the earliest request is served if its drives fit one at a time, whatever is asked for after it", and NOTES.md that a drive "only fills a gap if those that it passes would still have room with it running".
+
+**What it did.** Bay 2 starts on 26, and bay 1 stops on 33. Bay 0 gets `:no_room` on 59. On tick 5,000 the driver is idle, and [0] has had no answer.
+
+**On a full shelf.** Limit 11,700, bay 23 has a peak of 2,800, and bays 0 to 20 are spun up. Spin up bay 21 after tick 400. After 405, spin it down and request [23], which is served on 466. If bay 22 is then also requested, or merely spun up, [23] is never answered.
+
+### Bug 4. A drive that has lost its profile goes ahead of a larger surge, and leaves its own group no room
+**Input.** Limit 2,900, and bay 1 has a peak of 2,300. Spin up bay 0. It says on tick 51 that it isn't at speed, and is spun down after that tick. After tick 200, request [0, 1]. There's no other request.
+
+**Right answer.** Bay 1 goes first, and the group is served, as it is on 263 if bay 0 never lost speed. NOTES.md says that "within a group, the largest surge goes first", and that a drive that's measured again needs room for its old peak. The driver has both drives' figures: they peak at 2,000 and 2,300, and each runs on 400. With the margin, bay 1 first needs 2,650, and bay 0 first needs 2,950.
+
+**What it did.** Bay 0 starts on 201, and is learned on 234. Bay 1 gets `:no_room` on 235, and the request is never answered.
+
+**On a full shelf.** Limit 14,000, with another load of 2,400. Bay 23 has a peak of 2,300, and the others are spun up. Bay 22 loses speed on 401, and is spun down. [22, 23] is requested after tick 500, and bay 23 gets `:no_room` on 535. Without the lost speed, it's served on 563.
+
+One lost profile left a lone request unanswered on 1,526 of 20,000 random shelves whose supplies were just large enough.
+
+### Bug 5. Stopping a drive that has no profile lets a popular request take an earlier one's room
+**Input.** Limit 3,700, and bay 0 has a peak of 2,800. Bay 3 is already running when the driver is made, and has no saved profile. Spin up bay 1. After tick 5, spin down bay 3, request [0], and then request [2] twice.
+
+**Right answer.** [0] is served on 66 and [2] on 94, as they are if bay 3 has a profile. The rule is that of bug 3. Every drive that has to start is known, so NOTES.md's exception for a drive that needs `unknown_current` doesn't cover this.
+
+**What it did.** Bay 3 stops on 6. Bay 2 starts on 26, and is served on 58. Bay 0 gets `:no_room` on 59, and [0] is never answered. It also happens if bay 3 was known, and was forgotten while it ran.
+
+### Bug 6. With no drift allowed, the timetable isn't kept if groups share drives
+**Input.** Limit 3,900, and `drift_percent` 0. Request [0, 1, 3], and then [0, 1, 2, 3] twice. Read the timetable after tick 1, and make no more calls.
+
+**Right answer.** The drives start when the timetable said. README.md says that they "keep to the timetable if no drift is allowed", and these follow their profiles exactly.
+
+**What it did.** The timetable has bay 2 on 36 and bay 3 on 59. Bay 3 starts on 36, and bay 2 on 59.
+
+It's minor, since both groups are served. It happened on 255 of 5,000 full shelves on 14,000 mA with overlapping requests, and moved a start by up to 55 ticks.
+
+### For the owner to decide
+README.md or NOTES.md allows each of these, but each could hurt.
+
+9. **One hungry drive overloads the supply six times in one boot, and five healthy drives lose their profiles for it.** Limit 14,000, with another load of 1,500. All 24 are spun up, and bay 5's peak has grown to 2,600 since it was learned. The current is 14,100 on ticks 8, 16, 24, 32, 40 and 48. Each time six starts are undone, the earliest of them loses its profile, and the rest are tried again. The driver isn't idle until 441.
+10. **One missed answer from `drive_in` cuts a running drive, and wipes its profile.** On 14,000 mA with all 24 running, let every bay answer none on tick 300 alone. All lose their power, and `learned()` is empty. Bay 0 is measured from 301, with no rest, as in item 2, and the last drive is back on 1,116. README.md only says to filter `is_at_speed`.
+11. **Noise that's within the margin can take the real current past the limit.** 24 assorted drives were learned and booted on 14,000 mA, with the default margin of 250. With noise of 150 to 250, 8 of 6,000 boots went over, the worst to 14,317 mA. With up to 100, none of 8,000 did. config.stet says that the margin allows for noise, but not how much larger it has to be.
+12. **A few missed readings can cost the earliest request its answer.** A quick drive is started beside a hungry one, and reaches speed. If the hungry one's start is then undone for want of a reading, it may have no room to start again. With drift, and a fifth of the readings missed, the earliest request went unanswered on 9 of 170,000 tight shelves.
+13. **A request that's refused still cancels a stop.** Limit 6,000, and bay 1 is empty. Spin up bay 0, spin it down after tick 5, and request [0, 1] after tick 6. That's refused on 7, and bay 0 runs on with nobody wanting it.
+14. **At a fast tick rate, a tick can outlast its period.** At 100 ticks a second, the default drive has 800 samples. With 24 of those learned through noise of 50, and twelve pairs requested and hurried in reverse, 263 of 4,878 ticks took over 10 ms, and the slowest 56 ms. At four ticks a second, the slowest took under 1 ms. README.md's times don't say that they depend on the rate.
