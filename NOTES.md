@@ -1,12 +1,12 @@
 # Notes
 
 ## Open questions
-- **May an urgent group overtake more often than `max_overtakes`?** Here it may not. The ticket favors it over every other group, whatever their sizes, but doesn't lift rule 3. So by default, an urgent group with nine drives of its own to start waits for every earlier group.
+None.
 
 ## Rules that must always hold
 1. A drive starts only if the predicted total stays within my supply's limit for all of its spin-up, however the drives drift within my allowance.
 2. A drive that's unknown, or was replaced, spins up alone.
-3. Later requests overtake my waiting group no more than the number of times that I set.
+3. Later requests, even urgent ones, overtake my waiting group no more than the number of times that I set.
 4. A drive that doesn't reach speed in time loses its power.
 5. I'm told that my group is ready only when all its drives are at speed, and no request is forgotten.
 6. A drive is never measured until it has rested as long as I set, since the driver last cut its power.
