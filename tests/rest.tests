@@ -111,6 +111,36 @@ test "a drive that's swapped into a live bay rests, and one that's put into a de
   expect story.starts_to(300) == [(110, 0)]
 }
 
+test "a running drive that's pulled rests in whichever bay it's put back, and another doesn't" {
+  (bay, id, start) = each((0, u64(0), 180), (1, u64(0), 180), (0, u64(50), 104))
+  var story = Story.new(Config { limit: 3_900 }, usual_drives(1))
+  story.driver.spin_up(Bays.of([0, 1]))
+  _ = story.run_to(99)
+  story.shelf.put(0, none)
+  expect story.run_to(103) == [(100, :changed(0))]
+  story.shelf.put(bay, usual_drive(id))
+  expect story.run_to(300) == [
+    (104, :changed(bay)),
+    (start, :started(bay)),
+    (start + 33, :at_speed(bay)),
+    (start + 33, :learned(bay)),
+  ]
+}
+
+test "a drive that's moved between two ticks rests from its cut, whether it ran or had stopped" {
+  (from, to) = each((0, 1), (1, 0))
+  (is_stopped, start) = each((true, 180), (false, 191))
+  var story = Story.new(Config { limit: 3_900 }, usual_drives(2))
+  story.driver.spin_up(Bays.of([from]))
+  _ = story.run_to(99)
+  if is_stopped { story.driver.spin_down(Bays.of([from])) }
+  _ = story.run_to(110)
+  story.shelf.put(from, none)
+  story.shelf.put(to, usual_drive(u64(from)))
+  story.driver.request(Bays.of([to]))
+  expect story.starts_to(300) == [(start, to)]
+}
+
 test "a drive may start until another's rest is over, and the timetable allows for it" {
   var story = stalled(Config { limit: 6_000, drift_percent: 0 }, usual_drives(3))
   story.driver.request(Bays.of([0]))
