@@ -4,7 +4,7 @@
 import random
 
 import ../bays { Bay, Bays }
-import ../shelf { Shelf }
+import ../shelf { DriveId, Shelf }
 import ../spinup { Config, Drift, Driver, Event, Learned, Profile, Timetable }
 import ./hardware { Drive, Hardware, random_drive }
 
@@ -18,6 +18,8 @@ type Trial {
   shelf: Hardware,
   driver: Driver,
   has_hurries: Bool,
+  // These were taken out, and may be put back.
+  loose: List<Drive> = [],
   // The rest is the referee's own record.
   waiting: List<Request> = [],
   // A drive is known by a saved profile, or once the driver has taken it from rest to speed.
@@ -27,8 +29,10 @@ type Trial {
   // These last started by a profile. The others keep time, so that what's learned can be checked.
   drifting: Bays = Bays.empty(),
   ticks_spinning: [Int; 24] = [0; 24],
-  // For how many more ticks each drive may be turning, since the driver cut its power.
-  coasting: [Int; 24] = [0; 24],
+  // What each bay held on the last tick.
+  seen: List<DriveId?>,
+  // The tick until which each drive may be turning, since the driver cut its power.
+  coasts_until: Map<DriveId, Int> = Map(),
 }
 
 // Some histories begin on a used shelf. The others begin by measuring half the drives.
@@ -52,7 +56,8 @@ fn Trial.new(seed: u32, drift_percent: Drift, margin: u32, has_hurries: Bool) ->
     .filter(bay => saved.any(entry => entry.bay == bay and shelf.drives[bay]?.id == entry.drive))
 
   driver = with Shelf = edit shelf { Driver.new(config, saved) }
-  var trial = Trial { rng, config, shelf, driver, has_hurries, known }
+  seen = shelf.drives.map(drive => drive?.id)
+  var trial = Trial { rng, config, shelf, driver, has_hurries, known, seen }
   if not is_used {
     trial.driver.spin_up(Bays.whole_shelf().filter(bay => bay < 12))
     trial.settle()
@@ -94,14 +99,20 @@ fn Trial.restart(edit self) {
   @driver = with Shelf = edit @shelf { Driver.new(@config, @driver.learned()) }
   @waiting.clear()
   @failed = Bays.empty()
-  @coasting = [0; 24]
+  @coasts_until.clear()
 }
 
 fn Trial.replace(edit self, bay: Bay, drive: Drive?) {
+  if @shelf.drives[bay] is some(taken) { @loose.push(taken) }
   @shelf.put(bay, drive)
   @known.remove(bay)
   @failed.remove(bay)
-  @coasting[bay] = 0
+}
+
+// The drive that was last taken out goes into an empty bay, which may be its own.
+fn Trial.put_back(edit self) {
+  empty = Bays.whole_shelf().iter().filter(bay => @shelf.drives[bay] is none)
+  if @rng.choice(empty) is some(bay) { @replace(bay, @loose.pop()) }
 }
 
 fn Trial.settle(edit self) {
@@ -118,7 +129,7 @@ fn Trial.act(edit self) {
   bay = @rng.below(24)
   bays = List.filled_by(1 + @rng.below(4), _ => Bay(@rng.below(if bay < 18 { 12 } else { 24 })))
   is_off = not @shelf.powered.has(bay)
-  match @rng.below(60) {
+  match @rng.below(64) {
     0..=7 => @request(bays)
     8..=19 => {
       is_needed = @waiting.any(request => request.bays.has(bays[0]))
@@ -134,7 +145,7 @@ fn Trial.act(edit self) {
       @driver.retry(bay)
       @failed.remove(bay)
     }
-    30 => @replace(bay, none)
+    30 | 59 => @replace(bay, none)
     31..=45 => if is_off and @shelf.drives[bay] is none { @replace(bay, random_drive(edit @rng)) }
     46..=49 => if is_off and @shelf.drives[bay] is some(drive) {
       stuck_at: Size? = if drive.stuck_at is none { @rng.below(drive.curve.size) } else { none }
@@ -144,6 +155,7 @@ fn Trial.act(edit self) {
     51..=54 => if @rng.choice(@waiting) is some(request) { @request(request.bays) }
     55..=57 => if @rng.choice(@waiting) is some(request) { @cancel(Bays.of(request.bays)) }
     58 => @cancel(Bays.of(bays))
+    60..=62 => @put_back()
     else => @driver.forget(bays[0])
   }
 
@@ -287,18 +299,24 @@ fn Trial.check_spin_ups(edit self, started: [Bay]) {
   }
 }
 
-// However it lost its power or its profile, no drive is measured while it may be coasting, or is
-// planned to be.
+// However it lost its power or its profile, and wherever it has been since, no drive is measured
+// while it may be coasting, or is planned to be.
 fn Trial.check_rests(edit self, cut: Bays) {
-  for bay in 0..24 {
-    @coasting[bay] = if cut.has(bay) { @config.rest_ticks } else { max(@coasting[bay] - 1, 0) }
+  Timetable { now, rows } = @driver.timetable()
+  present = @shelf.drives.map(drive => drive?.id)
+  for bay in cut.iter() {
+    for drive in [@seen[bay], present[bay]] {
+      if drive is some(id) { @coasts_until[id] = now + @config.rest_ticks }
+    }
   }
 
+  @seen = present
   has_profile = Bays.of(@driver.learned().map(entry => entry.bay))
-  Timetable { now, rows } = @driver.timetable()
   for row in rows {
     if has_profile.has(row.bay) or row.status is not :planned | :spinning_up { continue }
-    if row.start is some(start) and start >= now { expect start >= now + @coasting[row.bay] }
+    id = @seen[row.bay] else panic("an empty bay has a row")
+    at_rest = @coasts_until.get(id) else continue
+    if row.start is some(start) and start >= now { expect start >= at_rest }
   }
 }
 
