@@ -9,7 +9,7 @@ None.
 3. Later requests, even urgent ones, overtake my waiting group no more than the number of times that I set.
 4. A drive that doesn't reach speed in time loses its power.
 5. I'm told that my group is ready only when all its drives are at speed, and no request is forgotten.
-6. A drive is never measured until it has rested as long as I set, since the driver last cut its power.
+6. A drive is never measured until it has rested as long as I set since the driver last cut its power, wherever it has been meanwhile.
 7. One brief overload from another load never leaves a healthy, known drive waiting for ever where its old peak fits on top of what's running.
 8. A known drive that merely sticks never takes the real current past my limit, even while the sensor is down, given exact profiles and readings and a steady load.
 9. Known drives within my allowance never take the real current past my limit, even if some then stick or the sensor goes down, given exact readings and a steady load.
@@ -35,7 +35,7 @@ None.
 - A group is refused as soon as any of its bays is empty or has failed. Drives that were already started for a refused or canceled group keep running.
 - Nothing starts on a tick when the sensor fails or a bay loses power, or while a known drive is late.
 - An unknown drive waits for one quiet tick, and counts as at speed one tick after it says so. Stops wait until it's measured.
-- A drive with no profile, whose power was cut on tick T for any reason, starts no sooner than tick T + `rest_ticks`. That includes one that was pushed into a live bay. Neither `retry` nor `forget` shortens the rest.
+- A drive with no profile, whose power was cut on tick T for any reason, starts no sooner than tick T + `rest_ticks`. That includes one that was pushed into a live bay or pulled from one, whose cut is on the tick that sees the change. Neither `retry` nor `forget` shortens the rest.
 - Other drives may pass a resting one up to the last tick of its rest, under the rules on overtakes and room, and it then waits for their spin-ups. The timetable allows for that. The driver isn't idle while a wanted drive that has room is resting.
 - When a resting drive's room is judged, a drive with no profile runs on its old profile's running current. If it has none, or has failed since, it runs on all the room that it needs to start.
 - A measurement is dropped if a reading is missed, a powered drive is pulled, or it ends with no current above its baseline. Any other change of load goes into the profile.

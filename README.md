@@ -93,9 +93,9 @@ The driver keeps its *prediction* within the limit. The real current can go over
 **Drives that are slower than you allow for are enough too,** since their peaks run into the time that was given to others. Take 24 of the simulator's default drives on 14,000 mA, and let each need 38 ticks in place of the 32 that were learned. With `drift_percent` 0, the current reaches 14,200 mA, and 14 starts are undone. Doubling the `margin` to 500 covers that, but not drives that need 39 ticks, and no margin is proved to be enough. At 10 percent, those of 38 ticks reach 13,300 mA with 3 starts undone, and at 20 none is. So set `limit` below the current that trips your supply.
 
 ## A drive rests before it's measured
-A drive that's still coasting takes little current to reach speed, so a profile that was learned then would be too low. Once the driver has cut a drive's power, it therefore waits `rest_ticks` before it measures it. Known drives don't rest, and other drives may start meanwhile.
+A drive that's still coasting takes little current to reach speed, so a profile that was learned then would be too low. Once the driver has cut a drive's power, it therefore waits `rest_ticks` before it measures it, even if the drive is taken out meanwhile and put back in that bay or another. Known drives don't rest, and other drives may start meanwhile.
 
-**The driver can't see coasting,** and only knows of its own cuts. A drive that's put into an unpowered bay counts as at rest, and so does one that a new driver finds not at speed. So set `rest_ticks` for the drive that coasts the longest, and let a drive stop before you move it to another bay or make a new driver.
+**The driver can't see coasting,** and only knows of its own cuts. Any other drive that's put into an unpowered bay counts as at rest, and so does one that a new driver finds not at speed. So set `rest_ticks` for the drive that coasts the longest, and let a drive stop before you bring it from another shelf or make a new driver.
 
 ## What's proved
 The planner only proposes starts. Each is checked as the driver runs, and it's proved that a tick can't switch a bay on without those checks, that a new driver switches none on, and that the checks give the rules on starting below. The proofs believe what the shelf reports, and that its switches work.
@@ -116,7 +116,7 @@ These rules are about the driver's prediction: the profiles of the known drives 
 
 **Unknown drives**
 - A drive with no profile starts only when the driver has no other spinning up, and none starts until it's done.
-- A drive with no profile starts no sooner than `rest_ticks` after a tick last cut its power, whatever is retried or forgotten.
+- A drive with no profile starts no sooner than `rest_ticks` after a tick last cut its power, wherever it has been since, and whatever is retried or forgotten.
 - When a bay reports another drive, it loses its profile and its power. Until that tick, a drive that was pushed into a live bay spins up unchecked.
 - A saved profile is only used for the drive and the bay that it names. An old peak stays with its drive and its bay too.
 

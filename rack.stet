@@ -7,6 +7,7 @@ import ./drift { Drift, allowed_slack }
 import ./event { Event, Fault, answers }
 import ./headroom { Curve }
 import ./profile { Measurement, Profile, draw, most_drawn }
+import ./rests { Rests }
 import ./shelf { DriveId, Milliamps, Shelf }
 
 pub type State =
@@ -29,8 +30,6 @@ pub data Slot {
   has_failed: Bool = false,
   // Whether it has lost speed since it was last stopped or retried.
   has_lost_speed: Bool = false,
-  // When the driver last cut this drive's power, if it has.
-  cut_at: Size? = none,
   started_at: Size = 0,
   // Puts the starts of one tick in order.
   start_number: Size = 0,
@@ -146,6 +145,7 @@ pub type Rack {
   pub readonly slots: Slots,
   // These come from each bay's latest profile, and are kept because every plan needs them.
   curves: List<Curve?>,
+  rests: Rests = Rests.new(),
   pub readonly now: Size = 0,
   start_count: Size = 0,
   pub readonly sensing: Sensing = :stale,
@@ -195,8 +195,7 @@ pub type Rack {
   }
   // Nothing else lets time pass, and nothing shortens a rest.
   claim every pub method except [observe] {
-    @now == old @now
-      and every bay in 0..bay_count { dates_cut((old @slots)[bay], @slots[bay], @now) }
+    @now == old @now and @rests_follow_cuts(old @slots, old @rests)
   }
 
 // Drives that are already at speed keep running. Any other may be partway through a spin-up that
@@ -272,8 +271,7 @@ pub fn Rack.is_unpredictable(self) -> Bool {
 // profile would be too low for a start from rest.
 pub fn Rack.rest_left(self, bay: Bay) -> Int {
   if @slots[bay].profile is not none { return 0 }
-  cut_at = @slots[bay].cut_at else return 0
-  max(cut_at + @config.rest_ticks - @now, 0)
+  @rests.left(@slots[bay].drive else return 0)
 }
 
 // How much of `base` may be gone by the next quiet tick. No start may count on that.
@@ -360,15 +358,16 @@ spec fn has_own_profile(was: Slot, now: Slot) -> Bool {
     and (now.former is none or (keeps_record and was_own))
 }
 
-// A cut is dated with its tick. That date stands until the next cut, or until another drive is put
-// into the unpowered bay.
-spec fn dates_cut(was: Slot, now: Slot, tick: Int) -> Bool {
-  if was.has_power() and not now.has_power() {
-    now.cut_at is some(cut_at) and cut_at == tick
-  } else if now.drive == was.drive {
-    now.cut_at == was.cut_at
-  } else {
-    now.cut_at is none and not now.has_power()
+// Whether the bay lost its power with this drive in it, or just after the drive had left it.
+spec fn was_cut(drive: DriveId, was: Slot, now: Slot) -> Bool {
+  was.has_power() and not now.has_power() and (was.drive == drive or now.drive == drive)
+}
+
+// Each drive that was cut has a whole rest ahead of it. Any other has what it had, wherever it is.
+spec fn Rack.rests_follow_cuts(self, was: Slots, earlier: Rests) -> Bool {
+  every drive: DriveId {
+    is_cut = any bay in 0..bay_count { was_cut(drive, was[bay], @slots[bay]) }
+    @rests.left(drive) == if is_cut { Int(@config.rest_ticks) } else { earlier.left(drive) }
   }
 }
 
@@ -415,9 +414,15 @@ pub fn Rack.observe(edit self, edit events: List<Event>) {
   claim every bay in 0..bay_count { has_moved_on(bay, (old @slots)[bay], @slots[bay]) }
   claim every bay in 0..bay_count { has_own_profile((old @slots)[bay], @slots[bay]) }
   claim @now == old @now + 1
-  claim every bay in 0..bay_count { dates_cut((old @slots)[bay], @slots[bay], @now) }
   claim cuts_were_made(old @slots, @slots)
   claim answers(events) == answers(old events)
+
+  // A rest begins with each cut, and then shortens by a tick at a time, on or off the shelf.
+  claim every drive: DriveId {
+    is_cut = any bay in 0..bay_count { was_cut(drive, (old @slots)[bay], @slots[bay]) }
+    @rests.left(drive)
+      == if is_cut { Int(@config.rest_ticks) } else { max((old @rests).left(drive) - 1, 0) }
+  }
 
   claim any Shelf.read_current() returned sensed {
     if sensed is some(total) {
@@ -448,6 +453,8 @@ pub fn Rack.observe(edit self, edit events: List<Event>) {
 
   @ceiling = @next_ceiling()
   @now += 1
+  @rests.pass_tick()
+  spec rests = @rests
   @settling = 0
   reading = Shelf.read_current()
   if reading is some(total) { @sensed = total }
@@ -460,7 +467,7 @@ pub fn Rack.observe(edit self, edit events: List<Event>) {
     invariant every other in 0..bay { is_confirmed(other, @slots[other]) }
     invariant cuts_were_made(old @slots, @slots)
     invariant answers(events) == answers(old events)
-    invariant every other in 0..bay_count { dates_cut((old @slots)[other], @slots[other], @now) }
+    invariant @rests_follow_cuts(old @slots, rests)
     invariant @base >= old @base
     invariant reading is not none or @sensing is :stale
 
@@ -480,7 +487,7 @@ pub fn Rack.observe(edit self, edit events: List<Event>) {
     invariant every other in 0..bay { has_own_profile((old @slots)[other], @slots[other]) }
     invariant cuts_were_made(old @slots, @slots)
     invariant answers(events) == answers(old events)
-    invariant every other in 0..bay_count { dates_cut((old @slots)[other], @slots[other], @now) }
+    invariant @rests_follow_cuts(old @slots, rests)
     invariant every other in 0..bay {
       (old @slots)[other].has_power() or not @slots[other].has_power()
     }
@@ -497,19 +504,10 @@ pub fn Rack.observe(edit self, edit events: List<Event>) {
   @shed_load(edit events)
   prove cuts_were_made(old @slots, followed) and cuts_were_made(followed, @slots)
   prove cuts_were_made(old @slots, @slots)
-  prove every bay in 0..bay_count { dates_cut((old @slots)[bay], @slots[bay], @now) } by {
-    cut_keeps_date((old @slots)[bay], followed[bay], @slots[bay], @now)
-  }
-
+  prove @rests_follow_cuts(old @slots, rests)
   prove every bay in 0..bay_count { has_own_profile((old @slots)[bay], @slots[bay]) } by {
     cut_keeps_own_profile((old @slots)[bay], followed[bay], @slots[bay])
   }
-}
-
-proof fn cut_keeps_date(was: Slot, then: Slot, now: Slot, tick: Int) {
-  require dates_cut(was, then, tick), dates_cut(then, now, tick), is_kept_or_cut(then, now)
-  require now.drive == then.drive, was.has_power() or not then.has_power()
-  claim dates_cut(was, now, tick)
 }
 
 proof fn cut_keeps_own_profile(was: Slot, then: Slot, now: Slot) {
@@ -549,7 +547,7 @@ fn Rack.notice_change(edit self, bay: Bay, edit events: List<Event>) {
   claim every other in 0..bay_count { other == bay or @slots[other] == (old @slots)[other] }
   claim cuts_were_made(old @slots, @slots)
   claim answers(events) == answers(old events)
-  claim dates_cut((old @slots)[bay], @slots[bay], @now)
+  claim @rests_follow_cuts(old @slots, old @rests)
   claim @base >= old @base
 
   drive = Shelf.drive_in(bay)
@@ -558,7 +556,7 @@ fn Rack.notice_change(edit self, bay: Bay, edit events: List<Event>) {
   was_live = @slots[bay].has_power()
   if was_live { @switch_off(bay) }
   @slots[bay] = Slot.new(drive)
-  if was_live { @slots[bay].cut_at = @now }  // The new drive has had power too.
+  if was_live { @begin_rest(bay) }  // The new drive has had power too.
   events.push(:changed(bay))
 }
 
@@ -566,7 +564,7 @@ fn Rack.notice_change(edit self, bay: Bay, edit events: List<Event>) {
 // chance, as an unknown drive, so that a dying one isn't restarted forever.
 fn Rack.check_speed(edit self, bay: Bay, edit events: List<Event>) {
   claim is_confirmed(bay, @slots[bay])
-  claim dates_cut((old @slots)[bay], @slots[bay], @now)
+  claim @rests_follow_cuts(old @slots, old @rests)
   claim is_kept_or_cut((old @slots)[bay], @slots[bay])
   claim every other in 0..bay_count { other == bay or @slots[other] == (old @slots)[other] }
   claim cuts_were_made(old @slots, @slots)
@@ -585,8 +583,7 @@ fn Rack.follow(edit self, bay: Bay, reading: Milliamps?, edit events: List<Event
   claim if (old self).is_due(bay) { is_up_or_cut(bay) }
   claim has_moved_on(bay, (old @slots)[bay], @slots[bay])
   claim has_own_profile((old @slots)[bay], @slots[bay])
-  claim dates_cut((old @slots)[bay], @slots[bay], @now)
-    and @slots[bay].drive == old @slots[bay].drive
+  claim @rests_follow_cuts(old @slots, old @rests) and @slots[bay].drive == old @slots[bay].drive
   claim every other in 0..bay_count { other == bay or @slots[other] == (old @slots)[other] }
   claim cuts_were_made(old @slots, @slots)
   claim answers(events) == answers(old events)
@@ -688,10 +685,8 @@ fn Rack.measure(
 // Undoes the latest starts until the next tick is predicted to be within the limit.
 fn Rack.shed_load(edit self, edit events: List<Event>) {
   claim every bay in 0..bay_count { is_kept_or_cut((old @slots)[bay], @slots[bay]) }
-  claim every bay in 0..bay_count {
-    dates_cut((old @slots)[bay], @slots[bay], @now) and @slots[bay].drive == (old @slots)[bay].drive
-  }
-
+  claim every bay in 0..bay_count { @slots[bay].drive == (old @slots)[bay].drive }
+  claim @rests_follow_cuts(old @slots, old @rests)
   claim cuts_were_made(old @slots, @slots)
   claim answers(events) == answers(old events)
   claim every bay in 0..bay_count {
@@ -713,6 +708,10 @@ fn Rack.shed_load(edit self, edit events: List<Event>) {
   }
 
   while @next_ceiling() > @config.limit {
+    invariant every bay in 0..bay_count { is_kept_or_cut((old @slots)[bay], @slots[bay]) }
+    invariant every bay in 0..bay_count { @slots[bay].drive == (old @slots)[bay].drive }
+    invariant @rests_follow_cuts(old @slots, old @rests)
+
     starting = List.filled_by(bay_count, bay => bay).filter(bay => @slots[bay].is_starting())
     newest = starting.max_by(bay => @slots[bay].start_number) else return
 
@@ -735,9 +734,9 @@ fn Rack.shed_load(edit self, edit events: List<Event>) {
 
 fn Rack.switch_off(edit self, bay: Bay) {
   claim before Shelf.power_off(switched) { switched == bay }
-  claim @slots[..]
-    == (old @slots).with_item_at(bay, Slot { ..(old @slots)[bay], state: :off, cut_at: @now })
+  claim @slots[..] == (old @slots).with_item_at(bay, Slot { ..(old @slots)[bay], state: :off })
   claim @sensing is :stale
+  claim if (old @slots)[bay].has_power() { @rests_follow_cuts(old @slots, old @rests) }
 
   Shelf.power_off(bay)
   if @slots[bay].state is :running {
@@ -745,8 +744,12 @@ fn Rack.switch_off(edit self, bay: Bay) {
   }
 
   @slots[bay].state = :off
-  @slots[bay].cut_at = @now
+  @begin_rest(bay)
   @sensing = :stale
+}
+
+fn Rack.begin_rest(edit self, bay: Bay) {
+  if @slots[bay].drive is some(drive) { @rests.begin(drive, @config.rest_ticks) }
 }
 
 fn Rack.give_up(edit self, bay: Bay, fault: Fault, edit events: List<Event>) {
@@ -949,9 +952,7 @@ pub fn Rack.start(edit self, bay: Bay) {
   claim if was.profile is none { @slots[bay].state is :measuring(_) }
 
   // It has rested for as long as was set.
-  claim if was.profile is none and was.cut_at is some(cut_at) {
-    @now >= cut_at + @config.rest_ticks
-  }
+  claim if was.profile is none and was.drive is some(drive) { @rests.left(drive) == 0 }
 
   // It has room for all of the profile that it lost. If it lost none, or has failed since, it has
   // room for `unknown_current`.
