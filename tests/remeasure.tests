@@ -1,4 +1,4 @@
-// How much room a drive needs once it has lost its profile.
+// Which drives an overload costs their profiles, and how much room each then needs.
 
 import ../bays { Bays }
 import ../spinup { Config, Event }
@@ -21,6 +21,34 @@ test "a drive whose start was undone by a brief overload is served where its old
   expect overload_on(edit story, 10, 1_000) == [(1, :started(0)), (10, :postponed(0))]
   expect story.run_to(300)
     == [(90, :started(0)), (123, :at_speed(0)), (123, :learned(0)), (123, :served(only))]
+}
+
+test "both drives whose starts a brief overload undoes are measured again" {
+  both = Bays.of([0, 1])
+  var story = Story.new(Config { limit: 6_000 }, usual_drives(2))
+  story.driver.request(both)
+  expect overload_on(edit story, 10, 3_000).last_items(2)
+    == [(10, :postponed(1)), (10, :postponed(0))]
+  expect story.run_to(300).filter(((_, event)) => event is :started(_) | :served(_))
+    == [(90, :started(0)), (124, :started(1)), (157, :served(both))]
+}
+
+test "one drive that has grown hungrier overloads a full shelf's supply only once" {
+  var story = Story.new(Config { limit: 14_000 }, usual_drives(24))
+  story.shelf.other_load = 1_500
+  story.shelf.put(5, usual_drive(5, peak: 2_600))
+  story.driver.spin_up(Bays.whole_shelf())
+  _ = story.run_to(7)
+  expect story.shelf.highest_current <= 14_000
+  expect story.run_to(8) == List.filled_by(6, at => (8, Event.postponed(5 - at)))
+  expect replace(edit story.shelf.highest_current, 0) == 14_100
+
+  expect story.starts_to(87).all(((_, bay)) => bay > 5)
+  measured =
+    story.run_to(1_000).filter_map(((_, event)) => if event is :learned(bay) { bay } else { none })
+  expect measured.sorted() == [0, 1, 2, 3, 4, 5] and story.shelf.highest_current <= 14_000
+  expect Bays.whole_shelf().iter().all(bay => story.shelf.is_up(bay))
+  expect story.driver.learned()[5].profile.peak() == 2_600
 }
 
 test "a drive that has grown hungrier fails, and then needs the room of an unknown one" {
