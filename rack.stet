@@ -382,6 +382,12 @@ spec fn cuts_were_made(was: Slots, now: Slots) -> Bool {
   }
 }
 
+spec fn undone_are_unknown(was: Slots, now: Slots) -> Bool {
+  every bay in 0..bay_count {
+    if was[bay].is_starting() and not now[bay].has_power() { now[bay].profile is none }
+  }
+}
+
 // Begins a tick, by reading the sensor and each bay.
 pub fn Rack.observe(edit self, edit events: List<Event>) {
   claim every bay in 0..bay_count { Rack.notice_change(_, bay, _) called }
@@ -450,6 +456,11 @@ pub fn Rack.observe(edit self, edit events: List<Event>) {
 
   // It also allows for a stuck drive that the drift of others has hidden from the readings.
   claim if @slots.any(slot => slot.is_starting()) { @next_ceiling() <= @config.limit }
+
+  // A start that an overload cuts short leaves no profile to try it again by.
+  claim any Shelf.read_current() returned sensed {
+    if sensed is some(total) and total > @config.limit { undone_are_unknown(old @slots, @slots) }
+  }
 
   @ceiling = @next_ceiling()
   @now += 1
