@@ -16,6 +16,7 @@ None.
 10. While the sensor works and all the drives are known and within my allowance, no start is undone and no profile is lost, given exact readings and a steady load. The timeout wins over this, if a drive's due age is past it.
 11. No drive loses its power to make way for an urgent group.
 12. Hurrying never adds a request or loses one, and each group still gets its one answer.
+13. A start that's undone by a reading over my limit is never tried again by the same profile.
 
 ## Other rules
 - `drift_percent` is 0 to 50. After A ticks of power, a drive's slack is that share of A, rounded up. It's within the allowance if it follows its profile's curve, never further ahead or behind than its slack, and is at speed at the end. It never goes back along the curve, and draws its running current from the tick after it's at speed.
@@ -42,7 +43,7 @@ None.
 - One measurement is trusted, and a peak that gave no profile isn't remembered. An old peak isn't saved by `learned`, so a new driver takes that drive as new.
 - If the next tick is predicted to pass the limit, the latest starts are undone, the last one first, and tried again later. What they were drawing isn't counted as free until the next reading, so an overload undoes them all. An unknown drive that's alone when the limit is passed fails instead. As much of a reading as drift could explain is put down to drift.
 - Without a reading, each spinning drive that doesn't say that it's at speed is taken to draw the most that its profile gives, from the last reading through the next tick, widened by its slack at both ends. If one times out or is pulled meanwhile, as much of its share stays counted as could have hidden that another drive was stuck.
-- A drive is measured again after it fails, loses speed, is late and also takes over a quarter longer than its profile, or is the last one undone on a tick with a reading. A drive that's taken out, or moved to another bay, is unknown.
+- A drive is measured again after it fails, loses speed, is late and also takes over a quarter longer than its profile, is undone on a tick with a reading over the limit, or is the last one undone on a tick with a lower reading. A drive that's taken out, or moved to another bay, is unknown.
 - A drive that's measured again needs room for its old peak, plus the margin, on top of what's running. That's the peak of its latest profile. If it has failed since it had that profile, it needs the larger of that peak and `unknown_current`. A new, replaced or forgotten drive needs `unknown_current`.
 - A failed drive stays off until it's retried or replaced.
 - One reading of lost speed cuts a running drive. It's started again if it's wanted. It fails if that happens twice without its being stopped or retried, so turn off the drives' own standby timers.

@@ -90,7 +90,9 @@ The driver keeps its *prediction* within the limit. The real current can go over
 
 **One sensor can't always tell an early drive from a rise in the other load.** As much of a reading as drift could explain is put down to drift. On the tick when a default drive may have woken early, that hides a rise of up to 1,850 mA, so a supply of 2,250 mA can see 3,850 when the drive does wake. A reading over the limit still undoes every start.
 
-**Drives that are slower than you allow for are enough too,** since their peaks run into the time that was given to others. Take 24 of the simulator's default drives on 14,000 mA, and let each need 38 ticks in place of the 32 that were learned. With `drift_percent` 0, the current reaches 14,200 mA, and 14 starts are undone. Doubling the `margin` to 500 covers that, but not drives that need 39 ticks, and no margin is proved to be enough. At 10 percent, those of 38 ticks reach 13,300 mA with 3 starts undone, and at 20 none is. So set `limit` below the current that trips your supply.
+**Drives that are slower than you allow for are enough too,** since their peaks run into the time that was given to others. Take 24 of the simulator's default drives on 14,000 mA, and let each need 38 ticks in place of the 32 that were learned. With `drift_percent` 0, the current reaches 14,200 mA, and 13 starts are undone. Doubling the `margin` to 500 covers that, but not drives that need 39 ticks, and no margin is proved to be enough. At 10 percent, those of 38 ticks reach 13,300 mA with 3 starts undone, and at 20 none is. So set `limit` below the current that trips your supply.
+
+**A boot can take much longer after an overload.** One sensor can't say which drive is to blame, so every known drive whose start is undone by a reading over the limit is measured again. Each rests first, needs room for its old peak, and spins up alone. Take 24 default drives on 14,000 mA with another load of 1,500, and let one's peak grow to 2,600. If that overloads the first six starts, all six are measured, and the boot ends on tick 372.
 
 ## A drive rests before it's measured
 A drive that's still coasting takes little current to reach speed, so a profile that was learned then would be too low. Once the driver has cut a drive's power, it therefore waits `rest_ticks` before it measures it, even if the drive is taken out meanwhile and put back in that bay or another. Known drives don't rest, and other drives may start meanwhile.
@@ -106,7 +108,7 @@ These rules are about the driver's prediction: the profiles of the known drives 
 - A known drive starts only if the predicted total stays within the limit, less the margin, at every coming tick, however the drives drift within the allowance.
 - A new, replaced or forgotten drive starts only with room for `unknown_current`. One that's measured again has room for the old peak that the driver remembers, and for `unknown_current` too if it has failed since.
 - Nothing starts without a reading from that tick.
-- A reading over the limit leaves no drive spinning up. After a lower one, spin-ups go on only if it leaves room for each one's predicted rise at the next tick.
+- A reading over the limit leaves no drive spinning up, and each drive whose start it undoes loses its profile. After a lower one, spin-ups go on only if it leaves room for each one's predicted rise at the next tick.
 - While the sensor is down, the base never falls, and it gains the running current of each known drive that reaches speed. Spin-ups go on only if the next tick fits, even if known drives have drifted within the allowance or stuck since the last reading. A start that's undone then costs no drive its profile.
 - A drive that's behind can hide a stuck one from the sensor. So with drift allowed, a known drive starts or goes on only if the next tick has room for that too. This is proved for one tick at a time, supposing that the driver's figures so far aren't too low. That they never are is only tested.
 

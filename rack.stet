@@ -335,14 +335,14 @@ spec fn is_confirmed(bay: Bay, slot: Slot) -> Bool {
 }
 
 // A drive that has power is the one that had it before. It's either a tick further on in its
-// spin-up, or has said that it's at speed.
-spec fn has_moved_on(bay: Bay, was: Slot, now: Slot) -> Bool {
+// spin-up, or is running.
+spec fn has_moved_on(was: Slot, now: Slot) -> Bool {
   if now.is_starting() {
     is_same_spin_up =
       now.state == was.state or (now.state is :measuring(_) and was.state is :measuring(_))
     now.drive == was.drive and is_same_spin_up and now.age == was.age + 1
   } else if now.state is :running {
-    now.drive == was.drive and (was.state is :running or Shelf.is_at_speed(bay) returned true)
+    now.drive == was.drive
   } else {
     true
   }
@@ -417,7 +417,7 @@ pub fn Rack.observe(edit self, edit events: List<Event>) {
   // A drive only counts as running if it has said so on this tick.
   claim every bay in 0..bay_count { is_confirmed(bay, @slots[bay]) }
 
-  claim every bay in 0..bay_count { has_moved_on(bay, (old @slots)[bay], @slots[bay]) }
+  claim every bay in 0..bay_count { has_moved_on((old @slots)[bay], @slots[bay]) }
   claim every bay in 0..bay_count { has_own_profile((old @slots)[bay], @slots[bay]) }
   claim @now == old @now + 1
   claim cuts_were_made(old @slots, @slots)
@@ -472,15 +472,55 @@ pub fn Rack.observe(edit self, edit events: List<Event>) {
   @missed_readings = if reading is none { @missed_readings + 1 } else { 0 }
   @sensing = if reading is none { :stale } else if @is_busy() { :busy } else { :quiet }
   was_steady = not @slots.any(slot => slot.state is :spinning(_))
+  @read_bays(reading, edit events)
+  @update_base(reading, was_steady)
+  spec followed = @slots
+  @shed_load(reading, edit events)
+  prove cuts_were_made(old @slots, followed) and cuts_were_made(followed, @slots)
+  prove cuts_were_made(old @slots, @slots)
+  prove @rests_follow_cuts(old @slots, rests)
+  prove every bay in 0..bay_count { has_own_profile((old @slots)[bay], @slots[bay]) } by {
+    cut_keeps_own_profile((old @slots)[bay], followed[bay], @slots[bay])
+  }
+}
+
+proof fn cut_keeps_own_profile(was: Slot, then: Slot, now: Slot) {
+  require has_own_profile(was, then), is_kept_or_cut(then, now)
+  require (now.state is :running) == (then.state is :running)
+  claim has_own_profile(was, now)
+}
+
+// Notices the drives that have changed or lost speed, and then takes each spin-up a tick further.
+fn Rack.read_bays(edit self, reading: Milliamps?, edit events: List<Event>) {
+  proved require @settling == 0
+
+  claim every bay in 0..bay_count { Rack.notice_change(_, bay, _) called }
+  claim every bay in 0..bay_count {
+    if (old self).is_due(bay) { is_up_or_cut(bay) }
+  }
+
+  claim every bay in 0..bay_count { is_confirmed(bay, @slots[bay]) }
+  claim every bay in 0..bay_count { has_moved_on((old @slots)[bay], @slots[bay]) }
+  claim every bay in 0..bay_count { has_own_profile((old @slots)[bay], @slots[bay]) }
+  claim every bay in 0..bay_count { (old @slots)[bay].has_power() or not @slots[bay].has_power() }
+  claim cuts_were_made(old @slots, @slots)
+  claim answers(events) == answers(old events)
+  claim @rests_follow_cuts(old @slots, old @rests)
+  claim undone_are_unknown(old @slots, @slots)
+  claim @sensing == old @sensing or @sensing is :stale
+  claim @base >= old @base + running_gained(old @slots, @slots, bay_count)
+  claim @settling == rise_at_speed(old @slots, @slots, bay_count, @config.drift_percent)
+
   for bay in 0..bay_count {
     invariant every other in bay..bay_count { @slots[other] == (old @slots)[other] }
     invariant every other in 0..bay { is_kept_or_cut((old @slots)[other], @slots[other]) }
     invariant every other in 0..bay { is_confirmed(other, @slots[other]) }
     invariant cuts_were_made(old @slots, @slots)
     invariant answers(events) == answers(old events)
-    invariant @rests_follow_cuts(old @slots, rests)
+    invariant @rests_follow_cuts(old @slots, old @rests)
+    invariant undone_are_unknown(old @slots, @slots)
     invariant @base >= old @base
-    invariant reading is not none or @sensing is :stale
+    invariant @sensing == old @sensing or @sensing is :stale
 
     @notice_change(bay, edit events)
     @check_speed(bay, edit events)
@@ -494,37 +534,22 @@ pub fn Rack.observe(edit self, edit events: List<Event>) {
     invariant every other in bay..bay_count { is_kept_or_cut((old @slots)[other], @slots[other]) }
 
     invariant every other in 0..bay_count { is_confirmed(other, @slots[other]) }
-    invariant every other in 0..bay { has_moved_on(other, (old @slots)[other], @slots[other]) }
+    invariant every other in 0..bay { has_moved_on((old @slots)[other], @slots[other]) }
     invariant every other in 0..bay { has_own_profile((old @slots)[other], @slots[other]) }
     invariant cuts_were_made(old @slots, @slots)
     invariant answers(events) == answers(old events)
-    invariant @rests_follow_cuts(old @slots, rests)
+    invariant @rests_follow_cuts(old @slots, old @rests)
+    invariant undone_are_unknown(old @slots, @slots)
     invariant every other in 0..bay {
       (old @slots)[other].has_power() or not @slots[other].has_power()
     }
 
     invariant @base >= old @base + running_gained(old @slots, @slots, bay)
     invariant @settling == rise_at_speed(old @slots, @slots, bay, @config.drift_percent)
-    invariant reading is not none or @sensing is :stale
+    invariant @sensing == old @sensing or @sensing is :stale
 
     @follow(bay, reading, edit events)
   }
-
-  @update_base(reading, was_steady)
-  spec followed = @slots
-  @shed_load(edit events)
-  prove cuts_were_made(old @slots, followed) and cuts_were_made(followed, @slots)
-  prove cuts_were_made(old @slots, @slots)
-  prove @rests_follow_cuts(old @slots, rests)
-  prove every bay in 0..bay_count { has_own_profile((old @slots)[bay], @slots[bay]) } by {
-    cut_keeps_own_profile((old @slots)[bay], followed[bay], @slots[bay])
-  }
-}
-
-proof fn cut_keeps_own_profile(was: Slot, then: Slot, now: Slot) {
-  require has_own_profile(was, then), is_kept_or_cut(then, now)
-  require (now.state is :running) == (then.state is :running)
-  claim has_own_profile(was, now)
 }
 
 fn Rack.update_base(edit self, reading: Milliamps?, was_steady: Bool) {
@@ -555,6 +580,8 @@ fn Rack.notice_change(edit self, bay: Bay, edit events: List<Event>) {
   }
 
   claim is_kept_or_cut((old @slots)[bay], @slots[bay])
+  claim undone_are_unknown(old @slots, @slots)
+  claim @sensing == old @sensing or @sensing is :stale
   claim every other in 0..bay_count { other == bay or @slots[other] == (old @slots)[other] }
   claim cuts_were_made(old @slots, @slots)
   claim answers(events) == answers(old events)
@@ -577,6 +604,8 @@ fn Rack.check_speed(edit self, bay: Bay, edit events: List<Event>) {
   claim is_confirmed(bay, @slots[bay])
   claim @rests_follow_cuts(old @slots, old @rests)
   claim is_kept_or_cut((old @slots)[bay], @slots[bay])
+  claim undone_are_unknown(old @slots, @slots)
+  claim @sensing == old @sensing or @sensing is :stale
   claim every other in 0..bay_count { other == bay or @slots[other] == (old @slots)[other] }
   claim cuts_were_made(old @slots, @slots)
   claim answers(events) == answers(old events)
@@ -592,8 +621,11 @@ fn Rack.check_speed(edit self, bay: Bay, edit events: List<Event>) {
 // Takes a drive that's spinning up one tick further.
 fn Rack.follow(edit self, bay: Bay, reading: Milliamps?, edit events: List<Event>) {
   claim if (old self).is_due(bay) { is_up_or_cut(bay) }
-  claim has_moved_on(bay, (old @slots)[bay], @slots[bay])
+  claim has_moved_on((old @slots)[bay], @slots[bay])
+  claim old @slots[bay].state is :running or is_confirmed(bay, @slots[bay])
   claim has_own_profile((old @slots)[bay], @slots[bay])
+  claim undone_are_unknown(old @slots, @slots)
+  claim @sensing == old @sensing or @sensing is :stale
   claim @rests_follow_cuts(old @slots, old @rests) and @slots[bay].drive == old @slots[bay].drive
   claim every other in 0..bay_count { other == bay or @slots[other] == (old @slots)[other] }
   claim cuts_were_made(old @slots, @slots)
@@ -694,7 +726,9 @@ fn Rack.measure(
 }
 
 // Undoes the latest starts until the next tick is predicted to be within the limit.
-fn Rack.shed_load(edit self, edit events: List<Event>) {
+fn Rack.shed_load(edit self, reading: Milliamps?, edit events: List<Event>) {
+  proved require reading is none or @missed_readings == 0
+
   claim every bay in 0..bay_count { is_kept_or_cut((old @slots)[bay], @slots[bay]) }
   claim every bay in 0..bay_count { @slots[bay].drive == (old @slots)[bay].drive }
   claim @rests_follow_cuts(old @slots, old @rests)
@@ -704,7 +738,7 @@ fn Rack.shed_load(edit self, edit events: List<Event>) {
     (@slots[bay].state is :running) == ((old @slots)[bay].state is :running)
   }
 
-  claim self == old self or @sensing is :stale
+  claim identical(self, old self) or @sensing is :stale
   claim @base >= old @base
   claim if @missed_readings == 0 { @total_ahead(0) == (old self).total_ahead(0) }
   claim if @slots.any(slot => slot.is_starting()) {
@@ -713,11 +747,16 @@ fn Rack.shed_load(edit self, edit events: List<Event>) {
 
   claim if @slots.any(slot => slot.is_starting()) { @next_ceiling() <= @config.limit }
 
+  claim if reading is some(total) and total > @config.limit {
+    undone_are_unknown(old @slots, @slots)
+  }
+
   // With no reading, no drive loses its profile.
   claim if @missed_readings > 0 and old @sensing is :stale {
     every bay in 0..bay_count { @slots[bay].profile == (old @slots)[bay].profile }
   }
 
+  is_overloaded = reading is some(total) and total > @config.limit
   while @next_ceiling() > @config.limit {
     invariant every bay in 0..bay_count { is_kept_or_cut((old @slots)[bay], @slots[bay]) }
     invariant every bay in 0..bay_count { @slots[bay].drive == (old @slots)[bay].drive }
@@ -731,8 +770,10 @@ fn Rack.shed_load(edit self, edit events: List<Event>) {
       @give_up(newest, :overload, edit events)
     } else {
       // Without this, a drive whose profile is too low could be started and postponed forever.
-      // Only a reading can put a profile in doubt.
-      if starting.size == 1 and @missed_readings == 0 { @slots[newest].forget_profile() }
+      // Only a reading can put a profile in doubt, and it can't say which drive caused an overload.
+      if is_overloaded or (starting.size == 1 and @missed_readings == 0) {
+        @slots[newest].forget_profile()
+      }
 
       // This drive may be drawing less than its profile says, and another more, so its current
       // isn't free until the sensor sees it go. So an overload undoes every start.

@@ -226,10 +226,10 @@ fn boot_slower_drives(
 test "slower drives can pass the limit until the next reading, even with a wider margin" {
   expect boot_slower_drives(wake_ticks: 7) == (13_750, 7)
   expect boot_slower_drives(wake_ticks: 7, margin: 750) == (13_550, 3)
-  expect boot_slower_drives(wake_ticks: 8) == (14_200, 14)
-  expect boot_slower_drives(wake_ticks: 8, rest_ticks: 0) == (14_200, 15)
+  expect boot_slower_drives(wake_ticks: 8) == (14_200, 13)
+  expect boot_slower_drives(wake_ticks: 8, rest_ticks: 0) == (14_200, 13)
   expect boot_slower_drives(wake_ticks: 8, margin: 500) == (13_550, 8)
-  expect boot_slower_drives(wake_ticks: 9, margin: 500) == (14_050, 12)
+  expect boot_slower_drives(wake_ticks: 9, margin: 500) == (14_050, 11)
 }
 
 test "those drives start with nothing undone once the allowance covers them" {

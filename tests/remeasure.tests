@@ -44,11 +44,12 @@ test "one drive that has grown hungrier overloads a full shelf's supply only onc
   expect replace(edit story.shelf.highest_current, 0) == 14_100
 
   expect story.starts_to(87).all(((_, bay)) => bay > 5)
-  measured =
-    story.run_to(1_000).filter_map(((_, event)) => if event is :learned(bay) { bay } else { none })
+  log = story.run_to(1_000)
+  measured = log.filter_map(((_, event)) => if event is :learned(bay) { bay } else { none })
   expect measured.sorted() == [0, 1, 2, 3, 4, 5] and story.shelf.highest_current <= 14_000
   expect Bays.whole_shelf().iter().all(bay => story.shelf.is_up(bay))
   expect story.driver.learned()[5].profile.peak() == 2_600
+  expect log[log.size - 1].0 == 372  // README.md quotes this.
 }
 
 test "a drive that has grown hungrier fails, and then needs the room of an unknown one" {
