@@ -121,3 +121,17 @@ test "a drive that passes two resting ones leaves room for both, to the milliamp
   story.driver.spin_up(Bays.of([2]))
   expect story.starts_to(300).first() == first and story.shelf.powered.has_all(pair)
 }
+
+test "a drive that has lost its profile goes after a larger surge in its group" {
+  (only, both) = (Bays.of([0]), Bays.of([0, 1]))
+  var story = Story.new(Config { limit: 2_900 }, [usual_drive(0), usual_drive(1, peak: 2_300)])
+  story.driver.spin_up(only)
+  _ = story.run_to(50)
+  story.stall(0)
+  expect story.run_to(51) == [(51, :lost_speed(0))]
+  story.driver.spin_down(only)
+  _ = story.run_to(200)
+  story.driver.request(both)
+  expect story.run_to(500).filter(((_, event)) => event is not :at_speed(_) | :learned(_))
+    == [(201, :started(1)), (234, :started(0)), (267, :served(both))]
+}
