@@ -36,6 +36,18 @@ pub fn random_drive(edit rng: random.Rng) -> Drive {
   Drive { id: rng.next(), curve, running: u32(running) }
 }
 
+// The least current, above the other load, that can start these drives one after another.
+pub fn least_current(drives: [Drive]) -> Int {
+  running = drives.sum(drive => Int(drive.running))
+  by_last_drive = List.filled_by(drives.size, last => {
+    var rest = copy drives
+    drive = rest.remove(last)
+    max(least_current(rest), running - drive.running + drive.peak())
+  })
+
+  by_last_drive.min() else 0
+}
+
 pub data Hardware {
   drives: List<Drive?> = List.filled(24, none),
   powered: Bays = Bays.empty(),

@@ -5,19 +5,7 @@ import random
 import ../bays { Bays }
 import ../shelf { Shelf }
 import ../spinup { Config, Driver, Learned, Profile }
-import ./hardware { Drive, Hardware, random_drive }
-
-// The least current, above the other load, that can start these drives one after another.
-fn least_current(drives: [Drive]) -> Int {
-  running = drives.sum(drive => Int(drive.running))
-  by_last_drive = List.filled_by(drives.size, last => {
-    var rest = copy drives
-    drive = rest.remove(last)
-    max(least_current(rest), running - drive.running + drive.peak())
-  })
-
-  by_last_drive.min() else 0
-}
+import ./hardware { Hardware, least_current, random_drive }
 
 // A drive that never started, and what the supply had spare in the end.
 data LeftOff { peak: Int, spare: Int }
