@@ -30,7 +30,7 @@ None.
 - Urgent groups are favored over all others, in the order in which they were first hurried.
 - An urgent group doesn't pass an earlier one that has too few overtakes left for all of it, or whose room it would put at risk. The groups up to that one then go first, in their usual order, and the rest stay behind the urgent one, even those that were hurried after it.
 - That risk is judged against the plan in which nothing is urgent. A later group still goes before an urgent one if the room of the urgent one, or of an earlier one, depends on that.
-- Of the groups that aren't urgent, the favored one is the one with the most requests for each drive that it has left to start, and the earlier one wins a tie. Within a group, the largest surge goes first. Drives that no request needs fill the gaps, which counts as overtaking.
+- Of the groups that aren't urgent, the favored one is the one with the most requests for each drive that it has left to start, and the earlier one wins a tie. Within a group, the largest surge goes first. That's the peak less the running current, by the old profile if a drive needs room for only its old peak. For a new or failed drive, it's all the room that it needs. Drives that no request needs fill the gaps, which counts as overtaking.
 - A drive only fills a gap if those that it passes would still have room with it running. Groups go in order of arrival if the favored order is seen to put an earlier one's room at risk, which can't be seen past a drive that needs `unknown_current` and has rested. Requests may leave no room for later ones, or for a drive that only `spin_up` asked for.
 - Requests for the same bays are one group, with one place in the queue and one answer.
 - A group is refused as soon as any of its bays is empty or has failed. Drives that were already started for a refused or canceled group keep running.

@@ -211,8 +211,9 @@ fn Draft.place_all(edit self, bays: Bays) {
 }
 
 fn surge(rack: Rack, bay: Bay) -> Int {
-  profile = rack.slots[bay].profile else return rack.slots[bay].worst_case(rack.config)
-  profile.peak() - profile.running
+  slot = rack.slots[bay]
+  if slot.profile is some(profile) { return profile.peak() - profile.running }
+  slot.worst_case(rack.config) - (slot.expected_running() else 0)
 }
 
 // With no profile to go by, a drive may run on all that it's allowed to start on.
