@@ -11,16 +11,23 @@ import ./story { Story }
 
 const drive_count = 7
 
+// The drives that had power. Those that were `leaving` haven't been asked for since, or stopped.
+data Chance { kept: Bays, leaving: Bays }
+
 type History {
   config: Config,
   drives: List<Drive>,
   story: Story,
   waiting: List<Bays> = [],
-  // The drives that had power at each tick since the earliest request became so.
-  chances: List<Bays> = [],
+  // These were spun down, and still have power.
+  stopping: Bays = Bays.empty(),
+  // These aren't asked for again, as the rule takes a profile for each drive that has to start.
+  forgotten: Bays = Bays.empty(),
+  // How things stood at each tick since the earliest request became so.
+  chances: List<Chance> = [],
 }
 
-// Some drives are running at first, and lose their profiles on the first tick.
+// Some drives are running at first, and some of those lose their profiles on the first tick.
 fn History.new(edit rng: random.Rng) -> History {
   config = Config {
     limit: u32(2_500 + rng.below(2_000)),
@@ -37,7 +44,7 @@ fn History.new(edit rng: random.Rng) -> History {
   story.shelf.powered = running
   for bay in running.iter() { story.shelf.ages[bay] = 100 }
   story.driver = with Shelf = edit story.shelf { Driver.new(config, story.driver.learned()) }
-  for bay in running.iter() {
+  for bay in running.filter(_ => rng.chance(0.6)).iter() {
     story.stall(bay)
     story.shelf.steps[bay] = 0  // Otherwise the quickest would be at speed again unnoticed.
   }
@@ -47,19 +54,47 @@ fn History.new(edit rng: random.Rng) -> History {
 }
 
 fn History.act(edit self, edit rng: random.Rng) {
-  bays = Bays.of(List.filled_by(1 + rng.below(2) * rng.below(4), _ => Bay(rng.below(drive_count))))
-  match rng.below(4) {
-    0 => @story.driver.spin_up(bays)
-    1 => if rng.choice(@waiting) is some(group) { expect @story.driver.hurry(group) }
-    else => {
+  drawn = List.filled_by(1 + rng.below(2) * rng.below(4), _ => Bay(rng.below(drive_count)))
+  bays = Bays.of(drawn).difference(@forgotten)
+  match rng.below(7) {
+    0..=1 => {
+      @story.driver.spin_up(bays)
+      @keep(bays)
+    }
+    2..=3 => {
       for _ in 0..=rng.below(3) { @story.driver.request(bays) }
       @waiting.push_unique(bays)
+      @keep(bays)
     }
+    4..=5 => @stop_one(edit rng)
+    else => if rng.choice(@waiting) is some(group) { expect @story.driver.hurry(group) }
+  }
+}
+
+fn History.stop_one(edit self, edit rng: random.Rng) {
+  unneeded = @story.shelf.powered.iter().filter(bay => not @waiting.any(group => group.has(bay)))
+  bay = rng.choice(unneeded) else return
+  @story.driver.spin_down(Bays.of([bay]))
+  @stopping.add(bay)
+  if rng.chance(0.3) {
+    @story.driver.forget(bay)
+    @forgotten.add(bay)
+  }
+}
+
+// Asking for a drive takes back a stop that's still to come.
+fn History.keep(edit self, bays: Bays) {
+  @stopping = @stopping.difference(bays)
+  for edit chance in @chances {
+    chance.kept = chance.kept.union(chance.leaving.intersection(bays))
   }
 }
 
 fn History.step(edit self, edit rng: random.Rng) {
-  if not @waiting.is_empty() { @chances.push_unique(@story.shelf.powered) }
+  if not @waiting.is_empty() {
+    kept = @story.shelf.powered.difference(@stopping)
+    @chances.push_unique(Chance { kept, leaving: @stopping })
+  }
 
   // A drive that's being measured keeps time, so that its new profile is true.
   known = Bays.of(@story.driver.learned().map(entry => entry.bay))
@@ -69,6 +104,10 @@ fn History.step(edit self, edit rng: random.Rng) {
     if @waiting.first() == group { @chances.clear() }
     @waiting.retain(other => other != group)
   }
+
+  powered = @story.shelf.powered
+  @stopping = @stopping.intersection(powered)
+  for edit chance in @chances { chance.leaving = chance.leaving.intersection(powered) }
 }
 
 fn History.fits(self, group: Bays, kept: Bays) -> Bool {
@@ -80,7 +119,7 @@ test "the earliest request is served if its drives ever fit one at a time" (seed
   var rng = random.new(seed)
   for _ in 0..50 {
     var history = History.new(edit rng)
-    for _ in 0..=rng.below(12) {
+    for _ in 0..=rng.below(20) {
       history.act(edit rng)
       for _ in 0..rng.below(2) * rng.below(8) { history.step(edit rng) }
     }
@@ -92,6 +131,6 @@ test "the earliest request is served if its drives ever fit one at a time" (seed
     }
 
     unanswered = history.waiting.first() else continue
-    expect history.chances.filter(kept => history.fits(unanswered, kept)) == []
+    expect history.chances.filter(chance => history.fits(unanswered, chance.kept)) == []
   }
 }
