@@ -1,7 +1,7 @@
 # Notes
 
 ## Open questions
-None.
+- **Does rule 14 cover room that only a later stop gives?** Here a request keeps that room from the call to `spin_down` on. Until then it's a group that can't fit, and later ones may pass it and use up the room. The other choice is to let nothing pass such a group.
 
 ## Rules that must always hold
 1. A drive starts only if the predicted total stays within my supply's limit for all of its spin-up, however the drives drift within my allowance.
@@ -17,6 +17,7 @@ None.
 11. No drive loses its power to make way for an urgent group.
 12. Hurrying never adds a request or loses one, and each group still gets its one answer.
 13. A start that's undone by a reading over my limit is never tried again by the same profile.
+14. My earliest request is served if its drives fit one at a time on top of those that already have power and keep it, whatever is stopped, hurried or asked for after it. That takes healthy drives, exact readings, a steady load, and a true profile or old profile for each drive that has to start.
 
 ## Other rules
 - `drift_percent` is 0 to 50. After A ticks of power, a drive's slack is that share of A, rounded up. It's within the allowance if it follows its profile's curve, never further ahead or behind than its slack, and is at speed at the end. It never goes back along the curve, and draws its running current from the tick after it's at speed.
@@ -32,6 +33,7 @@ None.
 - That risk is judged against the plan in which nothing is urgent. A later group still goes before an urgent one if the room of the urgent one, or of an earlier one, depends on that.
 - Of the groups that aren't urgent, the favored one is the one with the most requests for each drive that it has left to start, and the earlier one wins a tie. Within a group, the largest surge goes first. That's the peak less the running current, by the old profile if a drive needs room for only its old peak. For a new or failed drive, it's all the room that it needs. Drives that no request needs fill the gaps, which counts as overtaking.
 - A drive only fills a gap if those that it passes would still have room with it running. Groups go in order of arrival if the favored order is seen to put an earlier one's room at risk, which can't be seen past a drive that needs `unknown_current` and has rested. Requests may leave no room for later ones, or for a drive that only `spin_up` asked for.
+- A waiting drive keeps the room that a stop may give it, and isn't shown as having no room meanwhile. Others only pass it on the strength of a stop that has been made, of a drive with a profile, which is taken to free that profile's running current.
 - Requests for the same bays are one group, with one place in the queue and one answer.
 - A group is refused as soon as any of its bays is empty or has failed. Drives that were already started for a refused or canceled group keep running.
 - Nothing starts on a tick when the sensor fails or a bay loses power, or while a known drive is late.

@@ -142,7 +142,7 @@ These rules are about the driver's prediction: the profiles of the known drives 
 ## What's only tested
 - **The real current,** as against the predicted one. With an exact sensor and a steady load, it stays within the limit in random histories where drives drift unevenly at any setting, stick and are replaced, and the sensor goes down. Those use six shapes of curve, begin from saved profiles and running drives or from nothing, and restart the driver. With wear, stalls, live swaps, a bad sensor and a shifting load, they check only the other rules.
 - **That drift undoes no start,** and costs no profile, on random shelves of known drives within the allowance, with an exact sensor and a steady load.
-- **That drives do start,** and so that a request is answered in the end. A driver that started nothing would pass the proofs. On random shelves of known, healthy drives, the earliest request is served if its drives fit one at a time, whatever is asked for after it. After one brief overload, its drives are only left off if their peaks don't fit on top of what's running.
+- **That drives do start,** and so that a request is answered in the end. A driver that started nothing would pass the proofs. On random shelves of healthy drives with true profiles or old profiles, an exact sensor and a steady load, the earliest request is served once its drives fit one at a time on top of those that have power and aren't being stopped, whatever is then stopped, hurried or asked for. A drive whose stop is taken back counts among those. After one brief overload, its drives are only left off if their peaks don't fit on top of what's running.
 - **Planning:** that drives go in the favored order, and keep to the timetable if no drift is allowed. Later starts can slip if a drive only eases off after it's at speed, since they wait for the sensor to see that. Each start is the earliest that fits around those planned before it, which is compared with a plain search. The order is greedy, so a shorter timetable may exist. A resting drive keeps its room while others pass it, and keeps the driver from being idle.
 - **That an urgent group goes first,** and spares earlier groups' room. On random shelves of known, healthy drives with room for all, no start is undone however groups are hurried. With no drift, and overtakes to spare, an urgent group is served as soon as if it were alone. Room is judged by each tick's plan, so on a supply that's too small for all the requests, hurrying can still change which of those after the earliest are left without. Sparing room is only tested with known drives, and REVIEWS.md has two bugs in it: with a new drive waiting, or with groups that share drives, hurrying can leave an earlier request unanswered on a supply that's large enough for all.
 - That a learned profile matches its drive and is saved under that drive's id, that the driver remembers the peak of the latest profile that a drive lost, which starts are undone first, that spin-ups which fit go on without the sensor, when a drive fails for an overload or for losing speed, that a drive which is spun down does stop, that a tick returns `:late` once for each late spin-up, and the timetable's rows and chart.

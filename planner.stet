@@ -1,7 +1,7 @@
 // Chooses a start time for each drive that's waiting. A plan only proposes: the rack and the queue
 // each check a start before it's made.
 
-import ./bays { Bay, Bays }
+import ./bays { Bay, Bays, bay_count }
 import ./headroom { Headroom }
 import ./profile { Profile }
 import ./queue { Queue }
@@ -29,46 +29,57 @@ pub data Plan {
   held: List<Held> = [],
   // These fit on top of what's running, but can't be measured yet.
   resting: Bays = Bays.empty(),
+  // The most that stops may add to each leeway. A drive can wait for that, but nobody passes it on
+  // the strength of it, since a stop can be taken back, and an unknown drive may free far less.
+  hoped_for: Size = 0,
 }
 
 // Plans the drives that the queue's groups need, and then fits the rest of `wanted` around them.
-pub fn plan(rack: Rack, queue: Queue, wanted: Bays) -> Plan {
+pub fn plan(rack: Rack, queue: Queue, wanted: Bays, stopping: Bays) -> Plan {
   waiting = rack.bays_where(slot => slot.state is :off).intersection(wanted.union(queue.needed()))
   if waiting.is_empty() or rack.is_unpredictable() { return Plan {} }
 
-  var draft = Draft.new(rack, queue, waiting)
+  var draft = Draft.new(rack, queue, waiting, stopping)
   urgent = queue.urgent()
   while draft.next_for_urgent(urgent) is some(bays) { draft.place_all(bays) }
   (_, finished) = draft.finish()
   finished
 }
 
+// How far each drive is from being sure of its room. Up to `hoped_for`, that's the current that it
+// needs from stops. Past it come the drives that can't afford to slip, and then those with no room.
+fn Plan.risks(self) -> [Int; bay_count] {
+  var risks = [0; bay_count]
+  for start in @starts { risks[start.bay] = (-start.leeway).clamp(0, @hoped_for + 1) }
+  for held in @held { risks[held.bay] = (-held.leeway).clamp(0, @hoped_for + 1) }
+  for bay in @no_room.iter() { risks[bay] = @hoped_for + 2 }
+  risks
+}
+
+fn Plan.at_risk(self) -> Bays {
+  risks = @risks()
+  Bays.whole_shelf().filter(bay => risks[bay] > 0)
+}
+
 // The drives that are less sure of their room than they are in the other plan.
 fn Plan.worse_off_than(self, other: Plan) -> Bays {
-  @at_risk().difference(other.at_risk()).union(@no_room.difference(other.no_room))
+  (risks, other_risks) = (@risks(), other.risks())
+  Bays.whole_shelf().filter(bay => risks[bay] > other_risks[bay])
 }
 
-// The drives that have no room, or would lose it if their starts slipped.
-fn Plan.at_risk(self) -> Bays {
-  var bays = copy @no_room
-  for start in @starts {
-    if start.leeway < 0 { bays.add(start.bay) }
+// A higher score is safer for the earlier groups. It gives how sure each is of its room, up to the
+// first that no stop can make sure, and then how many have room at all.
+fn Plan.safety(self, queue: Queue) -> (List<Int>, Size) {
+  (risks, at_risk) = (@risks(), @at_risk())
+  var by_group = List<Int>()
+  for group in queue.groups {
+    risk = group.bays.intersection(at_risk).iter().map(bay => risks[bay]).max() else 0
+    if risk > @hoped_for { break }
+    by_group.push(-risk)
   }
 
-  for held in @held {
-    if held.leeway < 0 { bays.add(held.bay) }
-  }
-
-  bays
-}
-
-// How many groups, from the earliest on, are sure of their room, and how many have room at all.
-fn Plan.groups_with_room(self, queue: Queue) -> (Size, Size) {
-  (groups_before(@at_risk(), queue), groups_before(@no_room, queue))
-}
-
-fn groups_before(bays: Bays, queue: Queue) -> Size {
-  queue.groups.find_where(group => group.bays.has_any(bays)) else queue.groups.size
+  with_room = queue.groups.find_where(group => group.bays.has_any(@no_room)) else queue.groups.size
+  (by_group, with_room)
 }
 
 type Order = favored | arrival
@@ -93,12 +104,14 @@ type Draft {
   held_current: Int = 0,
 }
 
-fn Draft.new(rack: Rack, queue: Queue, waiting: Bays) -> Draft {
+fn Draft.new(rack: Rack, queue: Queue, waiting: Bays, stopping: Bays) -> Draft {
   var headroom = Headroom.new(rack.config.budget() - rack.base), busy_for = 0
+  var hoped_for = rack.maybe_freed
   for bay, slot in rack.slots {
     :spinning(profile) = slot.state else continue
     headroom.reserve(rack.curve(bay), -slot.age)
     busy_for = max(busy_for, profile.due_age(rack.config.drift_percent) - slot.age)
+    if stopping.has(bay) { hoped_for += profile.running }
   }
 
   headroom.set_sensed(rack.config.budget() - rack.next_ceiling())
@@ -107,7 +120,7 @@ fn Draft.new(rack: Rack, queue: Queue, waiting: Bays) -> Draft {
   Draft {
     rack,
     queue,
-    plan: Plan { resting },
+    plan: Plan { resting, hoped_for },
     headroom,
     allowances,
     unplaced: waiting,
@@ -123,7 +136,7 @@ fn Draft.finish(self) -> (Order, Plan) {
 
   // The running current of those who overtake a group could leave it no room at all.
   fair = @finish_in(:arrival)
-  is_safer = fair.groups_with_room(@queue) > favored.groups_with_room(@queue)
+  is_safer = fair.safety(@queue) > favored.safety(@queue)
   if is_safer { (:arrival, fair) } else { (:favored, favored) }
 }
 
@@ -249,7 +262,7 @@ fn Draft.earliest_turn(self, bay: Bay) -> Size? {
   earliest
 }
 
-// What may be spare once all the drives so far are running.
+// What should be spare once all the drives so far are running.
 fn Draft.room(self) -> Int { @headroom.settled() + @rack.doubtful() }
 
 // The least delay at which a drive passes no start that can't spare its running current.
@@ -262,9 +275,9 @@ fn Draft.place_known(edit self, bay: Bay, profile: Profile, turn: Size) {
   curve = rack.curve(bay)
   leeway = @room() - @held_current - profile.peak()
   fit = @headroom.first_fit(curve, max(turn, @earliest_for(profile.running)))
-  if fit is none and @room() < profile.peak() { return @plan.no_room.add(bay) }
+  if fit is none and @room() + @plan.hoped_for < profile.peak() { return @plan.no_room.add(bay) }
 
-  // If only doubtful current is in its way, it keeps its room until a quiet tick settles that.
+  // If the current that's in its way may go, it keeps its room until a quiet tick settles that.
   delay = fit else (@busy_for + 1)
   if delay >= @measurement_due or not can_spare(@plan.held, profile.running) {
     return @hold(bay, leeway)
@@ -284,7 +297,7 @@ fn Draft.place_known(edit self, bay: Bay, profile: Profile, turn: Size) {
 // as nobody knows how long it will take.
 fn Draft.place_unknown(edit self, bay: Bay) {
   spare = @room() - @rack.slots[bay].worst_case(@rack.config)
-  if spare < 0 { return @plan.no_room.add(bay) }
+  if spare + @plan.hoped_for < 0 { return @plan.no_room.add(bay) }
   if can_spare(@plan.held, running_current(@rack, bay)) {
     @measurement_due = min(@measurement_due, @rack.rest_left(bay))
   }

@@ -154,8 +154,10 @@ pub type Rack {
   // The last reading with no known drive spinning up, plus the running current of those that have
   // reached speed since.
   steady: Int = 0,
-  // What the running drives that have lost their power since then are thought to have drawn.
+  // What the running drives that have lost their power since then drew, by their profiles.
   freed: Size = 0,
+  // The most that those with no profile can have drawn.
+  pub readonly maybe_freed: Size = 0,
   // How much more the drives that reached speed on this tick will draw on the next.
   settling: Size = 0,
   // The current that no spinning drive's profile accounts for, which is predicted to stay as it is.
@@ -274,7 +276,7 @@ pub fn Rack.rest_left(self, bay: Bay) -> Int {
   @rests.left(@slots[bay].drive else return 0)
 }
 
-// How much of `base` may be gone by the next quiet tick. No start may count on that.
+// How much of `base` should be gone by the next quiet tick. No start may count on that.
 pub fn Rack.doubtful(self) -> Int { @base - @steady + @freed }
 
 // The most that the next tick may draw. Any drive may have stuck since the last reading, so none is
@@ -561,7 +563,7 @@ fn Rack.update_base(edit self, reading: Milliamps?, was_steady: Bool) {
   }
 
   total = reading else return
-  if was_steady { (@steady, @freed) = (total, 0) }
+  if was_steady { (@steady, @freed, @maybe_freed) = (total, 0, 0) }
   @base = max(@steady, total - @explained() + @settling)
 }
 
@@ -792,7 +794,11 @@ fn Rack.switch_off(edit self, bay: Bay) {
 
   Shelf.power_off(bay)
   if @slots[bay].state is :running {
-    @freed += @slots[bay].profile?.running else @slots[bay].worst_case(@config)
+    if @slots[bay].profile is some(profile) {
+      @freed += profile.running
+    } else {
+      @maybe_freed += @slots[bay].worst_case(@config)
+    }
   }
 
   @slots[bay].state = :off
