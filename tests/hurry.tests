@@ -231,6 +231,42 @@ test "an urgent group waits for a measurement that has begun" {
   expect story.outcome().starts == "2@34 1@53"
 }
 
+// Asks for the groups and hurries the last. The drives in `new` have no profiles.
+fn with_new_drives(new: [Bay], groups: [List<Bay>], config: Config, drives: [Drive]) -> Story {
+  var story = asked_for(groups, config, drives)
+  for bay in new { story.driver.forget(bay) }
+  expect story.hurry(groups[groups.size - 1])
+  story
+}
+
+test "an urgent group doesn't take the room of an earlier one's new drives" {
+  (limit, served) = each((u32(4_300), 123), (u32(4_100), 125))
+  var story = with_new_drives([0, 1], [[0, 1], [2, 3]], Config { limit }, usual_drives(4))
+  expect story.outcome().served == "[0, 1]@68 [2, 3]@{served}"
+}
+
+test "an urgent drive that's new doesn't take an earlier one's room" {
+  drives = [usual_drive(0, peak: 3_000), usual_drive(1)]
+  var story = with_new_drives([1], [[0], [1]], Config { limit: 3_300 }, drives)
+  expect story.run_to(300).last_items(2) == [(33, :served(Bays.of([0]))), (34, :no_room(1))]
+}
+
+test "on a large supply, one new drive doesn't keep an urgent group from going first" {
+  (new, served) = each((0, 33), (20, 66))
+  film: List<Bay> = [18, 19, 20, 21, 22, 23]
+  var groups = List<List<Bay>>()
+  for bay in 0..18 by 2 { groups.push([bay, bay + 1]) }
+  var story = with_new_drives([new], groups + [film], Config { limit: 14_000 }, usual_drives(24))
+  expect story.outcome().served.starts_with("{film}@{served} ")
+}
+
+test "an urgent group doesn't take room that an earlier one has in the order that wasn't chosen" {
+  var drives = usual_drives(4)
+  for bay in 0..2 { drives[bay] = usual_drive(u64(bay), peak: 2_800) }
+  var story = asked_for([[1, 2, 3], [0], [2, 3]], Config { limit: 4_200 }, drives)
+  expect story.hurry([2, 3]) and story.outcome().served == "[0]@60 [1, 2, 3]@108 [2, 3]@108"
+}
+
 test "however groups are hurried, no drive loses its power and each group is served once" (
   seed: u32,
   drift_percent: Drift,
