@@ -316,3 +316,55 @@ test "with room and overtakes to spare, an urgent group is served as soon as if 
     expect answer.1 is :served(_) and crowded.hurry(bays) and crowded.run_to(200).has(answer)
   }
 }
+
+// A small supply and its drives, some of which are new.
+data Setup { config: Config, drives: List<Drive>, new: List<Bay> }
+
+// Its drives run on anything up to a third of `unknown_current`.
+fn Setup.random(edit rng: random.Rng) -> Setup {
+  (unknown_current, share) = (2_400 + rng.below(1_000), rng.float())
+  limit = unknown_current + 250 + rng.below(4_000)
+  drives = List.filled_by(9, bay => {
+    (peak, running) = (rng.between(1_200, unknown_current), rng.between(1, unknown_current / 3))
+    timed_drive(u64(bay), 1, 2, 1, u32(peak), u32(running))
+  })
+
+  Setup {
+    config: Config { limit: u32(limit), unknown_current: u32(unknown_current) },
+    drives,
+    new: Bays.whole_shelf().iter().filter(bay => bay < drives.size and rng.chance(share)),
+  }
+}
+
+fn Setup.at_worst(self) -> Setup {
+  var worst = copy self
+  for bay in @new { worst.drives[bay].running = @config.unknown_current / 3 }
+  worst
+}
+
+// Whether the group is served if nothing else is asked for, on top of the drives in `running`.
+fn Setup.fits(self, group: List<Bay>, running: [Bay] = []) -> Bool {
+  var story = with_new_drives(@new, [group], @config, @drives)
+  story.shelf.other_load = running.sum(bay => Int(@drives[bay].running))
+  story.run_to(30).any(((_, event)) => event is :served(_))
+}
+
+test "with new drives anywhere, an urgent group goes first just if the earlier one is sure to fit" (
+  seed: u32,
+) {
+  var rng = random.new(seed)
+  for _ in 0..20 {
+    setup = Setup.random(edit rng)
+    groups = List.filled_by(3, at => List.filled_by(1 + rng.below(3), own => Bay(3 * at + own)))
+    (earlier, urgent) = (groups[0], groups[1])
+    if not setup.fits(earlier) or not setup.fits(urgent) { continue }
+
+    // Any of them may be the favored one, even the third, which comes last.
+    var story = with_new_drives(setup.new, groups[..2], setup.config, setup.drives)
+    for _ in 0..rng.below(6) { story.request(groups[rng.below(3)]) }
+    log = story.run_to(70)
+    expect log.any(((_, event)) => event == :served(Bays.of(earlier)))
+    goes_first = log[0].1 is :started(bay) and urgent.has(bay)
+    expect goes_first == setup.at_worst().fits(earlier, running: urgent)
+  }
+}
