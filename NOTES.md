@@ -2,6 +2,7 @@
 
 ## Open questions
 - **Does rule 14 cover room that only a later stop gives?** Here a request keeps that room from the call to `spin_down` on. Until then it's a group that can't fit, and later ones may pass it and use up the room. The other choice is to let nothing pass such a group.
+- **Should an urgent group wait for an earlier one's room even if it would go first unhurried?** Here it does, as the ticket says that it mustn't pass. A group that's merely favored can still pass new drives and take their room. So with new drives on a small supply, hurrying can make a group later, or cost it its answer.
 
 ## Rules that must always hold
 1. A drive starts only if the predicted total stays within my supply's limit for all of its spin-up, however the drives drift within my allowance.
@@ -30,9 +31,10 @@
 - `hurry` makes a waiting group urgent until it's served or refused, or its last request is canceled. It keeps its place in the order of arrival, and its count of overtakes.
 - Urgent groups are favored over all others, in the order in which they were first hurried.
 - An urgent group doesn't pass an earlier one that has too few overtakes left for all of it, or whose room it would put at risk. The groups up to that one then go first, in their usual order, and the rest stay behind the urgent one, even those that were hurried after it.
-- That risk is judged against the plan in which nothing is urgent. A later group still goes before an urgent one if the room of the urgent one, or of an earlier one, depends on that.
+- That risk is judged against what's planned if nothing is urgent. A drive is put at risk if it might fit then, and isn't sure to with the urgent ones running. For that, a new, forgotten or failed drive may run on anything up to a third of `unknown_current`, rounded down.
+- A later group still goes before an urgent one if an earlier one's room depends on that. So it does if the urgent one's room does, unless the usual order leaves an earlier one unsure of its own.
 - Of the groups that aren't urgent, the favored one is the one with the most requests for each drive that it has left to start, and the earlier one wins a tie. Within a group, the largest surge goes first. That's the peak less the running current, by the old profile if a drive needs room for only its old peak. For a new or failed drive, it's all the room that it needs. Drives that no request needs fill the gaps, which counts as overtaking.
-- A drive only fills a gap if those that it passes would still have room with it running. Groups go in order of arrival if the favored order is seen to put an earlier one's room at risk, which can't be seen past a drive that needs `unknown_current` and has rested. Requests may leave no room for later ones, or for a drive that only `spin_up` asked for.
+- A drive only fills a gap if those that it passes would still have room with it running. Groups go in order of arrival if the favored order is seen to put an earlier one's room at risk, which can't be seen past a drive that needs `unknown_current` and has rested. While a drive that an urgent group has passed is waiting, it's seen past those too, by the same third. Requests may leave no room for later ones, or for a drive that only `spin_up` asked for.
 - A waiting drive keeps the room that a stop may give it, and isn't shown as having no room meanwhile. Others only pass it on the strength of a stop that has been made, of a drive with a profile, which is taken to free that profile's running current.
 - Requests for the same bays are one group, with one place in the queue and one answer.
 - A group is refused as soon as any of its bays is empty or has failed. Drives that were already started for a refused or canceled group keep running.

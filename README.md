@@ -55,7 +55,7 @@ For real hardware, provide the five operations in shelf.stet. One reading of los
 | `learned()` | Gives the profiles as plain data. Save them for the next `Driver.new`, at the same tick rate. |
 | `retry(bay)`, `forget(bay)` | Lets a failed drive start again, or has a drive measured again. |
 
-On a full shelf, a tick takes about 10 µs with 24 requests waiting, and 0.4 ms with 10,000 (bench/main.stet). It takes about seven times as long if they're all urgent.
+On a full shelf, a tick takes about 10 µs with 24 requests waiting, and 0.4 ms with 10,000 (bench/main.stet). It takes about seven times as long if they're all urgent, and the slowest tick then takes up to 30 ms with new drives or too small a supply.
 
 ## Hurry a group that you're waiting for
 Call `request(group)`, and then `hurry(group)`. From the next tick, that group is *urgent*: it's favored over every group that isn't, whatever their sizes and requests, and the timetable shows the new order. Other drives still fill the gaps. On 14,000 mA, six default drives that are asked for after nine pairs are served on tick 33 if they're hurried, and on 165 if not.
@@ -66,9 +66,11 @@ Urgent groups go in the order in which they were hurried, and hurrying one again
 - **Spin-ups that have begun.** No drive loses its power to make way. Nothing starts while a drive is being measured or is late, or on a tick when the sensor fails or a bay loses power.
 - **Groups that were hurried before it,** and those that they wait for.
 - **`max_overtakes`.** It only passes an earlier group that has an overtake left for each urgent drive. A drive doesn't count if that earlier group, or one before it, needs it too. The default is 8, so set it to at least the size of your largest array, and higher to allow for overtakes that are already used. An earlier group that can never fit holds it back once its overtakes are gone, until you cancel that group or make room.
-- **An earlier group's room.** It doesn't pass a group that might not fit with the urgent drives running.
+- **An earlier group's room.** It doesn't pass a group that might fit without the urgent drives, but not with them running.
 - **Groups that came before one that it can't pass,** if they'd usually go ahead of that one.
 - **Its own drives.** Each has to fit on top of what's running, and an unknown one has to rest and then spin up alone.
+
+**Hurrying may do little on a shelf of new drives.** Nobody knows what a new drive will run on, so to judge an earlier group's room, the driver allows each one anything up to a third of `unknown_current`, which is 1,000 mA by default. The urgent group only goes first where there's room for that, even if it would have been favored without the hurry. A new drive that runs on more can still cost an earlier group its room.
 
 ## Drives may run early or late
 `drift_percent` is from 0 to 50, and 10 by default. A drive's *slack* is that share of the ticks that it has had power, rounded up. A known drive is *within the allowance* if it follows its profile's curve, never further ahead or behind than its slack. Starts leave room for all such drift, and none is undone for it.
@@ -143,8 +145,8 @@ These rules are about the driver's prediction: the profiles of the known drives 
 - **The real current,** as against the predicted one. With an exact sensor and a steady load, it stays within the limit in random histories where drives drift unevenly at any setting, stick and are replaced, and the sensor goes down. Those use six shapes of curve, begin from saved profiles and running drives or from nothing, and restart the driver. With wear, stalls, live swaps, a bad sensor and a shifting load, they check only the other rules.
 - **That drift undoes no start,** and costs no profile, on random shelves of known drives within the allowance, with an exact sensor and a steady load.
 - **That drives do start,** and so that a request is answered in the end. A driver that started nothing would pass the proofs. On random shelves of healthy drives with true profiles or old profiles, an exact sensor and a steady load, the earliest request is served once its drives fit one at a time on top of those that have power and aren't being stopped, whatever is then stopped, hurried or asked for. A drive whose stop is taken back counts among those. After one brief overload, its drives are only left off if their peaks don't fit on top of what's running.
-- **Planning:** that drives go in the favored order, and keep to the timetable if no drift is allowed. Later starts can slip if a drive only eases off after it's at speed, since they wait for the sensor to see that. Each start is the earliest that fits around those planned before it, which is compared with a plain search. The order is greedy, so a shorter timetable may exist. A resting drive keeps its room while others pass it, and keeps the driver from being idle.
-- **That an urgent group goes first,** and spares earlier groups' room. On random shelves of known, healthy drives with room for all, no start is undone however groups are hurried. With no drift, and overtakes to spare, an urgent group is served as soon as if it were alone. Room is judged by each tick's plan, so on a supply that's too small for all the requests, hurrying can still change which of those after the earliest are left without. Sparing room is only tested with known drives, and REVIEWS.md has two bugs in it: with a new drive waiting, or with groups that share drives, hurrying can leave an earlier request unanswered on a supply that's large enough for all.
+- **Planning:** that drives go in the favored order, and keep to the timetable if no drift is allowed and no groups share a drive. Later starts can slip if a drive only eases off after it's at speed, since they wait for the sensor to see that. Each start is the earliest that fits around those planned before it, which is compared with a plain search. The order is greedy, so a shorter timetable may exist. A resting drive keeps its room while others pass it, and keeps the driver from being idle.
+- **That an urgent group goes first,** and spares earlier groups' room. On random shelves of known, healthy drives with room for all, no start is undone however groups are hurried. With no drift, and overtakes to spare, an urgent group is served as soon as if it were alone. With new drives, an urgent group passes one earlier group just if that's sure to fit, and the earlier one is served. Room is judged by each tick's plan, so where several earlier groups wait, or groups share drives, and not all are sure of their room, hurrying can on rare occasions still change which is left without.
 - That a learned profile matches its drive and is saved under that drive's id, that the driver remembers the peak of the latest profile that a drive lost, which starts are undone first, that spin-ups which fit go on without the sensor, when a drive fails for an overload or for losing speed, that a drive which is spun down does stop, that a tick returns `:late` once for each late spin-up, and the timetable's rows and chart.
 
 Indexes and sums that aren't proved safe are checked at run time.

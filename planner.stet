@@ -32,16 +32,22 @@ pub data Plan {
   // The most that stops may add to each leeway. A drive can wait for that, but nobody passes it on
   // the strength of it, since a stop can be taken back, and an unknown drive may free far less.
   hoped_for: Size = 0,
+  // The requested drives that an urgent group has gone ahead of, in this plan or an earlier one.
+  bypassed: Bays = Bays.empty(),
 }
 
 // Plans the drives that the queue's groups need, and then fits the rest of `wanted` around them.
-pub fn plan(rack: Rack, queue: Queue, wanted: Bays, stopping: Bays) -> Plan {
-  waiting = rack.bays_where(slot => slot.state is :off).intersection(wanted.union(queue.needed()))
-  if waiting.is_empty() or rack.is_unpredictable() { return Plan {} }
+// `last_bypassed` comes from the previous plan.
+pub fn plan(rack: Rack, queue: Queue, wanted: Bays, stopping: Bays, last_bypassed: Bays) -> Plan {
+  (off, needed) = (rack.bays_where(slot => slot.state is :off), queue.needed())
+  waiting = off.intersection(wanted.union(needed))
+  bypassed = last_bypassed.intersection(needed)
+  if waiting.is_empty() or rack.is_unpredictable() { return Plan { bypassed } }
 
   var draft = Draft.new(rack, queue, waiting, stopping)
+  draft.plan.bypassed = bypassed
   urgent = queue.urgent()
-  while draft.next_for_urgent(urgent) is some(bays) { draft.place_all(bays) }
+  while draft.place_for_urgent(urgent) {}
   (_, finished) = draft.finish()
   finished
 }
@@ -51,14 +57,22 @@ pub fn plan(rack: Rack, queue: Queue, wanted: Bays, stopping: Bays) -> Plan {
 fn Plan.risks(self) -> [Int; bay_count] {
   var risks = [0; bay_count]
   for start in @starts { risks[start.bay] = (-start.leeway).clamp(0, @hoped_for + 1) }
-  for held in @held { risks[held.bay] = (-held.leeway).clamp(0, @hoped_for + 1) }
+  for held in @held {
+    risks[held.bay] = if -held.leeway > @hoped_for { @hoped_for + 2 } else { max(-held.leeway, 0) }
+  }
+
   for bay in @no_room.iter() { risks[bay] = @hoped_for + 2 }
   risks
 }
 
-fn Plan.at_risk(self) -> Bays {
+fn Plan.at_risk(self) -> Bays { @riskier_than(0) }
+
+// The drives that no stop can make sure of their room.
+fn Plan.past_hope(self) -> Bays { @riskier_than(@hoped_for) }
+
+fn Plan.riskier_than(self, risk: Int) -> Bays {
   risks = @risks()
-  Bays.whole_shelf().filter(bay => risks[bay] > 0)
+  Bays.whole_shelf().filter(bay => risks[bay] > risk)
 }
 
 // The drives that are less sure of their room than they are in the other plan.
@@ -102,6 +116,8 @@ type Draft {
   measurement_due: Int = Int.max_value(),
   // What the held drives may draw once they're running.
   held_current: Int = 0,
+  // What a new drive is supposed to run on. A draft with a guess only serves to judge room.
+  guess: Int? = none,
 }
 
 fn Draft.new(rack: Rack, queue: Queue, waiting: Bays, stopping: Bays) -> Draft {
@@ -129,8 +145,38 @@ fn Draft.new(rack: Rack, queue: Queue, waiting: Bays, stopping: Bays) -> Draft {
   }
 }
 
+// A copy that sees past new drives, by supposing that each runs on `guess`.
+fn Draft.supposing(self, guess: Int) -> Draft {
+  var draft = Draft { ..self, guess, held_current: 0 }
+  draft.plan.held.clear()
+  for held in @plan.held { draft.hold(held.bay, held.leeway) }
+  draft
+}
+
+// An urgent group has to allow for new drives that run on anything between these two.
+fn Draft.at_best(self) -> Draft { @supposing(0) }
+
+fn Draft.at_worst(self) -> Draft { @supposing(@rack.config.unknown_current / 3) }
+
+fn Draft.has_unknown(self) -> Bool {
+  @unplaced.iter().any(bay => @rack.slots[bay].profile is none)
+}
+
+fn Draft.untried_before(self, at: Size) -> Bays { @queue.needed_before(at).intersection(@untried) }
+
 // The plan if no group were urgent from here on, and the order that it takes the groups in.
 fn Draft.finish(self) -> (Order, Plan) {
+  // An urgent group may have left no room for others to pass too, which a new drive could hide.
+  if @plan.bypassed.has_any(@untried) and @has_unknown() {
+    (order, _) = @at_worst().finish_safely()
+    if order is :arrival { return (order, @finish_in(order)) }
+  }
+
+  @finish_safely()
+}
+
+// The same, going by just the risks that this draft can see.
+fn Draft.finish_safely(self) -> (Order, Plan) {
   favored = @finish_in(:favored)
   if not favored.at_risk().has_any(@queue.needed()) { return (:favored, favored) }
 
@@ -148,37 +194,96 @@ fn Draft.finish_in(self, order: Order) -> Plan {
   take draft.plan
 }
 
-// The first of the `urgent` groups that has drives left to try. If it has to wait for earlier
-// groups, this is the next of those instead, so that no other gets ahead of it meanwhile.
-fn Draft.next_for_urgent(self, urgent: [Size]) -> Bays? {
+// Places the first of the `urgent` groups that has drives left to try, or returns false if none
+// has. If it has to wait for earlier groups, this places the next of those instead, so that no
+// other gets ahead of it meanwhile.
+fn Draft.place_for_urgent(edit self, urgent: [Size]) -> Bool {
   groups = @queue.groups
   left = urgent.filter(at => groups[at].bays.has_any(@untried))
-  if left.is_empty() { return none }
+  if left.is_empty() { return false }
 
-  (order, usual) = @finish()
+  (order, finished) = @finish()
+  usual = if @has_unknown() { @at_worst().finish_in(order) } else { finished }
   var among = groups.size
   for at in left {
     if at >= among { continue }
-    blocker = @last_short_of_overtakes(at) else @last_short_of_room(groups[at].bays, at, usual)
-    among = 1 + (blocker else return groups[at].bays)
+    blocker = @last_short_of_overtakes(at) else @last_short_of_room(at, usual) else {
+      @plan.bypassed = @plan.bypassed.union(@untried_before(at))
+      @place_all(groups[at].bays)
+      return true
+    }
+
+    among = blocker + 1
   }
 
-  // Those may owe their room to a later group that shares a drive, and usually goes before them.
-  if @next_group(order, among) is some(bays) and @last_short_of_room(bays, left[0], usual) is none {
-    return bays
-  }
-
-  @next_group(order, groups.size)
+  @place_all(@next_ahead_of(left[0], among, order, usual) else return false)
+  true
 }
 
-// The last group, up to the one at `through`, that would be less sure of its room than it is in the
-// usual plan if these bays went next.
-fn Draft.last_short_of_room(self, bays: Bays, through: Size, usual: Plan) -> Size? {
-  var draft = copy self
+// The next of the first `among` groups, which the urgent one at `waiter` has to wait for.
+fn Draft.next_ahead_of(self, waiter: Size, among: Size, order: Order, usual: Plan) -> Bays? {
+  as_usual = @next_group(order, @queue.groups.size)
+  if @left_unsure(usual, waiter).is_empty() {
+    return @next_if_harmless(order, among, usual, waiter + 1) else as_usual
+  }
+
+  // The usual order may favor the urgent group anyway, where a new drive hides the harm in that. So
+  // it's the last resort, even if the urgent group's own room depends on it.
+  (seeing_order, _) = @at_best().finish_safely()
+  @next_if_harmless(seeing_order, among, usual, waiter)
+    else @next_if_harmless(order, waiter, usual, waiter)
+    else as_usual
+}
+
+// The next of the first `among` groups, unless that would harm one of the first `spared`. A group
+// may owe its room to a later one that shares a drive, and usually goes before it.
+fn Draft.next_if_harmless(self, order: Order, among: Size, usual: Plan, spared: Size) -> Bays? {
+  bays = try @next_group(order, among)
+  harmed = @outlook_after(bays).worse_off_than(usual)
+  if harmed.has_any(@queue.needed_before(spared)) { none } else { bays }
+}
+
+// The room that each drive could count on if these bays went next.
+fn Draft.outlook_after(self, bays: Bays) -> Plan {
+  var draft = @at_worst()
   draft.place_all(bays)
-  (_, passed) = draft.finish()
-  harmed = passed.worse_off_than(usual).iter().map(bay => @queue.groups_ahead_of(bay))
-  harmed.filter(at => at <= through).max()
+  (_, outlook) = draft.finish_safely()
+  outlook
+}
+
+// The last group, up to the one at `passer`, whose room would be put at risk if that one went next.
+fn Draft.last_short_of_room(self, passer: Size, usual: Plan) -> Size? {
+  bays = @queue.groups[passer].bays
+  outlook = @outlook_after(bays)
+  harmed = outlook.worse_off_than(usual).union(@left_unsure(outlook, passer))
+
+  // A guess may put its own drives at risk, but that's better than waiting until it has no room.
+  through = if @has_unknown() and usual.no_room.has_any(bays) { passer - 1 } else { passer }
+  harmed.iter().map(bay => @queue.groups_ahead_of(bay)).filter(at => at <= through).max()
+}
+
+// The drives of the groups before `at` that might fit, and aren't sure to in that outlook.
+fn Draft.left_unsure(self, outlook: Plan, at: Size) -> Bays {
+  earlier = @untried_before(at)
+  unsure = outlook.at_risk().intersection(earlier)
+  if unsure.is_empty() { unsure } else { unsure.difference(@hopeless(earlier)) }
+}
+
+// Which of these drives would be left without room if nothing were urgent, even at best.
+fn Draft.hopeless(self, bays: Bays) -> Bays {
+  var draft = @at_best(), ideal = @at_best(), left = copy bays
+  ideal.place_all(bays)
+  can_all_fit = not ideal.plan.past_hope().has_any(bays)
+
+  // The order can change after each start, so if there's one that suits them all, it may come up.
+  loop {
+    (order, finished) = draft.finish_safely()
+    left = left.intersection(finished.past_hope())
+    if left.is_empty() or not can_all_fit { return left }
+    next = draft.next_group(order, @queue.groups.size) else return left
+    first = next.intersection(draft.untried).iter().list().min_by(bay => -surge(@rack, bay))
+    draft.place(first else panic("a chosen group has a drive to try"))
+  }
 }
 
 // The last group that can't be overtaken as often as it would be if the one at `passer` went next.
@@ -230,8 +335,9 @@ fn surge(rack: Rack, bay: Bay) -> Int {
 }
 
 // With no profile to go by, a drive may run on all that it's allowed to start on.
-fn running_current(rack: Rack, bay: Bay) -> Int {
-  rack.slots[bay].expected_running() else rack.slots[bay].worst_case(rack.config)
+fn Draft.running_current(self, bay: Bay) -> Int {
+  if @rack.slots[bay].expected_running() is some(running) { return running }
+  @guess else @rack.slots[bay].worst_case(@rack.config)
 }
 
 fn Draft.place(edit self, bay: Bay) {
@@ -298,14 +404,15 @@ fn Draft.place_known(edit self, bay: Bay, profile: Profile, turn: Size) {
 fn Draft.place_unknown(edit self, bay: Bay) {
   spare = @room() - @rack.slots[bay].worst_case(@rack.config)
   if spare + @plan.hoped_for < 0 { return @plan.no_room.add(bay) }
-  if can_spare(@plan.held, running_current(@rack, bay)) {
+  if can_spare(@plan.held, @running_current(bay)) {
     @measurement_due = min(@measurement_due, @rack.rest_left(bay))
   }
 
   @hold(bay, spare - @held_current)
 
-  // Once none can pass, the rest are only tried to judge their room, which takes an old profile.
-  if @measurement_due == 0 and @rack.slots[bay].expected_running() is none {
+  // Once none can pass, the rest are only tried to judge their room. That takes an old profile or
+  // a guess.
+  if @measurement_due == 0 and @guess is none and @rack.slots[bay].expected_running() is none {
     @untried = Bays.empty()
   }
 }
@@ -314,7 +421,10 @@ fn can_spare(passed: [Held], running: Int) -> Bool { passed.all(held => held.lee
 
 fn Draft.hold(edit self, bay: Bay, leeway: Int) {
   @plan.held.push(Held { bay, leeway })
-  @held_current += running_current(@rack, bay)
+  @held_current += @running_current(bay)
+
+  // To judge the drives that follow it, it's supposed to start after all that have a time.
+  if @guess is not none { @count_start(bay, Int.max_value()) }
 }
 
 // The plan ends with the unknown drive that can go soonest. It follows a quiet tick, so this comes
@@ -325,7 +435,7 @@ fn Draft.place_measurement(edit self) {
   for at, held in @plan.held {
     Held { bay, leeway } = held
     if @rack.slots[bay].profile is not none or @earliest_turn(bay) is none { continue }
-    if can_spare(@plan.held[..at], running_current(@rack, bay)) {
+    if can_spare(@plan.held[..at], @running_current(bay)) {
       choices.push(Start { bay, delay: max(quiet_in, @rack.rest_left(bay)), leeway })
     }
   }
@@ -335,6 +445,11 @@ fn Draft.place_measurement(edit self) {
 }
 
 fn Draft.add_start(edit self, bay: Bay, delay: Size, leeway: Int) {
+  @count_start(bay, delay)
+  @plan.starts.push(Start { bay, delay, leeway })
+}
+
+fn Draft.count_start(edit self, bay: Bay, delay: Int) {
   var still_off = copy @unplaced
   for start in @plan.starts {
     if start.delay > delay { still_off.add(start.bay) }
@@ -345,5 +460,4 @@ fn Draft.add_start(edit self, bay: Bay, delay: Size, leeway: Int) {
   }
 
   @unplaced.remove(bay)
-  @plan.starts.push(Start { bay, delay, leeway })
 }

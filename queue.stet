@@ -113,9 +113,12 @@ pub fn Queue.retain(edit self, keep: fn(Group) -> Bool) {
 }
 
 // The bays that any request is waiting for.
-pub fn Queue.needed(self) -> Bays {
+pub fn Queue.needed(self) -> Bays { @needed_before(@groups.size) }
+
+// The same, for just the groups before the one at that place.
+pub fn Queue.needed_before(self, at: Size) -> Bays {
   var needed = Bays.empty()
-  for group in @groups { needed = needed.union(group.bays) }
+  for group in @groups[..at] { needed = needed.union(group.bays) }
   needed
 }
 

@@ -228,7 +228,7 @@ pub fn Driver.tick(edit self) -> List<Event> uses shelf.Shelf {
 
   @answer_requests(edit events)
   spec given = answers(events)
-  @plan = planner.plan(@rack, @queue, @wanted, @stopping)
+  @plan = planner.plan(@rack, @queue, @wanted, @stopping, @plan.bypassed)
   for start in @plan.starts.filter(start => start.delay == 0) {
     invariant @answered_rightly(old @queue, given)
     invariant @forgot_nobody(old @queue, given)

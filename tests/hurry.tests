@@ -260,6 +260,44 @@ test "on a large supply, one new drive doesn't keep an urgent group from going f
   expect story.outcome().served.starts_with("{film}@{served} ")
 }
 
+test "an urgent group allows a new drive a third of `unknown_current`, to the milliamp" {
+  is_earlier_new = each(true, false)
+  new: List<Bay> = if is_earlier_new { [0, 1] } else { [2] }
+  (enough, is_tight) = (if is_earlier_new { 5_050 } else { 4_050 }, each(false, true))
+  config = Config { limit: u32(enough - Int(is_tight)) }
+  var story = with_new_drives(new, [[0, 1], [2, 3]], config, usual_drives(4))
+  expect story.starts_to(1).first() == (1, if is_tight { 0 } else { 2 })
+}
+
+test "nobody else passes new drives that only had room for the urgent group" {
+  var drives = usual_drives(5)
+  drives[0] = usual_drive(0, running: 1_000)
+  var story = with_new_drives([0, 1], [[0, 1], [2], [3, 4]], Config { limit: 5_050 }, drives)
+  expect story.starts_to(300).map(((_, bay)) => bay) == [3, 4, 0, 1, 2]
+}
+
+test "an urgent drive that's new doesn't use up the overtake that an earlier one's room needs" {
+  var drives = usual_drives(4)
+  for bay in 0..2 { drives[bay] = usual_drive(u64(bay), running: 1_000) }
+  config = Config { limit: 5_300, max_overtakes: 1 }
+  var story = with_new_drives([2, 3], [[0, 1], [2], [3]], config, drives)
+  expect story.outcome().served.starts_with("[2]@34 ")
+}
+
+test "an urgent drive that's new and has to wait doesn't hide another's harm to an earlier group" {
+  var drives = usual_drives(4)
+  for bay in 0..2 { drives[bay] = usual_drive(u64(bay), peak: 3_300) }
+  drives[2] = usual_drive(2, peak: 2_800)
+  var story = with_new_drives([3], [[0, 1], [2], [3], [3]], Config { limit: 4_000 }, drives)
+  expect story.starts_to(300).map(((_, bay)) => bay) == [0, 1, 2]
+}
+
+test "an urgent group that only fits by going first does, though its own new drive may crowd it" {
+  drives = [usual_drive(0, peak: 1_500, running: 800), usual_drive(1), usual_drive(2, peak: 2_800)]
+  var story = with_new_drives([1], [[0], [1, 2]], Config { limit: 3_900 }, drives)
+  expect story.starts_to(300).map(((_, bay)) => bay) == [1, 2, 0]
+}
+
 test "an urgent group doesn't take room that an earlier one has in the order that wasn't chosen" {
   var drives = usual_drives(4)
   for bay in 0..2 { drives[bay] = usual_drive(u64(bay), peak: 2_800) }
