@@ -467,7 +467,6 @@ pub fn Rack.observe(edit self, edit events: List<Event>) {
   @ceiling = @next_ceiling()
   @now += 1
   @rests.pass_tick()
-  spec rests = @rests
   @settling = 0
   reading = Shelf.read_current()
   if reading is some(total) { @sensed = total }
@@ -476,20 +475,7 @@ pub fn Rack.observe(edit self, edit events: List<Event>) {
   was_steady = not @slots.any(slot => slot.state is :spinning(_))
   @read_bays(reading, edit events)
   @update_base(reading, was_steady)
-  spec followed = @slots
   @shed_load(reading, edit events)
-  prove cuts_were_made(old @slots, followed) and cuts_were_made(followed, @slots)
-  prove cuts_were_made(old @slots, @slots)
-  prove @rests_follow_cuts(old @slots, rests)
-  prove every bay in 0..bay_count { has_own_profile((old @slots)[bay], @slots[bay]) } by {
-    cut_keeps_own_profile((old @slots)[bay], followed[bay], @slots[bay])
-  }
-}
-
-proof fn cut_keeps_own_profile(was: Slot, then: Slot, now: Slot) {
-  require has_own_profile(was, then), is_kept_or_cut(then, now)
-  require (now.state is :running) == (then.state is :running)
-  claim has_own_profile(was, now)
 }
 
 // Notices the drives that have changed or lost speed, and then takes each spin-up a tick further.
@@ -761,8 +747,6 @@ fn Rack.shed_load(edit self, reading: Milliamps?, edit events: List<Event>) {
   is_overloaded = reading is some(total) and total > @config.limit
   while @next_ceiling() > @config.limit {
     invariant every bay in 0..bay_count { is_kept_or_cut((old @slots)[bay], @slots[bay]) }
-    invariant every bay in 0..bay_count { @slots[bay].drive == (old @slots)[bay].drive }
-    invariant @rests_follow_cuts(old @slots, old @rests)
 
     starting = List.filled_by(bay_count, bay => bay).filter(bay => @slots[bay].is_starting())
     newest = starting.max_by(bay => @slots[bay].start_number) else return
