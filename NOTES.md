@@ -1,7 +1,6 @@
 # Notes
 
 ## Open questions
-- **Does rule 14 cover room that only a later stop gives?** Here a request keeps that room from the call to `spin_down` on. Until then it's a group that can't fit, and later ones may pass it and use up the room. The other choice is to let nothing pass such a group.
 - **Should an urgent group wait for an earlier one's room even if it would go first unhurried?** Here it does, as the ticket says that it mustn't pass. A group that's merely favored can still pass new drives and take their room. So with new drives on a small supply, hurrying can make a group later, or cost it its answer.
 
 ## Rules that must always hold
@@ -35,7 +34,7 @@
 - A later group still goes before an urgent one if an earlier one's room depends on that. So it does if the urgent one's room does, unless the usual order leaves an earlier one unsure of its own.
 - Of the groups that aren't urgent, the favored one is the one with the most requests for each drive that it has left to start, and the earlier one wins a tie. Within a group, the largest surge goes first. That's the peak less the running current, by the old profile if a drive needs room for only its old peak. For a new or failed drive, it's all the room that it needs. Drives that no request needs fill the gaps, which counts as overtaking.
 - A drive only fills a gap if those that it passes would still have room with it running. Groups go in order of arrival if the favored order is seen to put an earlier one's room at risk, which can't be seen past a drive that needs `unknown_current` and has rested. While a drive that an urgent group has passed is waiting, it's seen past those too, by the same third. Requests may leave no room for later ones, or for a drive that only `spin_up` asked for.
-- A waiting drive keeps the room that a stop may give it, and isn't shown as having no room meanwhile. Others only pass it on the strength of a stop that has been made, of a drive with a profile, which is taken to free that profile's running current.
+- From the call to `spin_down` on, a waiting drive keeps the room that the stop may give it, and isn't shown as having no room. Until that call, later drives may pass it and use the room up. After it, they only pass it on the strength of a stop that has been made, of a drive with a profile, which is taken to free that profile's running current.
 - Requests for the same bays are one group, with one place in the queue and one answer.
 - A group is refused as soon as any of its bays is empty or has failed. Drives that were already started for a refused or canceled group keep running.
 - Nothing starts on a tick when the sensor fails or a bay loses power, or while a known drive is late.
