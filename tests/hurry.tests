@@ -32,7 +32,7 @@ data Outcome { starts: Text, served: Text }
 // Runs until all is done, in which time no drive may lose its power.
 fn Story.outcome(edit self) -> Outcome {
   var starts = List<Text>(), served = List<Text>()
-  for (tick, event) in @run_to(@now + 300) {
+  for (tick, event) in @run_to(@now + 700) {
     expect event is :started(_) | :at_speed(_) | :learned(_) | :served(_) | :no_room(_)
     if event is :started(bay) { starts.push("{bay}@{tick}") }
     if event is :served(group) { served.push("{group}@{tick}") }
@@ -303,6 +303,51 @@ test "an urgent group doesn't take room that an earlier one has in the order tha
   for bay in 0..2 { drives[bay] = usual_drive(u64(bay), peak: 2_800) }
   var story = asked_for([[1, 2, 3], [0], [2, 3]], Config { limit: 4_200 }, drives)
   expect story.hurry([2, 3]) and story.outcome().served == "[0]@60 [1, 2, 3]@108 [2, 3]@108"
+}
+
+const arrays: List<List<Bay>> = [[0, 1, 2, 3, 4, 5], [6, 7, 8, 9, 10, 11], [12, 13, 14, 15, 16, 17]]
+
+// Asks for the arrays and then the pairs, on a full shelf whose first drives are new.
+fn first_boot(pairs: List<List<Bay>>, new_count: Size = 24) -> Story {
+  var story = asked_for(arrays + pairs, Config { limit: 14_000 }, usual_drives(24))
+  for bay in 0..new_count { story.driver.forget(bay) }
+  story
+}
+
+test "a pair that would go before three new arrays still does if it's hurried" {
+  var story = first_boot([[18, 19]])
+  _ = story.run_to(each(0, 10))
+  if each(false, true) { expect story.hurry([18, 19]) }
+  expect story.outcome().served == "[18, 19]@68 {arrays[0]}@272 {arrays[1]}@476 {arrays[2]}@680"
+}
+
+test "a known pair that would go before new arrays still does if it's hurried" {
+  var story = first_boot([[18, 19]], new_count: 12)
+  if each(false, true) { expect story.hurry([18, 19]) }
+  served = story.outcome().served
+  expect served.starts_with("[18, 19]@33 ") and arrays.all(bays => served.contains("{bays}@"))
+}
+
+test "an urgent pair that would go second doesn't wait for the arrays" {
+  var story = first_boot([[18, 19], [20, 21]])
+  expect story.hurry([20, 21])
+  log = story.run_to(136)
+  answer = log.find_where(((_, event)) => event == :served(Bays.of([20, 21])))
+  expect answer is some(at) and not log[..at].any(((_, event)) => event is :started(0..=17))
+}
+
+test "hurrying a favored group on a small supply costs neither it nor the earlier one its answer" {
+  drives = [usual_drive(0, 2_700, 200), usual_drive(1, 2_400, 800), usual_drive(2, 2_400, 100)]
+  groups: List<List<Bay>> = [[1, 2], [0, 2], [0, 2], [0, 2]]
+  var story = with_new_drives([0, 1, 2], groups, Config { limit: 3_675 }, drives)
+  expect story.outcome().served == "[0, 2]@68 [1, 2]@102"
+}
+
+test "an urgent group takes an earlier one's room if it would without the hurry" {
+  var story = with_new_drives([0, 1], [[0, 1], [2]], Config { limit: 3_900 }, usual_drives(3))
+  log = story.run_to(300)
+  expect log.has((33, :served(Bays.of([2])))) and log.has((34, :started(0)))
+  expect log.last() == (68, :no_room(1))
 }
 
 test "however groups are hurried, no drive loses its power and each group is served once" (
