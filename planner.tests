@@ -1,3 +1,5 @@
+import random
+
 import ./config { Config }
 import ./event { Event }
 import ./rack { Learned }
@@ -6,7 +8,12 @@ import ./simulator { SimulatedDrive, SimulatedShelf }
 
 // Plans a whole shelf of drives with these peaks, on a supply of 100. Each takes two ticks and then
 // draws 1, and one with no peak is unknown.
-fn plan_for(peaks: [Milliamps?], requests: [List<Bay>] = [], max_overtakes: Size = 8) -> Plan {
+fn plan_for(
+  peaks: [Milliamps?],
+  requests: [List<Bay>] = [],
+  max_overtakes: Size = 8,
+  hurried: [List<Bay>] = [],
+) -> Plan {
   var shelf = SimulatedShelf.new(), learned = List<Learned>(), queue = Queue.new(max_overtakes)
   for bay, known_peak in peaks {
     shelf.insert(bay, SimulatedDrive { id: u64(bay) })
@@ -19,6 +26,7 @@ fn plan_for(peaks: [Milliamps?], requests: [List<Bay>] = [], max_overtakes: Size
   }
 
   for bays in requests { queue.add(Bays.of(bays)) }
+  for bays in hurried { expect queue.hurry(Bays.of(bays)) }
   with Shelf = edit shelf {
     var rack =
       Rack.new(Config { limit: 100, margin: 0, unknown_current: 50, drift_percent: 0 }, learned)
@@ -65,4 +73,45 @@ test "a drive that can't fit is reported, and only holds others back once it can
 test "an unknown drive waits for a quiet tick, and ends the plan" {
   expect plan_for([10, none, 10], [[0]]).summary() == "0@0 1@3"
   expect plan_for([10, none, none]).summary() == "1@0"
+}
+
+// The drives in the order in which they were given room, given that none is resting.
+fn Plan.placed(self) -> List<Bay> {
+  var placed = @starts.map(start => start.bay)
+  for held in @held { placed.push_unique(held.bay) }
+  placed
+}
+
+// Those that were given room before the last of these, or all of them if the plan ends too soon.
+fn Plan.placed_before(self, bays: [Bay]) -> List<Bay> {
+  placed = @placed()
+  placed[..bays.map(bay => placed.find(bay) else placed.size).max() else 0]
+}
+
+test "no plan puts an ordinary drive before an urgent group that it would follow unhurried" (
+  seed: u32,
+) {
+  var rng = random.new(seed)
+  for _ in 0..100 {
+    share = rng.float() / 2.0
+    peaks: List<Milliamps?> =
+      List.filled_by(8, _ => if rng.chance(share) { none } else { u32(100 - rng.below(10)) })
+    groups = List.filled_by(
+      2 + rng.below(4),
+      _ => List.filled_by(1 + rng.below(3), _ => Bay(rng.below(8))),
+    )
+    requests = groups + List.filled_by(rng.below(6), _ => groups[rng.below(groups.size)])
+    urgent = List.filled_by(1 + rng.below(3), _ => groups[rng.below(groups.size)])
+    max_overtakes = rng.below(8)
+    usual = plan_for(peaks, requests, max_overtakes)
+    hurried = plan_for(peaks, requests, max_overtakes, urgent)
+    for bays in urgent {
+      if not bays.all(bay => usual.placed().has(bay) and not hurried.no_room.has(bay)) { continue }
+
+      // A drive that had no room isn't in the usual plan, though its turn may have come first.
+      for bay in hurried.placed_before(bays).filter(bay => not usual.no_room.has(bay)) {
+        expect usual.placed_before(bays).has(bay) or urgent.any(group => group.has(bay))
+      }
+    }
+  }
 }

@@ -3,7 +3,7 @@
 import random
 
 import ../bays { Bay, Bays }
-import ../spinup { Config, Drift }
+import ../spinup { Config, Drift, Event }
 import ./hardware { Drive, random_drive }
 import ./story { Story, timed_drive, usual_drive, usual_drives }
 
@@ -233,8 +233,7 @@ test "an urgent group waits for a measurement that has begun" {
 
 // Asks for the groups and hurries the last. The drives in `new` have no profiles.
 fn with_new_drives(new: [Bay], groups: [List<Bay>], config: Config, drives: [Drive]) -> Story {
-  var story = asked_for(groups, config, drives)
-  for bay in new { story.driver.forget(bay) }
+  var story = Setup { config, drives, new }.asked_for(groups)
   expect story.hurry(groups[groups.size - 1])
   story
 }
@@ -419,6 +418,12 @@ fn Setup.random(edit rng: random.Rng) -> Setup {
   }
 }
 
+fn Setup.asked_for(self, groups: [List<Bay>]) -> Story {
+  var story = asked_for(groups, @config, @drives)
+  for bay in @new { story.driver.forget(bay) }
+  story
+}
+
 fn Setup.at_worst(self) -> Setup {
   var worst = copy self
   for bay in @new { worst.drives[bay].running = @config.unknown_current / 3 }
@@ -432,7 +437,7 @@ fn Setup.fits(self, group: List<Bay>, running: [Bay] = []) -> Bool {
   story.run_to(30).any(((_, event)) => event is :served(_))
 }
 
-test "with new drives anywhere, an urgent group goes first just if the earlier one is sure to fit" (
+test "an urgent group goes first just if it would anyway, or the earlier one is sure to fit" (
   seed: u32,
 ) {
   var rng = random.new(seed)
@@ -443,11 +448,64 @@ test "with new drives anywhere, an urgent group goes first just if the earlier o
     if not setup.fits(earlier) or not setup.fits(urgent) { continue }
 
     // Any of them may be the favored one, even the third, which comes last.
-    var story = with_new_drives(setup.new, groups[..2], setup.config, setup.drives)
-    for _ in 0..rng.below(6) { story.request(groups[rng.below(3)]) }
+    requests = [earlier, urgent] + List.filled_by(rng.below(6), _ => groups[rng.below(3)])
+    var story = setup.asked_for(requests), unhurried = setup.asked_for(requests)
+    expect story.hurry(urgent)
     log = story.run_to(70)
-    expect log.any(((_, event)) => event == :served(Bays.of(earlier)))
-    goes_first = log[0].1 is :started(bay) and urgent.has(bay)
-    expect goes_first == setup.at_worst().fits(earlier, running: urgent)
+    :started(first) = log[0].1 else panic("nothing started")
+    usual_first = unhurried.starts_to(1)[0].1
+    is_sure = setup.at_worst().fits(earlier, running: urgent)
+    expect urgent.has(first) == (is_sure or urgent.has(usual_first))
+
+    // The earlier one can only lose its room if the urgent one has more requests for each drive.
+    is_favored = requests.count(bays => bays == urgent) * earlier.size
+      > requests.count(bays => bays == earlier) * urgent.size
+    if is_sure or not is_favored { expect answers(log).has(Bays.of(earlier)) }
+  }
+}
+
+// The groups that were served, in that order.
+fn answers(log: [(Int, Event)]) -> List<Bays> {
+  log.filter_map(((_, event)) => if event is :served(group) { group } else { none })
+}
+
+fn answers_before(log: [(Int, Event)], bays: [Bay]) -> List<Bays> {
+  served = answers(log)
+  served[..served.find(Bays.of(bays)) else panic("it wasn't served")]
+}
+
+test "on a first boot, hurrying loses a group no place, and only passes those that are sure to fit" (
+  seed: u32,
+) {
+  // The drives run on so little that all of them fit, which the driver can't know in advance.
+  var rng = random.new(seed), groups = List<List<Bay>>()
+  spare = 1_100 + rng.below(6_000)
+  drives = List.filled_by(12, bay => timed_drive(u64(bay), 1, 2, 1, running: 100))
+  config = Config { limit: u32(3_250 + spare), max_overtakes: 12 }
+  setup = Setup { config, drives, new: List.filled_by(12, bay => Bay(bay)) }
+  for at in 0..4 {
+    groups.push(List.filled_by(1 + rng.below(3), own => Bay(3 * at + own)))
+  }
+
+  requests = groups + List.filled_by(rng.below(6), _ => groups[rng.below(4)])
+  for at, urgent in groups {
+    var story = setup.asked_for(requests), unhurried = setup.asked_for(requests)
+    tick = rng.below(2) * rng.below(20)
+    var log = story.run_to(tick)
+    if not story.hurry(urgent) { continue }
+    log.append(story.run_to(80))
+    ahead = answers_before(log, urgent)
+    usually_ahead = answers_before(unhurried.run_to(80), urgent)
+    expect ahead.all(group => usually_ahead.has(group))
+
+    // Drives that were still new when the hurry took effect might each have run on 1,000.
+    starts =
+      log.filter_map(((when, event)) => if event is :started(bay) { (when, bay) } else { none })
+    measured = starts.find_where(((when, bay)) => when > tick and urgent.has(bay)) else continue
+    for earlier in groups[..at] {
+      if ahead.has(Bays.of(earlier)) or not usually_ahead.has(Bays.of(earlier)) { continue }
+      new = starts[measured..].count(((_, bay)) => urgent.has(bay) or earlier.has(bay))
+      expect 100 * measured + 1_000 * (new - 1) <= spare
+    }
   }
 }
