@@ -1,7 +1,8 @@
 # Notes
 
 ## Open questions
-- **Should an urgent group wait for an earlier one's room even if it would go first unhurried?** Here it does, as the ticket says that it mustn't pass. A group that's merely favored can still pass new drives and take their room. So with new drives on a small supply, hurrying can make a group later, or cost it its answer.
+- **If there are overtakes or room for only one of two urgent groups, which gets them?** Here it's the one that would go ahead unhurried, even if it was hurried second, since rule 15 says never. The other choice is the one that was hurried first.
+- **Should rule 15 let a group pass an urgent one too?** The ticket only names ordinary ones. So a group still spares the room of an earlier one that was hurried after it, if that one can go next.
 
 ## Rules that must always hold
 1. A drive starts only if the predicted total stays within my supply's limit for all of its spin-up, however the drives drift within my allowance.
@@ -18,6 +19,8 @@
 12. Hurrying never adds a request or loses one, and each group still gets its one answer.
 13. A start that's undone by a reading over my limit is never tried again by the same profile.
 14. My earliest request is served if its drives fit one at a time on top of those that already have power and keep it, whatever is stopped, hurried or asked for after it. That takes healthy drives, exact readings, a steady load, and a true profile or old profile for each drive that has to start.
+15. A group that I hurry never waits for an ordinary group that it would go ahead of if nothing were urgent. That's judged by each tick's plan.
+16. Hurrying never moves my group ahead of an earlier one that it would otherwise follow, if that one might fit without my drives but isn't sure to with them running.
 
 ## Other rules
 - `drift_percent` is 0 to 50. After A ticks of power, a drive's slack is that share of A, rounded up. It's within the allowance if it follows its profile's curve, never further ahead or behind than its slack, and is at speed at the end. It never goes back along the curve, and draws its running current from the tick after it's at speed.
@@ -28,12 +31,13 @@
 - A group that can never fit waits, and is reported. Once its overtakes are used up, it holds back later ones.
 - A bay identifies its drive without power.
 - `hurry` makes a waiting group urgent until it's served or refused, or its last request is canceled. It keeps its place in the order of arrival, and its count of overtakes.
-- Urgent groups are favored over all others, in the order in which they were first hurried.
-- An urgent group doesn't pass an earlier one that has too few overtakes left for all of it, or whose room it would put at risk. The groups up to that one then go first, in their usual order, and the rest stay behind the urgent one, even those that were hurried after it.
+- Urgent groups are favored over all others, in the order in which they were first hurried, as far as rule 15 allows.
+- For rule 15, a group goes ahead of another if the plan tries its last drive before the other's last, and finds room for any of its drives. Past a new drive, the plan's order is taken to go on as it began.
+- An urgent group doesn't pass an earlier one that has too few overtakes left for all of it. To get ahead of any ordinary group that it would usually follow, it has to put no earlier group's room at risk. The groups up to the one that it can't pass go first, in their usual order, and the rest stay behind the urgent one, even those that were hurried after it. Where that would break rule 15, the groups take their usual turns until it wouldn't.
 - That risk is judged against what's planned if nothing is urgent. A drive is put at risk if it might fit then, and isn't sure to with the urgent ones running. For that, a new, forgotten or failed drive may run on anything up to a third of `unknown_current`, rounded down.
 - A later group still goes before an urgent one if an earlier one's room depends on that. So it does if the urgent one's room does, unless the usual order leaves an earlier one unsure of its own.
 - Of the groups that aren't urgent, the favored one is the one with the most requests for each drive that it has left to start, and the earlier one wins a tie. Within a group, the largest surge goes first. That's the peak less the running current, by the old profile if a drive needs room for only its old peak. For a new or failed drive, it's all the room that it needs. Drives that no request needs fill the gaps, which counts as overtaking.
-- A drive only fills a gap if those that it passes would still have room with it running. Groups go in order of arrival if the favored order is seen to put an earlier one's room at risk, which can't be seen past a drive that needs `unknown_current` and has rested. While a drive that an urgent group has passed is waiting, it's seen past those too, by the same third. Requests may leave no room for later ones, or for a drive that only `spin_up` asked for.
+- A drive only fills a gap if those that it passes would still have room with it running. Groups go in order of arrival if the favored order is seen to put an earlier one's room at risk, which can't be seen past a drive that needs `unknown_current` and has rested. While a drive that an urgent group has passed and left room for is waiting, it's seen past those too, by the same third. A pass that would have been made anyway only bears on groups that are hurried after nothing is left urgent. Requests may leave no room for later ones, or for a drive that only `spin_up` asked for.
 - From the call to `spin_down` on, a waiting drive keeps the room that the stop may give it, and isn't shown as having no room. Until that call, later drives may pass it and use the room up. After it, they only pass it on the strength of a stop that has been made, of a drive with a profile, which is taken to free that profile's running current.
 - Requests for the same bays are one group, with one place in the queue and one answer.
 - A group is refused as soon as any of its bays is empty or has failed. Drives that were already started for a refused or canceled group keep running.

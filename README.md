@@ -62,15 +62,17 @@ Call `request(group)`, and then `hurry(group)`. From the next tick, that group i
 
 Urgent groups go in the order in which they were hurried, and hurrying one again answers true and changes nothing. A group stays urgent until it's served or refused, or its last request is canceled. Requests that join it meanwhile share that, and a later one is ordinary.
 
+**An urgent group never waits for an ordinary group that it would go ahead of if nothing were urgent.** That's judged by each tick's plan. It holds even if an earlier group then loses its room, as it would without the hurry, and it comes before the order in which groups were hurried.
+
 **An urgent group can still be kept waiting by:**
 - **Spin-ups that have begun.** No drive loses its power to make way. Nothing starts while a drive is being measured or is late, or on a tick when the sensor fails or a bay loses power.
-- **Groups that were hurried before it,** and those that they wait for.
+- **Other urgent groups.** It follows those that were hurried before it, and those that they wait for. It also follows one that was hurried after it, if that one would otherwise lose its usual place.
 - **`max_overtakes`.** It only passes an earlier group that has an overtake left for each urgent drive. A drive doesn't count if that earlier group, or one before it, needs it too. The default is 8, so set it to at least the size of your largest array, and higher to allow for overtakes that are already used. An earlier group that can never fit holds it back once its overtakes are gone, until you cancel that group or make room.
-- **An earlier group's room.** It doesn't pass a group that might fit without the urgent drives, but not with them running.
+- **An earlier group's room.** It doesn't get ahead of a group that it would usually follow, or that's urgent too, if that one might fit without the urgent drives, but isn't sure to with them running. If it would go ahead of such a group anyway, it waits for its usual turn.
 - **Groups that came before one that it can't pass,** if they'd usually go ahead of that one.
 - **Its own drives.** Each has to fit on top of what's running, and an unknown one has to rest and then spin up alone.
 
-**Hurrying may do little on a shelf of new drives.** Nobody knows what a new drive will run on, so to judge an earlier group's room, the driver allows each one anything up to a third of `unknown_current`, which is 1,000 mA by default. The urgent group only goes first where there's room for that, even if it would have been favored without the hurry. A new drive that runs on more can still cost an earlier group its room.
+**Hurrying may do little on a shelf of new drives.** Nobody knows what a new drive will run on, so to judge an earlier group's room, the driver allows each one anything up to a third of `unknown_current`, which is 1,000 mA by default. The urgent group only gets further ahead than its usual place where there's room for that. A new drive that runs on more can still cost an earlier group its room.
 
 ## Drives may run early or late
 `drift_percent` is from 0 to 50, and 10 by default. A drive's *slack* is that share of the ticks that it has had power, rounded up. A known drive is *within the allowance* if it follows its profile's curve, never further ahead or behind than its slack. Starts leave room for all such drift, and none is undone for it.
@@ -146,7 +148,8 @@ These rules are about the driver's prediction: the profiles of the known drives 
 - **That drift undoes no start,** and costs no profile, on random shelves of known drives within the allowance, with an exact sensor and a steady load.
 - **That drives do start,** and so that a request is answered in the end. A driver that started nothing would pass the proofs. On random shelves of healthy drives with true profiles or old profiles, an exact sensor and a steady load, the earliest request is served once its drives fit one at a time on top of those that have power and aren't being stopped, whatever is then stopped, hurried or asked for. A drive whose stop is taken back counts among those. After one brief overload, its drives are only left off if their peaks don't fit on top of what's running.
 - **Planning:** that drives go in the favored order, and keep to the timetable if no drift is allowed and no groups share a drive. Later starts can slip if a drive only eases off after it's at speed, since they wait for the sensor to see that. Each start is the earliest that fits around those planned before it, which is compared with a plain search. The order is greedy, so a shorter timetable may exist. A resting drive keeps its room while others pass it, and keeps the driver from being idle.
-- **That an urgent group goes first,** and spares earlier groups' room. On random shelves of known, healthy drives with room for all, no start is undone however groups are hurried. With no drift, and overtakes to spare, an urgent group is served as soon as if it were alone. With new drives, an urgent group passes one earlier group just if that's sure to fit, and the earlier one is served. Room is judged by each tick's plan, so where several earlier groups wait, or groups share drives, and not all are sure of their room, hurrying can on rare occasions still change which is left without.
+- **That an urgent group goes first,** and spares earlier groups' room. On random shelves of known, healthy drives with room for all, no start is undone however groups are hurried. With no drift, and overtakes to spare, an urgent group is served as soon as if it were alone. With new drives, an urgent group goes first just if it would anyway, or the one earlier group is sure to fit. That group is served if it's sure to fit, or the urgent one isn't favored over it anyway. Room is judged by each tick's plan, so where several earlier groups wait, or groups share drives, and not all are sure of their room, hurrying can on rare occasions still change which is left without.
+- **That an urgent group keeps its usual place.** Random plans, with shared drives and up to three urgent groups, are compared with the same plans unhurried. So are whole first boots, with one urgent group and no shared drives.
 - That a learned profile matches its drive and is saved under that drive's id, that the driver remembers the peak of the latest profile that a drive lost, which starts are undone first, that spin-ups which fit go on without the sensor, when a drive fails for an overload or for losing speed, that a drive which is spun down does stop, that a tick returns `:late` once for each late spin-up, and the timetable's rows and chart.
 
 Indexes and sums that aren't proved safe are checked at run time.

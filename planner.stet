@@ -32,23 +32,37 @@ pub data Plan {
   // The most that stops may add to each leeway. A drive can wait for that, but nobody passes it on
   // the strength of it, since a stop can be taken back, and an unknown drive may free far less.
   hoped_for: Size = 0,
-  // The requested drives that an urgent group has gone ahead of, in this plan or an earlier one.
+  // The requested drives that an urgent group has passed and left room for, in this plan or an
+  // earlier one.
   bypassed: Bays = Bays.empty(),
+  // Those of them that bear on where urgent groups go. One that would have been passed anyway only
+  // joins these once nothing is urgent, or hurrying could cost a group its usual place.
+  displaced: Bays = Bays.empty(),
 }
 
 // Plans the drives that the queue's groups need, and then fits the rest of `wanted` around them.
-// `last_bypassed` comes from the previous plan.
-pub fn plan(rack: Rack, queue: Queue, wanted: Bays, stopping: Bays, last_bypassed: Bays) -> Plan {
+// `last` is the previous tick's plan.
+pub fn plan(rack: Rack, queue: Queue, wanted: Bays, stopping: Bays, last: Plan) -> Plan {
   (off, needed) = (rack.bays_where(slot => slot.state is :off), queue.needed())
   waiting = off.intersection(wanted.union(needed))
-  bypassed = last_bypassed.intersection(needed)
-  if waiting.is_empty() or rack.is_unpredictable() { return Plan { bypassed } }
+  has_urgent = queue.groups.any(group => group.is_urgent())
+  bypassed = last.bypassed.intersection(needed)
+  displaced = if has_urgent { last.displaced.intersection(needed) } else { bypassed }
+  if waiting.is_empty() or rack.is_unpredictable() { return Plan { bypassed, displaced } }
 
   var draft = Draft.new(rack, queue, waiting, stopping)
   draft.plan.bypassed = bypassed
-  urgent = queue.urgent()
-  while draft.place_for_urgent(urgent) {}
-  (_, finished) = draft.finish()
+  draft.plan.displaced = displaced
+  if has_urgent {
+    // The groups take their usual turns until hurrying would set no urgent one back.
+    (urgent, lineup) = (queue.urgent(), draft.lineup())
+    for turn in lineup.turns {
+      if draft.finish_hurried(urgent, lineup) is some(hurried) { return hurried }
+      draft.place_all(turn)
+    }
+  }
+
+  (_, finished) = draft.finish(bypassed)
   finished
 }
 
@@ -98,6 +112,16 @@ fn Plan.safety(self, queue: Queue) -> (List<Int>, Size) {
 
 type Order = favored | arrival
 
+// The order in which this tick's plan would take the groups, and their drives, if nothing were
+// urgent.
+data Lineup { turns: List<Bays>, drives: List<Bay>, no_room: Bays }
+
+// The drives that come before the last of these.
+fn Lineup.ahead_of(self, bays: Bays) -> Bays {
+  last = @drives.find_last_where(bay => bays.has(bay)) else panic("a requested drive has a turn")
+  Bays.of(@drives[..last])
+}
+
 // A plan in the making. A start never moves once it's placed, so a drive can only use the gaps that
 // more favored ones leave.
 type Draft {
@@ -146,7 +170,7 @@ fn Draft.new(rack: Rack, queue: Queue, waiting: Bays, stopping: Bays) -> Draft {
 }
 
 // A copy that sees past new drives, by supposing that each runs on `guess`.
-fn Draft.supposing(self, guess: Int) -> Draft {
+fn Draft.supposing(take self, guess: Int) -> Draft {
   var draft = Draft { ..self, guess, held_current: 0 }
   draft.plan.held.clear()
   for held in @plan.held { draft.hold(held.bay, held.leeway) }
@@ -154,9 +178,9 @@ fn Draft.supposing(self, guess: Int) -> Draft {
 }
 
 // An urgent group has to allow for new drives that run on anything between these two.
-fn Draft.at_best(self) -> Draft { @supposing(0) }
+fn Draft.at_best(take self) -> Draft { @supposing(0) }
 
-fn Draft.at_worst(self) -> Draft { @supposing(@rack.config.unknown_current / 3) }
+fn Draft.at_worst(take self) -> Draft { @supposing(@rack.config.unknown_current / 3) }
 
 fn Draft.has_unknown(self) -> Bool {
   @unplaced.iter().any(bay => @rack.slots[bay].profile is none)
@@ -165,9 +189,9 @@ fn Draft.has_unknown(self) -> Bool {
 fn Draft.untried_before(self, at: Size) -> Bays { @queue.needed_before(at).intersection(@untried) }
 
 // The plan if no group were urgent from here on, and the order that it takes the groups in.
-fn Draft.finish(self) -> (Order, Plan) {
+fn Draft.finish(self, passed: Bays) -> (Order, Plan) {
   // An urgent group may have left no room for others to pass too, which a new drive could hide.
-  if @plan.bypassed.has_any(@untried) and @has_unknown() {
+  if passed.has_any(@untried) and @has_unknown() {
     (order, _) = @at_worst().finish_safely()
     if order is :arrival { return (order, @finish_in(order)) }
   }
@@ -194,21 +218,57 @@ fn Draft.finish_in(self, order: Order) -> Plan {
   take draft.plan
 }
 
-// Places the first of the `urgent` groups that has drives left to try, or returns false if none
-// has. If it has to wait for earlier groups, this places the next of those instead, so that no
-// other gets ahead of it meanwhile.
-fn Draft.place_for_urgent(edit self, urgent: [Size]) -> Bool {
-  groups = @queue.groups
-  left = urgent.filter(at => groups[at].bays.has_any(@untried))
-  if left.is_empty() { return false }
+fn Draft.lineup(self) -> Lineup {
+  (order, _) = @finish(@plan.displaced)
+  var draft = copy self, turns = List<Bays>(), drives = List<Bay>()
+  while draft.next_group(order, @queue.groups.size) is some(bays) {
+    turns.push(bays)
+    for bay in draft.by_surge(bays) {
+      drives.push(bay)
+      draft.place(bay)
 
-  (order, finished) = @finish()
+      // A plan may end at a new drive, but the order goes on.
+      left = @untried.difference(Bays.of(drives))
+      if draft.untried != left {
+        draft.untried = left
+        draft = draft.at_best()
+      }
+    }
+  }
+
+  Lineup { turns, drives, no_room: draft.plan.no_room }
+}
+
+// The plan if the `urgent` groups go as early as they can from here on. It's none if one would then
+// have to wait for an ordinary group that's behind it in the lineup.
+fn Draft.finish_hurried(self, urgent: [Size], lineup: Lineup) -> Plan? {
+  var draft = copy self
+  loop {
+    left = urgent.filter(at => @queue.groups[at].bays.has_any(draft.untried))
+    if left.is_empty() { break }
+    if not draft.place_for_urgent(left, lineup) { return none }
+  }
+
+  (_, finished) = draft.finish(draft.plan.bypassed)
+  finished
+}
+
+// Places the first of the `urgent` groups. If it has to wait for earlier groups, this places the
+// next of those instead, so that no other gets ahead of it meanwhile. It returns false if the
+// lineup lets none go next.
+fn Draft.place_for_urgent(edit self, urgent: [Size], lineup: Lineup) -> Bool {
+  groups = @queue.groups
+  (order, finished) = @finish(@plan.displaced)
   usual = if @has_unknown() { @at_worst().finish_in(order) } else { finished }
   var among = groups.size
-  for at in left {
+  for at in urgent {
     if at >= among { continue }
-    blocker = @last_short_of_overtakes(at) else @last_short_of_room(at, usual) else {
-      @plan.bypassed = @plan.bypassed.union(@untried_before(at))
+    is_in_turn = @is_in_turn(at, order, usual, lineup)
+    blocker = @last_short_of_overtakes(at) else @last_short_of_room(at, usual, is_in_turn) else {
+      passed = @untried_before(at)
+      is_sparing = not is_in_turn or @last_short_of_room(at, usual) is none
+      if is_sparing { @plan.bypassed = @plan.bypassed.union(passed) }
+      if not is_in_turn { @plan.displaced = @plan.displaced.union(passed) }
       @place_all(groups[at].bays)
       return true
     }
@@ -216,31 +276,70 @@ fn Draft.place_for_urgent(edit self, urgent: [Size]) -> Bool {
     among = blocker + 1
   }
 
-  @place_all(@next_ahead_of(left[0], among, order, usual) else return false)
+  @place_all(@next_ahead_of(urgent[0], among, order, usual, lineup) else return false)
   true
 }
 
-// The next of the first `among` groups, which the urgent one at `waiter` has to wait for.
-fn Draft.next_ahead_of(self, waiter: Size, among: Size, order: Order, usual: Plan) -> Bays? {
-  as_usual = @next_group(order, @queue.groups.size)
-  if @left_unsure(usual, waiter).is_empty() {
-    return @next_if_harmless(order, among, usual, waiter + 1) else as_usual
+// Whether the group at `at` has only urgent ones ahead of it in the lineup, and would take no more
+// room by going next than it usually does.
+fn Draft.is_in_turn(self, at: Size, order: Order, usual: Plan, lineup: Lineup) -> Bool {
+  bays = @queue.groups[at].bays
+  own = lineup.turns.find(bays) else return false
+  ahead = @untried.filter(bay => lineup.turns[..own].any(turn => turn.has(bay)))
+  if @queue.groups.any(group => not group.is_urgent() and group.bays.has_any(ahead)) {
+    return false
   }
 
-  // The usual order may favor the urgent group anyway, where a new drive hides the harm in that. So
-  // it's the last resort, even if the urgent group's own room depends on it.
+  var draft = @at_worst()
+  draft.place_all(bays)
+  not draft.finish_in(order).worse_off_than(usual).has_any(@queue.needed_before(at + 1))
+}
+
+// The next of the first `among` groups, which the urgent one at `waiter` has to wait for.
+fn Draft.next_ahead_of(
+  self,
+  waiter: Size,
+  among: Size,
+  order: Order,
+  usual: Plan,
+  lineup: Lineup,
+) -> Bays? {
+  as_usual = @next_in_line(order, @queue.groups.size, lineup)
+  if @left_unsure(usual, waiter).is_empty() {
+    return @if_harmless(@next_in_line(order, among, lineup), usual, waiter + 1) else as_usual
+  }
+
+  // The usual order may favor others, where a new drive hides the harm in that. So it's the last
+  // resort, even if the urgent group's own room depends on it.
   (seeing_order, _) = @at_best().finish_safely()
-  @next_if_harmless(seeing_order, among, usual, waiter)
-    else @next_if_harmless(order, waiter, usual, waiter)
+  @if_harmless(@next_in_line(seeing_order, among, lineup), usual, waiter)
+    else @if_harmless(@next_in_line(order, waiter, lineup), usual, waiter)
     else as_usual
 }
 
-// The next of the first `among` groups, unless that would harm one of the first `spared`. A group
-// may owe its room to a later one that shares a drive, and usually goes before it.
-fn Draft.next_if_harmless(self, order: Order, among: Size, usual: Plan, spared: Size) -> Bays? {
+// The next of the first `among` groups, unless it would pass one in the lineup that it has to let
+// go first. An ordinary group yields to urgent ones, and an urgent one to earlier ones.
+fn Draft.next_in_line(self, order: Order, among: Size, lineup: Lineup) -> Bays? {
   bays = try @next_group(order, among)
-  harmed = @outlook_after(bays).worse_off_than(usual)
-  if harmed.has_any(@queue.needed_before(spared)) { none } else { bays }
+  if lineup.turns.first_where(turn => turn.has_any(@untried)) == bays { return bays }
+
+  groups = @queue.groups
+  own = groups.find_where(group => group.bays == bays) else panic("a chosen group is waiting")
+  ahead = lineup.ahead_of(bays.intersection(@untried))
+  for at, group in groups {
+    left = group.bays.intersection(@untried)
+    yields = if groups[own].is_urgent() { at < own } else { group.is_urgent() }
+    if yields and ahead.has_all(left) and not lineup.no_room.has_all(left) { return none }
+  }
+
+  bays
+}
+
+// The `next` group, unless it would harm one of the first `spared`. A group may owe its room to a
+// later one that shares a drive, and usually goes before it.
+fn Draft.if_harmless(self, next: Bays?, usual: Plan, spared: Size) -> Bays? {
+  harmed = @outlook_after(try next).worse_off_than(usual)
+  if harmed.has_any(@queue.needed_before(spared)) { none } else { next }
 }
 
 // The room that each drive could count on if these bays went next.
@@ -252,10 +351,15 @@ fn Draft.outlook_after(self, bays: Bays) -> Plan {
 }
 
 // The last group, up to the one at `passer`, whose room would be put at risk if that one went next.
-fn Draft.last_short_of_room(self, passer: Size, usual: Plan) -> Size? {
+// If that one is in turn, only urgent groups count.
+fn Draft.last_short_of_room(self, passer: Size, usual: Plan, is_in_turn: Bool = false) -> Size? {
   bays = @queue.groups[passer].bays
   outlook = @outlook_after(bays)
   harmed = outlook.worse_off_than(usual).union(@left_unsure(outlook, passer))
+  if is_in_turn {
+    earlier = @queue.groups[..passer]
+    return earlier.find_last_where(group => group.is_urgent() and group.bays.has_any(harmed))
+  }
 
   // A guess may put its own drives at risk, but that's better than waiting until it has no room.
   through = if @has_unknown() and usual.no_room.has_any(bays) { passer - 1 } else { passer }
@@ -281,8 +385,7 @@ fn Draft.hopeless(self, bays: Bays) -> Bays {
     left = left.intersection(finished.past_hope())
     if left.is_empty() or not can_all_fit { return left }
     next = draft.next_group(order, @queue.groups.size) else return left
-    first = next.intersection(draft.untried).iter().list().min_by(bay => -surge(@rack, bay))
-    draft.place(first else panic("a chosen group has a drive to try"))
+    draft.place(draft.by_surge(next)[0])
   }
 }
 
@@ -319,13 +422,17 @@ fn Draft.next_group(self, order: Order, among: Size) -> Bays? {
   best
 }
 
-// The largest surges go first, since each drive that's running leaves less room for the next.
 fn Draft.place_all(edit self, bays: Bays) {
-  var by_surge = bays.intersection(@untried).iter().map(bay => (-surge(@rack, bay), bay))
-  by_surge.sort()
-  for (_, bay) in by_surge {
+  for bay in @by_surge(bays) {
     if @untried.has(bay) { @place(bay) }
   }
+}
+
+// The largest surges go first, since each drive that's running leaves less room for the next.
+fn Draft.by_surge(self, bays: Bays) -> List<Bay> {
+  var surges = bays.intersection(@untried).iter().map(bay => (-surge(@rack, bay), bay))
+  surges.sort()
+  surges.map(((_, bay)) => bay)
 }
 
 fn surge(rack: Rack, bay: Bay) -> Int {

@@ -10,6 +10,8 @@ pub data Group {
   hurry_number: Size? = none,
 }
 
+pub fn Group.is_urgent(self) -> Bool { @hurry_number is not none }
+
 // The groups are in the order of their first requests.
 pub type Queue { pub readonly max_overtakes: Size, pub readonly groups: List<Group> = [] }
   // No group has been overtaken more often than is allowed.

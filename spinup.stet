@@ -95,7 +95,8 @@ pub fn Driver.cancel(edit self, group: Bays) -> Bool {
 }
 
 // Favors exactly this group over all that weren't hurried before it, for as long as it waits.
-// Earlier groups keep their room and their limit on overtakes. Returns false if it isn't waiting.
+// Earlier groups keep their limit on overtakes, and their room unless it would pass them anyway.
+// Returns false if it isn't waiting.
 pub fn Driver.hurry(edit self, group: Bays) -> Bool {
   claim result == ((old @queue).requests_for(group) > 0)
 
@@ -228,7 +229,7 @@ pub fn Driver.tick(edit self) -> List<Event> uses shelf.Shelf {
 
   @answer_requests(edit events)
   spec given = answers(events)
-  @plan = planner.plan(@rack, @queue, @wanted, @stopping, @plan.bypassed)
+  @plan = planner.plan(@rack, @queue, @wanted, @stopping, @plan)
   for start in @plan.starts.filter(start => start.delay == 0) {
     invariant @answered_rightly(old @queue, given)
     invariant @forgot_nobody(old @queue, given)

@@ -201,8 +201,20 @@ test "an urgent group needs no overtakes for drives that an earlier one needs to
 test "an urgent group that's too large to pass an earlier one still goes before later ones" {
   var story = small_shelf([[0], [1, 2], [3], [3]], max_overtakes: 1)
   expect story.hurry([1, 2])
-  if each(true, false) { expect story.hurry([3]) }
+  if each(true, false) { expect story.cancel([3]) and story.hurry([3]) }
   expect story.outcome().served == "[0]@33 [1, 2]@68 [3]@91"
+}
+
+test "a favored group that's hurried second keeps its place while the first has to wait" {
+  var story = small_shelf([[0], [1, 2], [3], [3]], max_overtakes: 1)
+  expect story.hurry([1, 2]) and story.hurry([3])
+  expect story.outcome().served == "[3]@33 [0]@49 [1, 2]@91"
+}
+
+test "nor does the first use up the overtake or the room that it needs for that" {
+  groups: List<List<Bay>> = [[0], [1], [1], [2]]
+  var story = if each(true, false) { small_shelf(groups, 1) } else { hungry_shelf(0, 1, groups) }
+  expect story.hurry([2]) and story.hurry([1]) and story.order() == [1, 0, 2]
 }
 
 test "the groups that an urgent one waits for keep their own order" {
@@ -283,12 +295,14 @@ test "an urgent drive that's new doesn't use up the overtake that an earlier one
   expect story.outcome().served.starts_with("[2]@34 ")
 }
 
-test "an urgent drive that's new and has to wait doesn't hide another's harm to an earlier group" {
+test "a favored drive that's new hides another's harm to an earlier group, hurried or not" {
   var drives = usual_drives(4)
   for bay in 0..2 { drives[bay] = usual_drive(u64(bay), peak: 3_300) }
   drives[2] = usual_drive(2, peak: 2_800)
-  var story = with_new_drives([3], [[0, 1], [2], [3], [3]], Config { limit: 4_000 }, drives)
-  expect story.starts_to(300).map(((_, bay)) => bay) == [0, 1, 2]
+  setup = Setup { config: Config { limit: 4_000 }, drives, new: [3] }
+  var story = setup.asked_for([[0, 1], [2], [3], [3]])
+  if each(false, true) { expect story.hurry([3]) }
+  expect story.starts_to(300).map(((_, bay)) => bay) == [3, 2]
 }
 
 test "an urgent group that only fits by going first does, though its own new drive may crowd it" {
@@ -347,6 +361,30 @@ test "an urgent group takes an earlier one's room if it would without the hurry"
   log = story.run_to(300)
   expect log.has((33, :served(Bays.of([2])))) and log.has((34, :started(0)))
   expect log.last() == (68, :no_room(1))
+}
+
+test "it still spares that room if the earlier group is urgent too" {
+  var story = with_new_drives([0, 1], [[0, 1], [2]], Config { limit: 3_900 }, usual_drives(3))
+  expect story.hurry([0, 1]) and story.outcome().served == "[0, 1]@68 [2]@100"
+}
+
+test "two pairs that would both go before new arrays go in the order in which they were hurried" {
+  var story = first_boot([[18, 19], [20, 21]])
+  expect story.hurry([20, 21]) and story.hurry([18, 19])
+  expect story.outcome().served.starts_with("[20, 21]@68 [18, 19]@136 ")
+}
+
+test "a pair that would go first doesn't wait for an array that's hurried after it" {
+  var story = first_boot([[18, 19]])
+  expect story.hurry([18, 19]) and story.hurry(arrays[each(0..3)])
+  expect story.outcome().served.starts_with("[18, 19]@68 ")
+}
+
+test "an urgent group that only takes its usual place doesn't cost the next one its own" {
+  groups: List<List<Bay>> = [[0, 1], [2], [3], [2]]
+  var story = with_new_drives([0, 1, 2, 3], groups, Config { limit: 5_250 }, usual_drives(4))
+  _ = story.run_to(each(0, 10))
+  expect story.hurry([3]) and story.outcome().served == "[2]@34 [3]@68 [0, 1]@136"
 }
 
 test "however groups are hurried, no drive loses its power and each group is served once" (
