@@ -57,7 +57,8 @@ pub fn plan(rack: Rack, queue: Queue, wanted: Bays, stopping: Bays, last: Plan) 
     // The groups take their usual turns until hurrying would set no urgent one back.
     (urgent, lineup) = (queue.urgent(), draft.lineup())
     for turn in lineup.turns {
-      if draft.finish_hurried(urgent, lineup) is some(hurried) { return hurried }
+      is_clear = not draft.hides_setback(urgent, lineup)
+      if is_clear and draft.finish_hurried(urgent, lineup) is some(hurried) { return hurried }
       draft.place_all(turn)
     }
   }
@@ -184,6 +185,7 @@ fn Draft.at_worst(take self) -> Draft { @supposing(@rack.config.unknown_current 
 
 fn Draft.has_unknown(self) -> Bool {
   @unplaced.iter().any(bay => @rack.slots[bay].profile is none)
+    or @plan.held.any(held => @rack.slots[held.bay].profile is none)
 }
 
 fn Draft.untried_before(self, at: Size) -> Bays { @queue.needed_before(at).intersection(@untried) }
@@ -251,6 +253,14 @@ fn Draft.finish_hurried(self, urgent: [Size], lineup: Lineup) -> Plan? {
 
   (_, finished) = draft.finish(draft.plan.bypassed)
   finished
+}
+
+// One urgent group may use up the overtakes or the room that another needs to stay ahead of an
+// ordinary one. A plan that ends at a new drive wouldn't show that.
+fn Draft.hides_setback(self, urgent: [Size], lineup: Lineup) -> Bool {
+  1 < urgent.size < @queue.groups.size
+    and @has_unknown()
+    and @at_best().finish_hurried(urgent, lineup) is none
 }
 
 // Places the first of the `urgent` groups. If it has to wait for earlier groups, this places the
@@ -531,7 +541,7 @@ fn Draft.hold(edit self, bay: Bay, leeway: Int) {
   @held_current += @running_current(bay)
 
   // To judge the drives that follow it, it's supposed to start after all that have a time.
-  if @guess is not none { @count_start(bay, Int.max_value()) }
+  if @guess is not none and @unplaced.has(bay) { @count_start(bay, Int.max_value()) }
 }
 
 // The plan ends with the unknown drive that can go soonest. It follows a quiet tick, so this comes

@@ -387,6 +387,13 @@ test "an urgent group that only takes its usual place doesn't cost the next one 
   expect story.hurry([3]) and story.outcome().served == "[2]@34 [3]@68 [0, 1]@136"
 }
 
+test "a new drive doesn't hide that one urgent group would use up what another needs for its place" {
+  // The first group can spare two overtakes, or else the room for two drives.
+  config = each(Config { limit: 6_250 }, Config { limit: 14_000, max_overtakes: 2 })
+  var story = with_new_drives([0, 1, 2, 3, 4], [[0, 1], [2], [3, 4]], config, usual_drives(5))
+  expect story.hurry([2]) and story.outcome().served.starts_with("[2]@34 ")
+}
+
 test "however groups are hurried, no drive loses its power and each group is served once" (
   seed: u32,
   drift_percent: Drift,
