@@ -387,11 +387,66 @@ test "an urgent group that only takes its usual place doesn't cost the next one 
   expect story.hurry([3]) and story.outcome().served == "[2]@34 [3]@68 [0, 1]@136"
 }
 
-test "a new drive doesn't hide that one urgent group would use up what another needs for its place" {
+test "a new drive doesn't hide that one urgent group would cost another its place" {
   // The first group can spare two overtakes, or else the room for two drives.
   config = each(Config { limit: 6_250 }, Config { limit: 14_000, max_overtakes: 2 })
   var story = with_new_drives([0, 1, 2, 3, 4], [[0, 1], [2], [3, 4]], config, usual_drives(5))
   expect story.hurry([2]) and story.outcome().served.starts_with("[2]@34 ")
+}
+
+test "a new drive doesn't hide others' harm to a group that an urgent one waits for" {
+  var drives = usual_drives(7)
+  for bay in 0..2 { drives[bay] = usual_drive(u64(bay), peak: 3_300) }
+  drives[2] = usual_drive(2, peak: 2_800)
+  setup = Setup { config: Config { limit: 4_000 }, drives, new: [3] }
+  var story = setup.asked_for([[0, 1], [2], [4, 5, 6], [3], [3]])
+  expect story.hurry([4, 5, 6]) and story.outcome().served.starts_with("[0, 1]@")
+}
+
+test "others only have to spare a group's room after an urgent one that spared it" {
+  (limit, next) = each((5_249, Bay(3)), (5_250, Bay(0)))
+  setup = Setup { config: Config { limit: u32(limit) }, drives: usual_drives(4), new: [0, 1, 2, 3] }
+  var story = setup.asked_for([[0, 1], [2], [3]])
+  expect story.hurry([2]) and story.run_to(34).last() == (34, :served(Bays.of([2])))
+  if each(false, true) { expect story.hurry([3]) }
+  expect story.starts_to(35) == [(35, next)]
+}
+
+test "an urgent group isn't held to a usual place in which it has no room" {
+  drives = [
+    usual_drive(0),
+    usual_drive(1, 3_200, 700),
+    usual_drive(2, running: 500),
+    usual_drive(3, peak: 9_000),
+  ]
+  groups: List<List<Bay>> = [[3], [0], [1], [2], [2], [2], [1]]
+  var story = with_new_drives([0], groups, Config { limit: 3_900 }, drives)
+  expect story.outcome().served == "[0]@34 [1]@66 [2]@94"
+}
+
+test "an urgent group doesn't slip past an earlier one among those that another waits for" {
+  groups: List<List<Bay>> = [
+    [2, 3, 5],
+    [2, 5],
+    [4],
+    [1, 2, 4],
+    [1, 2, 4],
+    [1, 2, 4],
+    [1, 5],
+    [3, 5],
+    [3, 5],
+  ]
+  setup = Setup { config: Config { limit: 5_900 }, drives: usual_drives(6), new: [1, 2, 3, 4, 5] }
+  var story = setup.asked_for(groups)
+  expect story.hurry([2, 5]) and story.hurry([3, 5]) and story.starts_to(1) == [(1, 4)]
+}
+
+test "hurrying can make a group later if it shares drives, since its own then go in another order" {
+  drives = [usual_drive(0, peak: 1_800), usual_drive(1), usual_drive(2)]
+  var story = asked_for([[0, 2], [0, 1, 2]], Config { limit: 4_100 }, drives)
+  is_hurried = each(false, true)
+  if is_hurried { expect story.hurry([0, 1, 2]) }
+  expect story.outcome().served.ends_with("[0, 1, 2]@{if is_hurried { 71 } else { 60 }}")
 }
 
 test "however groups are hurried, no drive loses its power and each group is served once" (
@@ -519,7 +574,7 @@ fn answers_before(log: [(Int, Event)], bays: [Bay]) -> List<Bays> {
   served[..served.find(Bays.of(bays)) else panic("it wasn't served")]
 }
 
-test "on a first boot, hurrying loses a group no place, and only passes those that are sure to fit" (
+test "on a first boot, an urgent group loses no place, and only gains on those sure to fit" (
   seed: u32,
 ) {
   // The drives run on so little that all of them fit, which the driver can't know in advance.
