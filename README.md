@@ -55,7 +55,7 @@ For real hardware, provide the five operations in shelf.stet. One reading of los
 | `learned()` | Gives the profiles as plain data. Save them for the next `Driver.new`, at the same tick rate. |
 | `retry(bay)`, `forget(bay)` | Lets a failed drive start again, or has a drive measured again. |
 
-On a full shelf, a tick takes about 10 µs with 24 requests waiting, and 0.4 ms with 10,000 (bench/main.stet). It takes about seven times as long if they're all urgent, and the slowest tick then takes up to 30 ms with new drives or too small a supply.
+On a full shelf, a tick takes about 10 µs with 24 requests waiting, and 0.4 ms with 10,000 (bench/main.stet). It takes about ten times as long if they're all urgent. With urgent groups, and new drives or too small a supply, the slowest tick takes up to about 6 ms with 24 requests, and 200 ms with 10,000.
 
 ## Hurry a group that you're waiting for
 Call `request(group)`, and then `hurry(group)`. From the next tick, that group is *urgent*: it's favored over every group that isn't, whatever their sizes and requests, and the timetable shows the new order. Other drives still fill the gaps. On 14,000 mA, six default drives that are asked for after nine pairs are served on tick 33 if they're hurried, and on 165 if not.
@@ -73,6 +73,11 @@ Urgent groups go in the order in which they were hurried, and hurrying one again
 - **Its own drives.** Each has to fit on top of what's running, and an unknown one has to rest and then spin up alone.
 
 **Hurrying may do little on a shelf of new drives.** Nobody knows what a new drive will run on, so to judge an earlier group's room, the driver allows each one anything up to a third of `unknown_current`, which is 1,000 mA by default. The urgent group only gets further ahead than its usual place where there's room for that. A new drive that runs on more can still cost an earlier group its room.
+
+**Hurrying can still make a group later,** or on a supply that's too small for all, cost it its answer:
+- **If groups share drives.** An urgent group's drives go largest surge first, and may overlap less well than in the order that other groups gave them. On 4,100 mA, let bay 0 peak at 1,800, and request [0, 2] and [0, 1, 2]. The second is served on tick 60, or on 71 if it's hurried.
+- **If the usual order changes.** Each tick plans from what has started so far, and can't foresee what new drives will run on. Hurrying can move up the groups that yours waits for, and so change later ticks' plans, and the gaps that yours would have filled.
+- **If you hurry several groups.** One may then follow another that it would have gone ahead of.
 
 ## Drives may run early or late
 `drift_percent` is from 0 to 50, and 10 by default. A drive's *slack* is that share of the ticks that it has had power, rounded up. A known drive is *within the allowance* if it follows its profile's curve, never further ahead or behind than its slack. Starts leave room for all such drift, and none is undone for it.
