@@ -33,7 +33,7 @@
 - `hurry` makes a waiting group urgent until it's served or refused, or its last request is canceled. It keeps its place in the order of arrival, and its count of overtakes.
 - Urgent groups are favored over all others, in the order in which they were first hurried, as far as rule 15 allows.
 - For rule 15, a group goes ahead of another if the plan tries its last drive before the other's last, and finds room for any of its drives. Past a new drive, the plan's order is taken to go on as it began.
-- An urgent group doesn't pass an earlier one that has too few overtakes left for all of it. To get ahead of any ordinary group that it would usually follow, it has to put no earlier group's room at risk. The groups up to the one that it can't pass go first, in their usual order, and the rest stay behind the urgent one, even those that were hurried after it. Where that would break rule 15, the groups take their usual turns until it wouldn't.
+- An urgent group doesn't pass an earlier one that has too few overtakes left for all of it. To get ahead of any ordinary group that it would usually follow, it has to put no earlier group's room at risk. The groups up to the one that it can't pass go first, in their usual order, and the rest stay behind the urgent one, even those that were hurried after it. Where that would break rule 15, or it waits on account of a group that's usually behind it, the groups take their usual turns instead.
 - That risk is judged against what's planned if nothing is urgent. A drive is put at risk if it might fit then, and isn't sure to with the urgent ones running. For that, a new, forgotten or failed drive may run on anything up to a third of `unknown_current`, rounded down.
 - A later group still goes before an urgent one if an earlier one's room depends on that. So it does if the urgent one's room does, unless the usual order leaves an earlier one unsure of its own.
 - Of the groups that aren't urgent, the favored one is the one with the most requests for each drive that it has left to start, and the earlier one wins a tie. Within a group, the largest surge goes first. That's the peak less the running current, by the old profile if a drive needs room for only its old peak. For a new or failed drive, it's all the room that it needs. Drives that no request needs fill the gaps, which counts as overtaking.

@@ -315,8 +315,15 @@ fn Draft.next_ahead_of(
   lineup: Lineup,
 ) -> Bays? {
   as_usual = @next_in_line(order, @queue.groups.size, lineup)
-  if @left_unsure(usual, waiter).is_empty() {
+  unsure = @left_unsure(usual, waiter)
+  if unsure.is_empty() {
     return @if_harmless(@next_in_line(order, among, lineup), usual, waiter + 1) else as_usual
+  }
+
+  // If it's kept to its usual turn by a group behind it, reordering the others could only do harm.
+  own = @queue.groups[waiter].bays.intersection(@untried)
+  if not lineup.no_room.has_all(own) and not lineup.ahead_of(own).union(own).has_all(unsure) {
+    return as_usual
   }
 
   // The usual order may favor others, where a new drive hides the harm in that. So it's the last

@@ -441,6 +441,16 @@ test "an urgent group doesn't slip past an earlier one among those that another 
   expect story.hurry([2, 5]) and story.hurry([3, 5]) and story.starts_to(1) == [(1, 4)]
 }
 
+test "an urgent group that waits for its usual turn leaves those before it in their order" {
+  var drives = usual_drives(6)
+  drives[2] = usual_drive(2, running: 800)
+  drives[5] = usual_drive(5, running: 900)
+  setup = Setup { config: Config { limit: 5_200 }, drives, new: [0, 2, 3, 4, 5] }
+  var story = setup.asked_for([[0], [1, 2], [1, 2], [1, 2], [3, 4], [3, 4], [3, 4], [5], [5]])
+  if each(false, true) { expect story.hurry([3, 4]) }
+  expect story.starts_to(300).map(((_, bay)) => bay) == [5, 2, 0, 1]
+}
+
 test "hurrying can make a group later if it shares drives, since its own then go in another order" {
   drives = [usual_drive(0, peak: 1_800), usual_drive(1), usual_drive(2)]
   var story = asked_for([[0, 2], [0, 1, 2]], Config { limit: 4_100 }, drives)
