@@ -68,7 +68,7 @@ Urgent groups go in the order in which they were hurried, and hurrying one again
 - **Spin-ups that have begun.** No drive loses its power to make way. Nothing starts while a drive is being measured or is late, or on a tick when the sensor fails or a bay loses power.
 - **Other urgent groups.** It follows those that were hurried before it, and those that they wait for. It also follows one that was hurried after it, if that one would otherwise lose its usual place.
 - **`max_overtakes`.** It only passes an earlier group that has an overtake left for each urgent drive. A drive doesn't count if that earlier group, or one before it, needs it too. The default is 8, so set it to at least the size of your largest array, and higher to allow for overtakes that are already used. An earlier group that can never fit holds it back once its overtakes are gone, until you cancel that group or make room.
-- **An earlier group's room.** It doesn't get ahead of a group that it would usually follow, or that's urgent too, if that one might fit without the urgent drives, but isn't sure to with them running. If it would go ahead of such a group anyway, it waits for its usual turn.
+- **An earlier group's room.** It doesn't get ahead of a group that it would usually follow, if that one might fit without the urgent drives, but isn't sure to with them running. If it would go ahead of such a group anyway, it waits for its usual turn, or lets that group go first if it's urgent too and can go next.
 - **Groups that came before one that it can't pass,** if they'd usually go ahead of that one.
 - **Its own drives.** Each has to fit on top of what's running, and an unknown one has to rest and then spin up alone.
 
@@ -76,7 +76,7 @@ Urgent groups go in the order in which they were hurried, and hurrying one again
 
 **Hurrying can still make a group later,** or on a supply that's too small for all, cost it its answer:
 - **If groups share drives.** An urgent group's drives go largest surge first, and may overlap less well than in the order that other groups gave them. On 4,100 mA, let bay 0 peak at 1,800, and request [0, 2] and [0, 1, 2]. The second is served on tick 60, or on 71 if it's hurried.
-- **If the usual order changes.** Each tick plans from what has started so far, and can't foresee what new drives will run on. Hurrying can move up the groups that yours waits for, and so change later ticks' plans, and the gaps that yours would have filled.
+- **If the usual order changes,** which is rare unless the supply is tight. Each tick plans from what has started so far, and can't foresee what new drives will run on. Hurrying can move up the groups that yours waits for, and so change later ticks' plans, and the gaps that yours would have filled.
 - **If you hurry several groups.** One may then follow another that it would have gone ahead of.
 
 ## Drives may run early or late
