@@ -1,26 +1,20 @@
 # Notes
 
-## Open questions
-- **If there are overtakes or room for only one of two urgent groups, which gets them?** Here it's the one that would go ahead unhurried, even if it was hurried second, since rule 15 says never. The other choice is the one that was hurried first.
-- **Should rule 15 let a group pass an urgent one too?** The ticket only names ordinary ones. So a group still spares the room of an earlier one that was hurried after it, if that one can go next.
-
 ## Rules that must always hold
 1. A drive starts only if the predicted total stays within my supply's limit for all of its spin-up, however the drives drift within my allowance.
 2. A drive that's unknown, or was replaced, spins up alone.
-3. Later requests, even urgent ones, overtake my waiting group no more than the number of times that I set.
+3. Later requests, urgent or not, overtake my waiting group no more than the number of times that I set.
 4. A drive that doesn't reach speed in time loses its power.
-5. I'm told that my group is ready only when all its drives are at speed, and no request is forgotten.
+5. I'm told that my group is ready only when all its drives are at speed. Each group gets one answer, and no request is forgotten or made up, whatever is hurried.
 6. A drive is never measured until it has rested as long as I set since the driver last cut its power, wherever it has been meanwhile.
 7. One brief overload from another load never leaves a healthy, known drive waiting for ever where its old peak fits on top of what's running.
-8. A known drive that merely sticks never takes the real current past my limit, even while the sensor is down, given exact profiles and readings and a steady load.
-9. Known drives within my allowance never take the real current past my limit, even if some then stick or the sensor goes down, given exact readings and a steady load.
-10. While the sensor works and all the drives are known and within my allowance, no start is undone and no profile is lost, given exact readings and a steady load. The timeout wins over this, if a drive's due age is past it.
-11. No drive loses its power to make way for an urgent group.
-12. Hurrying never adds a request or loses one, and each group still gets its one answer.
-13. A start that's undone by a reading over my limit is never tried again by the same profile.
-14. My earliest request is served if its drives fit one at a time on top of those that already have power and keep it, whatever is stopped, hurried or asked for after it. That takes healthy drives, exact readings, a steady load, and a true profile or old profile for each drive that has to start.
-15. A group that I hurry never waits for an ordinary group that it would go ahead of if nothing were urgent. That's judged by each tick's plan.
-16. Hurrying never moves my group ahead of an earlier one that it would otherwise follow, if that one might fit without my drives but isn't sure to with them running.
+8. Known drives within my allowance never take the real current past my limit, even if some stick or the sensor goes down, given exact readings and a steady load.
+9. While the sensor works and all the drives are known and within my allowance, no start is undone and no profile is lost, given exact readings and a steady load. The timeout wins over this, if a drive's due age is past it.
+10. A start that's undone by a reading over my limit is never tried again by the same profile.
+11. My earliest request is served if its drives fit one at a time on top of those that already have power and keep it, whatever is stopped, hurried or asked for after it. That takes healthy drives, exact readings, a steady load, and a true profile or old profile for each drive that has to start.
+12. No drive loses its power to make way for an urgent group.
+13. **An urgent group keeps its usual place.** A group that I hurry never waits for an ordinary group that it would go ahead of if nothing were urgent. That's judged by each tick's plan. It comes before the order in which groups were hurried, and it only covers waiting for ordinary groups.
+14. **An urgent group spares earlier groups' room.** Hurrying never moves my group ahead of an earlier one that it would otherwise follow, if that one might fit without my drives but isn't sure to with them running.
 
 ## Other rules
 - `drift_percent` is 0 to 50. After A ticks of power, a drive's slack is that share of A, rounded up. It's within the allowance if it follows its profile's curve, never further ahead or behind than its slack, and is at speed at the end. It never goes back along the curve, and draws its running current from the tick after it's at speed.
@@ -31,9 +25,9 @@
 - A group that can never fit waits, and is reported. Once its overtakes are used up, it holds back later ones.
 - A bay identifies its drive without power.
 - `hurry` makes a waiting group urgent until it's served or refused, or its last request is canceled. It keeps its place in the order of arrival, and its count of overtakes.
-- Urgent groups are favored over all others, in the order in which they were first hurried, as far as rule 15 allows.
-- For rule 15, a group goes ahead of another if the plan tries its last drive before the other's last, and finds room for any of its drives. Past a new drive, the plan's order is taken to go on as it began.
-- An urgent group doesn't pass an earlier one that has too few overtakes left for all of it. To get ahead of any ordinary group that it would usually follow, it has to put no earlier group's room at risk. The groups up to the one that it can't pass go first, in their usual order, and the rest stay behind the urgent one, even those that were hurried after it. Where that would break rule 15, or it waits on account of a group that's usually behind it, the groups take their usual turns instead.
+- Urgent groups are favored over all others, in the order in which they were first hurried, as far as rule 13 allows.
+- For rule 13, a group goes ahead of another if the plan tries its last drive before the other's last, and finds room for any of its drives. Past a new drive, the plan's order is taken to go on as it began.
+- An urgent group doesn't pass an earlier one that has too few overtakes left for all of it. To get ahead of any ordinary group that it would usually follow, it has to put no earlier group's room at risk. The groups up to the one that it can't pass go first, in their usual order, and the rest stay behind the urgent one, even those that were hurried after it. Where that would break rule 13, or it waits on account of a group that's usually behind it, the groups take their usual turns instead.
 - That risk is judged against what's planned if nothing is urgent. A drive is put at risk if it might fit then, and isn't sure to with the urgent ones running. For that, a new, forgotten or failed drive may run on anything up to a third of `unknown_current`, rounded down.
 - A later group still goes before an urgent one if an earlier one's room depends on that. So it does if the urgent one's room does, unless the usual order leaves an earlier one unsure of its own.
 - Of the groups that aren't urgent, the favored one is the one with the most requests for each drive that it has left to start, and the earlier one wins a tie. Within a group, the largest surge goes first. That's the peak less the running current, by the old profile if a drive needs room for only its old peak. For a new or failed drive, it's all the room that it needs. Drives that no request needs fill the gaps, which counts as overtaking.
