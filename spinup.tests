@@ -232,7 +232,7 @@ test "slower drives can pass the limit until the next reading, even with a wider
   expect boot_slower_drives(wake_ticks: 9, margin: 500) == (14_050, 11)
 }
 
-test "those drives start with nothing undone once the allowance covers them" {
+test "slower drives start with nothing undone once the allowance covers them" {
   expect boot_slower_drives(wake_ticks: 8, drift_percent: 10) == (13_300, 3)
   expect boot_slower_drives(wake_ticks: 8, drift_percent: 20) == (13_100, 0)
 }

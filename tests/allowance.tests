@@ -5,13 +5,6 @@ import ../spinup { Config, Event }
 import ./hardware { Drive }
 import ./story { Story, timed_drive, usual_drive, usual_drives }
 
-// Each drive is known as a usual one, whatever it does now.
-fn changed(config: Config, drives: [Drive]) -> Story {
-  var story = Story.new(config, usual_drives(drives.size))
-  for bay, drive in drives { story.shelf.put(bay, drive) }
-  story
-}
-
 fn early(bay: Int) -> Drive { timed_drive(u64(bay), 5, 12, 14) }
 
 fn quick(bay: Int) -> Drive { timed_drive(u64(bay), 5, 10, 12) }
@@ -30,7 +23,7 @@ fn mishaps(log: [(Int, Event)]) -> List<Event> {
 
 test "a drive that wakes a tick early is only undone if no drift is allowed" {
   (only, drift_percent) = (Bays.of([0]), each(0, 10, 50))
-  var story = changed(Config { limit: 2_250, drift_percent }, [early(0)])
+  var story = Story.known_as_usual(Config { limit: 2_250, drift_percent }, [early(0)])
   story.driver.request(only)
   expect story.run_to(200).filter(((_, event)) => event is :started(_) | :postponed(_) | :served(_))
     == if drift_percent == 0 {
@@ -40,15 +33,15 @@ test "a drive that wakes a tick early is only undone if no drift is allowed" {
     }
 }
 
-test "a milliamp less leaves it no room at any setting" {
-  var story = changed(Config { limit: 2_249, drift_percent: each(0..=50) }, [early(0)])
+test "a drive that wakes early has no room at any setting if its peak is a milliamp too high" {
+  var story = Story.known_as_usual(Config { limit: 2_249, drift_percent: each(0..=50) }, [early(0)])
   story.driver.request(Bays.of([0]))
   expect story.run_to(200) == [(1, :no_room(0))]
 }
 
 test "a slow drive and a quick one share a small supply" {
   both = Bays.of([0, 1])
-  var story = changed(Config { limit: 3_900, drift_percent: 25 }, [slow(0), quick(1)])
+  var story = Story.known_as_usual(Config { limit: 3_900, drift_percent: 25 }, [slow(0), quick(1)])
   story.driver.request(both)
   log = story.run_to(66)
   expect mishaps(log) == [] and log.any(((_, event)) => event == :served(both))
@@ -57,7 +50,7 @@ test "a slow drive and a quick one share a small supply" {
 
 test "a full shelf is at speed by tick 200, whether or not its drives wake early" {
   drives = each(usual_drives(24), List.filled_by(24, bay => early(bay)))
-  var story = changed(Config { limit: 14_000 }, drives)
+  var story = Story.known_as_usual(Config { limit: 14_000 }, drives)
   story.driver.spin_up(Bays.whole_shelf())
   expect mishaps(story.run_to(200)) == [] and story.shelf.highest_current <= 13_750
   expect every bay in 0..24 { story.shelf.is_up(bay) }
@@ -72,17 +65,17 @@ test "a full shelf takes 141 ticks with no drift allowed, and longer with more" 
 }
 
 test "a full shelf of quick and slow drives starts with no mishap" {
-  var story = changed(Config { limit: 14_000, drift_percent: 25 }, quick_and_slow())
+  var story = Story.known_as_usual(Config { limit: 14_000, drift_percent: 25 }, quick_and_slow())
   story.driver.spin_up(Bays.whole_shelf())
   expect mishaps(story.run_to(300)) == [] and story.shelf.highest_current <= 13_750
   expect every bay in 0..24 { story.shelf.is_up(bay) }
 }
 
-test "if any one of them is stuck, it alone fails, even with the sensor down" {
+test "if one drive on a full shelf is stuck, it alone fails, even with the sensor down" {
   (stuck, is_sensor_down) = (each(0..24), each(false, true))
   var drives = quick_and_slow()
   drives[stuck].stuck_at = 10
-  var story = changed(Config { limit: 14_000, drift_percent: 25 }, drives)
+  var story = Story.known_as_usual(Config { limit: 14_000, drift_percent: 25 }, drives)
   story.driver.spin_up(Bays.whole_shelf())
   var log = story.run_to(19)
   if is_sensor_down { story.shelf.sensor_error = none }
@@ -95,7 +88,10 @@ test "if any one of them is stuck, it alone fails, even with the sensor down" {
 }
 
 test "a drive that wakes early doesn't reach its peak beside a stuck one" {
-  var story = changed(Config { limit: 3_900 }, [Drive { ..usual_drive(0), stuck_at: 10 }, early(1)])
+  var story = Story.known_as_usual(Config { limit: 3_900 }, [
+    Drive { ..usual_drive(0), stuck_at: 10 },
+    early(1),
+  ])
   story.driver.spin_up(Bays.of([0, 1]))
   expect mishaps(story.run_to(300)).has(:failed(0, :no_speed)) and story.shelf.is_up(1)
   expect story.shelf.highest_current <= 3_900

@@ -72,7 +72,7 @@ test "stuck drives never overload the supply, and an outage costs no healthy dri
   for _ in 0..20 { boot_with_outages(edit rng, drift_percent) }
 }
 
-test "the boots that overloaded the supply when spans were merely widened" {
+test "a drifting drive that hides a stuck one from the sensor doesn't overload the supply" {
   var rng = random.new(57)
   for _ in 0..20 { boot_with_outages(edit rng, 10) }
 }

@@ -4,8 +4,7 @@
 import random
 
 import ../bays { Bay, Bays }
-import ../shelf { Shelf }
-import ../spinup { Config, Driver }
+import ../spinup { Config }
 import ./hardware { Drive, least_current, random_drive }
 import ./story { Story }
 
@@ -41,9 +40,7 @@ fn History.new(edit rng: random.Rng) -> History {
   var story = Story.new(config, drives)
   share = rng.float()
   running = Bays.whole_shelf().filter(bay => bay < drive_count and rng.chance(share))
-  story.shelf.powered = running
-  for bay in running.iter() { story.shelf.ages[bay] = 100 }
-  story.driver = with Shelf = edit story.shelf { Driver.new(config, story.driver.learned()) }
+  story.restart(config, running)
   for bay in running.filter(_ => rng.chance(0.6)).iter() {
     story.stall(bay)
     story.shelf.steps[bay] = 0  // Otherwise the quickest would be at speed again unnoticed.

@@ -4,6 +4,7 @@ import random
 
 import ../bays { Bay, Bays }
 import ../shelf { DriveId, Milliamps, Shelf }
+import ../spinup { Learned, Profile }
 
 // It draws each amount in `curve` for a tick, and is at speed on the last of those. A drive that's
 // stuck gets no further along the curve than `stuck_at`, and never reaches speed.
@@ -15,6 +16,13 @@ pub fn Drive.draw(self, age: Size) -> Int {
 }
 
 pub fn Drive.peak(self) -> Milliamps { max(@curve.max() else @running, @running) }
+
+pub fn Drive.exact_profile(self) -> Profile { Profile { samples: @curve, running: @running } }
+
+// What a driver would have saved if it had measured this drive in that bay.
+pub fn Drive.saved_in(self, bay: Bay) -> Learned {
+  Learned { bay, drive: @id, profile: @exact_profile() }
+}
 
 type Shape = hump | inrush | late_peak | two_peaks | jagged | below_running
 

@@ -8,10 +8,9 @@ import ./story { Story, timed_drive, usual_drive, usual_drives }
 const first = Bays.of([0])
 const second = Bays.of([1])
 
-// Bay 0 is known as a usual drive, but now behaves as this one, and is requested.
+// This drive is in bay 0 and is requested. Bay 1 has a usual one.
 fn requested(config: Config, drive: Drive) -> Story {
-  var story = Story.new(config, usual_drives(2))
-  story.shelf.put(0, drive)
+  var story = Story.known_as_usual(config, [drive, usual_drive(1)])
   story.driver.request(first)
   story
 }

@@ -56,11 +56,11 @@ fn stalled(config: Config, drives: [Drive]) -> Story {
 
 test "while a drive rests, the driver isn't idle and its start is planned, whatever is called" {
   var story = stalled(Config { limit: 6_000 }, usual_drives(1))
-  is_hurried = each(false, true)
+  tries_to_skip_rest = each(false, true)
   for tick in 100..180 {
     expect story.run_to(tick) == [] and not story.driver.is_idle()
     expect story.row(0) == Row { bay: 0, status: :planned, start: 180 }
-    if is_hurried {
+    if tries_to_skip_rest {
       story.driver.retry(0)
       story.driver.forget(0)
     }

@@ -3,9 +3,11 @@
 import random
 
 import ../bays { Bays }
-import ../shelf { Shelf }
-import ../spinup { Config, Driver, Learned, Profile }
-import ./hardware { Hardware, least_current, random_drive }
+import ../spinup { Config }
+import ./hardware { least_current, random_drive }
+import ./story { Story }
+
+const steady_load = 500
 
 // A drive that never started, and what the supply had spare in the end.
 data LeftOff { peak: Int, spare: Int }
@@ -19,51 +21,43 @@ fn left_off(
   has_hurries: Bool,
   overloaded: [Int] = [],
 ) -> List<LeftOff> {
-  var shelf = Hardware {}, saved = List<Learned>()
   drives = List.filled_by(16, _ => random_drive(edit rng))
-  for bay, drive in drives {
-    profile = Profile { samples: drive.curve, running: drive.running }
-    saved.push(Learned { bay, drive: drive.id, profile })
-    shelf.put(bay, drive)
-  }
-
   first = Bays.of(List.filled_by(5, _ => rng.below(12)))
-  needed = shelf.other_load + least_current(first.iter().map(bay => drives[bay]))
+  needed = steady_load + least_current(first.iter().map(bay => drives[bay]))
   (drift_percent, haste) = (rng.below(3) * rng.below(26), rng.float())
   config = Config { limit: u32(needed + rng.below(3) * rng.below(800)), margin: 0, drift_percent }
+  var story = Story.new(config, drives)
+  story.shelf.other_load = steady_load
 
   // The room may come from drives that are only stopped once bay 12 is spinning up.
   leaving = Bays.of(List.filled_by(rng.below(4), at => 13 + at))
-  shelf.powered = leaving
-  for bay in leaving.iter() { shelf.ages[bay] = 100 }
-  var driver = with Shelf = edit shelf { Driver.new(config, saved) }
+  story.restart(config, running: leaving)
   if rng.chance(0.5) and drives[12].running + needed <= config.limit {
-    driver.spin_up(Bays.of([12]))
-    _ = with Shelf = edit shelf { driver.tick() }
-    if not shelf.powered.has(12) { driver.spin_down(Bays.of([12])) }
+    story.driver.spin_up(Bays.of([12]))
+    _ = story.run_to(1)
+    if not story.shelf.powered.has(12) { story.driver.spin_down(Bays.of([12])) }
   }
 
-  driver.spin_down(leaving)
-  if is_request { driver.request(first) } else { driver.spin_up(first) }
+  story.driver.spin_down(leaving)
+  if is_request { story.driver.request(first) } else { story.driver.spin_up(first) }
   for tick in 0..1_000 {
     if is_request and tick < 30 and rng.chance(0.3) {
       later = Bays.of(List.filled_by(1 + rng.below(2), _ => rng.below(12)))
-      if rng.chance(0.5) { driver.request(later) } else { driver.spin_up(later) }
-      if has_hurries { _ = driver.hurry(later) }
+      if rng.chance(0.5) { story.driver.request(later) } else { story.driver.spin_up(later) }
+      if has_hurries { _ = story.driver.hurry(later) }
     }
 
     extra_load = if overloaded.has(tick) { config.limit } else { 0 }
-    shelf.other_load += extra_load
-    shelf.wander(Bays.whole_shelf(), drift_percent, haste, edit rng)
-    shelf.advance()
-    _ = with Shelf = edit shelf { driver.tick() }
-    shelf.other_load -= extra_load
-    if driver.is_idle() and extra_load == 0 { break }
+    story.shelf.other_load += extra_load
+    story.shelf.wander(Bays.whole_shelf(), drift_percent, haste, edit rng)
+    _ = story.run_to(story.now + 1)
+    story.shelf.other_load -= extra_load
+    if story.driver.is_idle() and extra_load == 0 { break }
   }
 
-  spare = config.limit - shelf.current()
+  spare = config.limit - story.shelf.current()
   first
-    .filter(bay => not shelf.is_up(bay))
+    .filter(bay => not story.shelf.is_up(bay))
     .iter()
     .map(bay => LeftOff { peak: drives[bay].peak(), spare })
 }

@@ -5,7 +5,7 @@ import random
 
 import ../bays { Bay, Bays }
 import ../shelf { DriveId, Shelf }
-import ../spinup { Config, Drift, Driver, Event, Learned, Profile, Timetable }
+import ../spinup { Config, Drift, Driver, Event, Learned, Timetable }
 import ./hardware { Drive, Hardware, random_drive }
 
 const noise = 30
@@ -84,10 +84,7 @@ fn saved_profiles(shelf: Hardware, edit rng: random.Rng) -> List<Learned> {
   var saved = List<Learned>()
   for bay in 0..24 {
     present = shelf.drives[if rng.chance(0.8) { bay } else { rng.below(24) }] else continue
-    for drive in [present, random_drive(edit rng)] {
-      profile = Profile { samples: drive.curve, running: drive.running }
-      saved.push(Learned { bay, drive: drive.id, profile })
-    }
+    for drive in [present, random_drive(edit rng)] { saved.push(drive.saved_in(bay)) }
   }
 
   rng.shuffle(edit saved)
@@ -389,7 +386,7 @@ test "the rules hold, and the supply is never overloaded, as drives stick and ar
   for entry in trial.driver.learned() {
     drive = trial.shelf.drives[entry.bay] else panic("an empty bay has a profile")
     expect entry.drive == drive.id
-    expect entry.profile == Profile { samples: drive.curve, running: drive.running }
+    expect entry.profile == drive.exact_profile()
   }
 }
 

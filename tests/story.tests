@@ -1,8 +1,8 @@
 // Takes a driver through a history that's written out by hand, and notes the tick of each event.
 
-import ../bays { Bay }
+import ../bays { Bay, Bays }
 import ../shelf { Milliamps, Shelf }
-import ../spinup { Config, Driver, Event, Learned, Profile, Row }
+import ../spinup { Config, Driver, Event, Learned, Row }
 import ./hardware { Drive, Hardware }
 
 // It has the curve of the simulator's default drive.
@@ -35,12 +35,25 @@ pub fn Story.new(config: Config, drives: [Drive]) -> Story {
   var shelf = Hardware { other_load: 0 }, saved = List<Learned>()
   for bay, drive in drives {
     shelf.put(bay, drive)
-    profile = Profile { samples: drive.curve, running: drive.running }
-    saved.push(Learned { bay, drive: drive.id, profile })
+    saved.push(drive.saved_in(bay))
   }
 
   driver = with Shelf = edit shelf { Driver.new(config, saved) }
   Story { shelf, driver }
+}
+
+// The same, but each drive is known by the usual profile, whatever it does now.
+pub fn Story.known_as_usual(config: Config, drives: [Drive]) -> Story {
+  var story = Story.new(config, usual_drives(drives.size))
+  for bay, drive in drives { story.shelf.put(bay, drive) }
+  story
+}
+
+// A new driver takes over with the old one's profiles, and finds these drives already running.
+pub fn Story.restart(edit self, config: Config, running: Bays) {
+  @shelf.powered = running
+  for bay in running.iter() { @shelf.ages[bay] = 100 }
+  @driver = with Shelf = edit @shelf { Driver.new(config, @driver.learned()) }
 }
 
 // Runs each tick through `last`, and returns what happened on them.
