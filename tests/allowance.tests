@@ -35,7 +35,7 @@ test "a drive that wakes a tick early is only undone if no drift is allowed" {
 
 test "a drive that wakes early has no room at any setting if its peak is a milliamp too high" {
   var story = Story.known_as_usual(Config { limit: 2_249, drift_percent: each(0..=50) }, [early(0)])
-  story.driver.request(Bays.of([0]))
+  story.request([0])
   expect story.run_to(200) == [(1, :no_room(0))]
 }
 

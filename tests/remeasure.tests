@@ -72,7 +72,7 @@ test "a drive that has grown hungrier fails, and then needs the room of an unkno
 
 test "a drive that's replaced or forgotten can't go by the old peak" {
   var story = Story.new(Config { limit: 2_600 }, usual_drives(1))
-  story.driver.request(Bays.of([0]))
+  story.request([0])
   _ = overload_on(edit story, 10, 1_000)
   if each(true, false) { story.driver.forget(0) } else { story.shelf.put(0, usual_drive(50)) }
   expect story.starts_to(300) == [] and story.row(0).status is :no_room
@@ -104,8 +104,8 @@ test "a drive that's measured again doesn't take the room of an earlier request"
   story.driver.spin_up(Bays.of([0]))
   _ = overload_on(edit story, 10, 2_000)
   _ = story.run_to(each(10, 80, 89))
-  story.driver.request(Bays.of([1, 2]))
-  story.driver.request(Bays.of([0]))
+  story.request([1, 2])
+  story.request([0])
   _ = story.run_to(300)
   expect story.shelf.powered == Bays.of([0, 1, 2])
 }

@@ -76,7 +76,7 @@ test "with no rest, a drive is measured from the tick after its cut" {
 
 test "a resting drive is overtaken only as often as is allowed" {
   var story = stalled(Config { limit: 6_000, max_overtakes: 1 }, usual_drives(3))
-  for bay in 0..3 { story.driver.request(Bays.of([bay])) }
+  for bay in 0..3 { story.request([bay]) }
   expect story.run_to(300).filter(((_, event)) => event is :started(_) | :served(_)) == [
     (101, :started(1)),
     (133, :served(Bays.of([1]))),
@@ -137,17 +137,17 @@ test "a drive that's moved between two ticks rests from its cut, whether it ran 
   _ = story.run_to(110)
   story.shelf.put(from, none)
   story.shelf.put(to, usual_drive(u64(from)))
-  story.driver.request(Bays.of([to]))
+  story.request([to])
   expect story.starts_to(300) == [(start, to)]
 }
 
 test "a drive may start until another's rest is over, and the timetable allows for it" {
   var story = stalled(Config { limit: 6_000, drift_percent: 0 }, usual_drives(3))
-  story.driver.request(Bays.of([0]))
+  story.request([0])
   _ = story.run_to(178)
-  story.driver.request(Bays.of([1]))
+  story.request([1])
   expect story.starts_to(179) == [(179, 1)] and story.row(0).start == 212
-  story.driver.request(Bays.of([2]))
+  story.request([2])
   expect story.starts_to(300) == [(212, 0), (245, 2)]
 }
 
@@ -157,7 +157,7 @@ test "a drive only passes a resting one that's sure to keep its room, to the mil
   var story = stalled(Config { limit: enough - u32(is_tight) }, usual_drives(2))
   story.driver.forget(0)
   if not is_known { story.driver.forget(1) }
-  for bay in 0..2 { story.driver.request(Bays.of([bay])) }
+  for bay in 0..2 { story.request([bay]) }
   expect story.starts_to(300).first() == if is_tight { (180, 0) } else { (101, 1) }
   expect story.shelf.powered == Bays.of([0, 1])
 }
@@ -171,7 +171,7 @@ test "of two resting drives, the one that's ready first may overtake the other" 
     story.stall(bay)
   }
 
-  story.driver.request(Bays.of([1]))
+  story.request([1])
   _ = story.run_to(110)
   expect story.row(first.1).start == first.0 and story.row(second.1).status is :waiting
   expect story.starts_to(300) == [first, second]
@@ -179,7 +179,7 @@ test "of two resting drives, the one that's ready first may overtake the other" 
 
 test "a rest doesn't delay the report that another drive has no room" {
   var story = stalled(Config { limit: 6_000 }, [usual_drive(0), usual_drive(1, peak: 7_000)])
-  for bay in 0..2 { story.driver.request(Bays.of([bay])) }
+  for bay in 0..2 { story.request([bay]) }
   expect story.run_to(179) == [(101, :no_room(1))]
 }
 

@@ -2,24 +2,18 @@
 
 import ../bays { Bays }
 import ../spinup { Config, Event, Row }
-import ./story { Story, usual_drive, usual_drives }
+import ./setup { Setup }
+import ./story { Story }
 
 const earlier = Bays.of([0])
 const later = Bays.of([2])
-
-// Bay 0 has a peak of 2,800.
-fn hungry_shelf(limit: u32) -> Story {
-  var drives = usual_drives(4)
-  drives[0] = usual_drive(0, peak: 2_800)
-  Story.new(Config { limit }, drives)
-}
 
 fn Story.stops_and_answers(edit self) -> List<(Int, Event)> {
   @run_to(@now + 300).filter(((_, event)) => event is not :started(_) | :at_speed(_))
 }
 
 test "a request keeps the room of a drive that was spun down as it spun up" {
-  var story = hungry_shelf(3_300)
+  var story = Setup.usual(4, Config { limit: 3_300 }).with_drive(0, peak: 2_800).asked_for([])
   story.driver.spin_up(Bays.of([1]))
   _ = story.run_to(5)
   story.driver.spin_down(Bays.of([1]))
@@ -38,7 +32,7 @@ test "a request keeps the room of a drive that was spun down as it spun up" {
 }
 
 test "nobody passes a request on the strength of a stopped drive that had no profile" {
-  var story = hungry_shelf(3_700)
+  var story = Setup.usual(4, Config { limit: 3_700 }).with_drive(0, peak: 2_800).asked_for([])
   story.driver.spin_up(Bays.of([3]))
   _ = story.run_to(100)
   story.driver.forget(3)
@@ -53,7 +47,7 @@ test "nobody passes a request on the strength of a stopped drive that had no pro
 }
 
 test "a request that fits without a stop keeps its room if the stop is taken back" {
-  var story = hungry_shelf(3_700)
+  var story = Setup.usual(4, Config { limit: 3_700 }).with_drive(0, peak: 2_800).asked_for([])
   story.driver.spin_up(Bays.of([1]))
   _ = story.run_to(5)
   story.driver.spin_down(Bays.of([1]))

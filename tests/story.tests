@@ -56,6 +56,12 @@ pub fn Story.restart(edit self, config: Config, running: Bays) {
   @driver = with Shelf = edit @shelf { Driver.new(config, @driver.learned()) }
 }
 
+pub fn Story.request(edit self, bays: [Bay]) { @driver.request(Bays.of(bays)) }
+
+pub fn Story.cancel(edit self, bays: [Bay]) -> Bool { @driver.cancel(Bays.of(bays)) }
+
+pub fn Story.hurry(edit self, bays: [Bay]) -> Bool { @driver.hurry(Bays.of(bays)) }
+
 // Runs each tick through `last`, and returns what happened on them.
 pub fn Story.run_to(edit self, last: Int) -> List<(Int, Event)> {
   var log = List<(Int, Event)>()
