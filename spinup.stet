@@ -9,7 +9,7 @@ import ./bays { Bay, Bays, bay_count }
 import ./config
 import ./drift
 import ./event { answers }
-import ./planner { Plan }
+import ./planner/planner { Plan }
 import ./profile
 import ./queue { Queue }
 import ./rack { Rack }

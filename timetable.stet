@@ -2,7 +2,7 @@
 
 import ./bays { Bay, Bays }
 import ./event { Fault }
-import ./planner { Plan }
+import ./planner/planner { Plan }
 import ./rack { Rack, Slot }
 
 pub type Status =

@@ -1,10 +1,10 @@
 import random
 
-import ./config { Config }
-import ./event { Event }
-import ./rack { Learned }
-import ./shelf { Milliamps, Shelf }
-import ./simulator { SimulatedDrive, SimulatedShelf }
+import ../config { Config }
+import ../event { Event }
+import ../rack { Learned }
+import ../shelf { Milliamps, Shelf }
+import ../simulator { SimulatedDrive, SimulatedShelf }
 
 // Plans a whole shelf of drives with these peaks, on a supply of 100. Each takes two ticks and then
 // draws 1, and one with no peak is unknown.

@@ -1,11 +1,11 @@
 // Chooses a start time for each drive that's waiting. A plan only proposes: the rack and the queue
 // each check a start before it's made.
 
-import ./bays { Bay, Bays, bay_count }
-import ./headroom { Headroom }
-import ./profile { Profile }
-import ./queue { Queue }
-import ./rack { Rack }
+import ../bays { Bay, Bays, bay_count }
+import ../headroom { Headroom }
+import ../profile { Profile }
+import ../queue { Queue }
+import ../rack { Rack }
 
 pub data Start {
   bay: Bay,
@@ -57,6 +57,7 @@ pub fn plan(rack: Rack, queue: Queue, wanted: Bays, stopping: Bays, last: Plan) 
     // The groups take their usual turns until hurrying would set no urgent one back.
     (urgent, lineup) = (queue.urgent(), draft.lineup())
     for turn in lineup.turns {
+      if draft.has_ended() { break }
       is_clear = not draft.hides_setback(urgent, lineup)
       if is_clear and draft.finish_hurried(urgent, lineup) is some(hurried) { return hurried }
       draft.place_all(turn)
@@ -123,6 +124,16 @@ fn Lineup.ahead_of(self, bays: Bays) -> Bays {
   Bays.of(@drives[..last])
 }
 
+// Nobody knows how long a new drive will take or what it will run on, so no start can be planned
+// past one. A failed or forgotten drive is new in this sense too.
+type Mode =
+  | planning
+  // It has come to a new drive that no other can pass. The drives that are left stay untried.
+  | ended
+  // It goes on past new drives, by supposing that each runs on this current. That shows who would
+  // have room and in what order they'd go, but it can never become the plan.
+  | forecasting(Int)
+
 // A plan in the making. A start never moves once it's placed, so a drive can only use the gaps that
 // more favored ones leave.
 type Draft {
@@ -141,8 +152,7 @@ type Draft {
   measurement_due: Int = Int.max_value(),
   // What the held drives may draw once they're running.
   held_current: Int = 0,
-  // What a new drive is supposed to run on. A draft with a guess only serves to judge room.
-  guess: Int? = none,
+  mode: Mode = :planning,
 }
 
 fn Draft.new(rack: Rack, queue: Queue, waiting: Bays, stopping: Bays) -> Draft {
@@ -170,18 +180,20 @@ fn Draft.new(rack: Rack, queue: Queue, waiting: Bays, stopping: Bays) -> Draft {
   }
 }
 
-// A copy that sees past new drives, by supposing that each runs on `guess`.
-fn Draft.supposing(take self, guess: Int) -> Draft {
-  var draft = Draft { ..self, guess, held_current: 0 }
+fn Draft.has_ended(self) -> Bool { @mode is :ended }
+
+// A copy that sees past new drives, by supposing that each runs on this current.
+fn Draft.forecast(take self, running: Int) -> Draft {
+  var draft = Draft { ..self, mode: :forecasting(running), held_current: 0 }
   draft.plan.held.clear()
   for held in @plan.held { draft.hold(held.bay, held.leeway) }
   draft
 }
 
 // An urgent group has to allow for new drives that run on anything between these two.
-fn Draft.at_best(take self) -> Draft { @supposing(0) }
+fn Draft.at_best(take self) -> Draft { @forecast(0) }
 
-fn Draft.at_worst(take self) -> Draft { @supposing(@rack.config.unknown_current / 3) }
+fn Draft.at_worst(take self) -> Draft { @forecast(@rack.config.unknown_current / 3) }
 
 fn Draft.has_unknown(self) -> Bool {
   @unplaced.iter().any(bay => @rack.slots[bay].profile is none)
@@ -193,7 +205,7 @@ fn Draft.untried_before(self, at: Size) -> Bays { @queue.needed_before(at).inter
 // The plan if no group were urgent from here on, and the order that it takes the groups in.
 fn Draft.finish(self, passed: Bays) -> (Order, Plan) {
   // An urgent group may have left no room for others to pass too, which a new drive could hide.
-  if passed.has_any(@untried) and @has_unknown() {
+  if not @has_ended() and passed.has_any(@untried) and @has_unknown() {
     (order, _) = @at_worst().finish_safely()
     if order is :arrival { return (order, @finish_in(order)) }
   }
@@ -230,11 +242,7 @@ fn Draft.lineup(self) -> Lineup {
       draft.place(bay)
 
       // A plan may end at a new drive, but the order goes on.
-      left = @untried.difference(Bays.of(drives))
-      if draft.untried != left {
-        draft.untried = left
-        draft = draft.at_best()
-      }
+      if draft.has_ended() { draft = draft.at_best() }
     }
   }
 
@@ -245,7 +253,7 @@ fn Draft.lineup(self) -> Lineup {
 // have to wait for an ordinary group that's behind it in the lineup.
 fn Draft.finish_hurried(self, urgent: [Size], lineup: Lineup) -> Plan? {
   var draft = copy self
-  loop {
+  while not draft.has_ended() {
     left = urgent.filter(at => @queue.groups[at].bays.has_any(draft.untried))
     if left.is_empty() { break }
     if not draft.place_for_urgent(left, lineup) { return none }
@@ -422,6 +430,7 @@ fn Draft.last_short_of_overtakes(self, passer: Size) -> Size? {
 // it has left to start. It only passes earlier groups if all those drives may, since part of a
 // group serves nobody.
 fn Draft.next_group(self, order: Order, among: Size) -> Bays? {
+  if @has_ended() { return none }
   var best: Bays? = none
   var best_requests = 0, best_drives = 1, allowance = Int.max_value()
   for at, group in @queue.groups[..among] {
@@ -440,8 +449,10 @@ fn Draft.next_group(self, order: Order, among: Size) -> Bays? {
 }
 
 fn Draft.place_all(edit self, bays: Bays) {
+  if @has_ended() { return }
   for bay in @by_surge(bays) {
-    if @untried.has(bay) { @place(bay) }
+    @place(bay)
+    if @has_ended() { return }
   }
 }
 
@@ -461,7 +472,7 @@ fn surge(rack: Rack, bay: Bay) -> Int {
 // With no profile to go by, a drive may run on all that it's allowed to start on.
 fn Draft.running_current(self, bay: Bay) -> Int {
   if @rack.slots[bay].expected_running() is some(running) { return running }
-  @guess else @rack.slots[bay].worst_case(@rack.config)
+  if @mode is :forecasting(running) { running } else { @rack.slots[bay].worst_case(@rack.config) }
 }
 
 fn Draft.place(edit self, bay: Bay) {
@@ -535,9 +546,9 @@ fn Draft.place_unknown(edit self, bay: Bay) {
   @hold(bay, spare - @held_current)
 
   // Once none can pass, the rest are only tried to judge their room. That takes an old profile or
-  // a guess.
-  if @measurement_due == 0 and @guess is none and @rack.slots[bay].expected_running() is none {
-    @untried = Bays.empty()
+  // a forecast.
+  if @measurement_due == 0 and @mode is :planning and @rack.slots[bay].expected_running() is none {
+    @mode = :ended
   }
 }
 
@@ -548,7 +559,7 @@ fn Draft.hold(edit self, bay: Bay, leeway: Int) {
   @held_current += @running_current(bay)
 
   // To judge the drives that follow it, it's supposed to start after all that have a time.
-  if @guess is not none and @unplaced.has(bay) { @count_start(bay, Int.max_value()) }
+  if @mode is :forecasting(_) and @unplaced.has(bay) { @count_start(bay, Int.max_value()) }
 }
 
 // The plan ends with the unknown drive that can go soonest. It follows a quiet tick, so this comes
