@@ -9,6 +9,7 @@ import ./bays { Bay, Bays, bay_count }
 import ./config
 import ./drift
 import ./event { answers }
+import ./planner/passes { Passes }
 import ./planner/planner { Plan }
 import ./profile
 import ./queue { Queue }
@@ -44,6 +45,7 @@ pub unique type Driver {
   wanted: Bays = Bays.empty(),
   stopping: Bays = Bays.empty(),
   plan: Plan = Plan {},
+  passes: Passes = Passes.new(),
   reported_no_room: Bays = Bays.empty(),
 }
   // The limits that the proofs speak of are the caller's, for as long as the driver lasts.
@@ -229,7 +231,7 @@ pub fn Driver.tick(edit self) -> List<Event> uses shelf.Shelf {
 
   @answer_requests(edit events)
   spec given = answers(events)
-  @plan = planner.plan(@rack, @queue, @wanted, @stopping, @plan)
+  @plan = planner.plan(@rack, @queue, @wanted, @stopping, edit @passes)
   for start in @plan.starts.filter(start => start.delay == 0) {
     invariant @answered_rightly(old @queue, given)
     invariant @forgot_nobody(old @queue, given)

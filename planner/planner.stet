@@ -6,6 +6,7 @@ import ../headroom { Headroom }
 import ../profile { Profile }
 import ../queue { Queue }
 import ../rack { Rack }
+import ./passes { Pass, Passes }
 
 pub data Start {
   bay: Bay,
@@ -32,39 +33,33 @@ pub data Plan {
   // The most that stops may add to each leeway. A drive can wait for that, but nobody passes it on
   // the strength of it, since a stop can be taken back, and an unknown drive may free far less.
   hoped_for: Size = 0,
-  // The requested drives that an urgent group has passed and left room for, in this plan or an
-  // earlier one.
-  bypassed: Bays = Bays.empty(),
-  // Those of them that bear on where urgent groups go. One that would have been passed anyway only
-  // joins these once nothing is urgent, or hurrying could cost a group its usual place.
-  displaced: Bays = Bays.empty(),
 }
 
 // Plans the drives that the queue's groups need, and then fits the rest of `wanted` around them.
-// `last` is the previous tick's plan.
-pub fn plan(rack: Rack, queue: Queue, wanted: Bays, stopping: Bays, last: Plan) -> Plan {
+pub fn plan(rack: Rack, queue: Queue, wanted: Bays, stopping: Bays, edit passes: Passes) -> Plan {
   (off, needed) = (rack.bays_where(slot => slot.state is :off), queue.needed())
   waiting = off.intersection(wanted.union(needed))
   has_urgent = queue.groups.any(group => group.is_urgent())
-  bypassed = last.bypassed.intersection(needed)
-  displaced = if has_urgent { last.displaced.intersection(needed) } else { bypassed }
-  if waiting.is_empty() or rack.is_unpredictable() { return Plan { bypassed, displaced } }
+  passes.begin_tick(needed, has_urgent)
+  if waiting.is_empty() or rack.is_unpredictable() { return Plan {} }
 
   var draft = Draft.new(rack, queue, waiting, stopping)
-  draft.plan.bypassed = bypassed
-  draft.plan.displaced = displaced
   if has_urgent {
     // The groups take their usual turns until hurrying would set no urgent one back.
-    (urgent, lineup) = (queue.urgent(), draft.lineup())
+    (urgent, lineup) = (queue.urgent(), draft.lineup(passes))
     for turn in lineup.turns {
       if draft.has_ended() { break }
-      is_clear = not draft.hides_setback(urgent, lineup)
-      if is_clear and draft.finish_hurried(urgent, lineup) is some(hurried) { return hurried }
+      is_clear = not draft.hides_setback(passes, urgent, lineup)
+      if is_clear and draft.place_urgent_early(passes, urgent, lineup) is some(hurried) {
+        (draft, passes) = (hurried.draft, hurried.passes)
+        break
+      }
+
       draft.place_all(turn)
     }
   }
 
-  (_, finished) = draft.finish(bypassed)
+  (_, finished) = draft.finish(passes.protected_in_plan)
   finished
 }
 
@@ -232,8 +227,8 @@ fn Draft.finish_in(self, order: Order) -> Plan {
   take draft.plan
 }
 
-fn Draft.lineup(self) -> Lineup {
-  (order, _) = @finish(@plan.displaced)
+fn Draft.lineup(self, passes: Passes) -> Lineup {
+  (order, _) = @finish(passes.protected_in_usual_order)
   var draft = copy self, turns = List<Bays>(), drives = List<Bay>()
   while draft.next_group(order, @queue.groups.size) is some(bays) {
     turns.push(bays)
@@ -249,44 +244,53 @@ fn Draft.lineup(self) -> Lineup {
   Lineup { turns, drives, no_room: draft.plan.no_room }
 }
 
-// The plan if the `urgent` groups go as early as they can from here on. It's none if one would then
-// have to wait for an ordinary group that's behind it in the lineup.
-fn Draft.finish_hurried(self, urgent: [Size], lineup: Lineup) -> Plan? {
-  var draft = copy self
+// A draft with the urgent groups placed, and the record of whom they passed.
+data Hurried { draft: Draft, passes: Passes }
+
+// Places the `urgent` groups as early as they can go from here on. It's none if one would then have
+// to wait for an ordinary group that's behind it in the lineup.
+fn Draft.place_urgent_early(take self, passes: Passes, urgent: [Size], lineup: Lineup) -> Hurried? {
+  from self
+
+  var draft = self, recorded = copy passes
   while not draft.has_ended() {
-    left = urgent.filter(at => @queue.groups[at].bays.has_any(draft.untried))
+    left = urgent.filter(at => draft.queue.groups[at].bays.has_any(draft.untried))
     if left.is_empty() { break }
-    if not draft.place_for_urgent(left, lineup) { return none }
+    if not draft.place_for_urgent(edit recorded, left, lineup) { return none }
   }
 
-  (_, finished) = draft.finish(draft.plan.bypassed)
-  finished
+  Hurried { draft, passes: recorded }
 }
 
 // One urgent group may use up the overtakes or the room that another needs to stay ahead of an
 // ordinary one. A plan that ends at a new drive wouldn't show that.
-fn Draft.hides_setback(self, urgent: [Size], lineup: Lineup) -> Bool {
+fn Draft.hides_setback(self, passes: Passes, urgent: [Size], lineup: Lineup) -> Bool {
   1 < urgent.size < @queue.groups.size
     and @has_unknown()
-    and @at_best().finish_hurried(urgent, lineup) is none
+    and @at_best().place_urgent_early(passes, urgent, lineup) is none
 }
 
 // Places the first of the `urgent` groups. If it has to wait for earlier groups, this places the
 // next of those instead, so that no other gets ahead of it meanwhile. It returns false if the
 // lineup lets none go next.
-fn Draft.place_for_urgent(edit self, urgent: [Size], lineup: Lineup) -> Bool {
+fn Draft.place_for_urgent(edit self, edit passes: Passes, urgent: [Size], lineup: Lineup) -> Bool {
   groups = @queue.groups
-  (order, finished) = @finish(@plan.displaced)
+  (order, finished) = @finish(passes.protected_in_usual_order)
   usual = if @has_unknown() { @at_worst().finish_in(order) } else { finished }
   var among = groups.size
   for at in urgent {
     if at >= among { continue }
     is_in_turn = @is_in_turn(at, order, usual, lineup)
     blocker = @last_short_of_overtakes(at) else @last_short_of_room(at, usual, is_in_turn) else {
-      passed = @untried_before(at)
-      is_sparing = not is_in_turn or @last_short_of_room(at, usual) is none
-      if is_sparing { @plan.bypassed = @plan.bypassed.union(passed) }
-      if not is_in_turn { @plan.displaced = @plan.displaced.union(passed) }
+      pass: Pass = if not is_in_turn {
+        :out_of_turn
+      } else if @last_short_of_room(at, usual) is none {
+        :in_turn
+      } else {
+        :in_turn_at_their_cost
+      }
+
+      passes.record(pass, @untried_before(at))
       @place_all(groups[at].bays)
       return true
     }

@@ -32,7 +32,8 @@ fn plan_for(
       Rack.new(Config { limit: 100, margin: 0, unknown_current: 50, drift_percent: 0 }, learned)
     var events = List<Event>()
     rack.observe(edit events)
-    plan(rack, queue, Bays.whole_shelf(), Bays.empty(), Plan {})
+    var passes = Passes.new()
+    plan(rack, queue, Bays.whole_shelf(), Bays.empty(), edit passes)
   }
 }
 
