@@ -1,12 +1,14 @@
 // Chooses a start time for each drive that's waiting. A plan only proposes: the rack and the queue
 // each check a start before it's made.
 
-import ../bays { Bay, Bays, bay_count }
+import ../bays { Bay, Bays }
 import ../headroom { Headroom }
 import ../profile { Profile }
 import ../queue { Queue }
 import ../rack { Rack }
+import ./order { Order }
 import ./passes { Pass, Passes }
+import ./room { Outlook, at_best, at_worst }
 
 pub data Start {
   bay: Bay,
@@ -59,55 +61,8 @@ pub fn plan(rack: Rack, queue: Queue, wanted: Bays, stopping: Bays, edit passes:
     }
   }
 
-  (_, finished) = draft.finish(passes.protected_in_plan)
-  finished
+  room.complete_protecting(draft, passes.protected_in_plan).draft.plan
 }
-
-// How far each drive is from being sure of its room. Up to `hoped_for`, that's the current that it
-// needs from stops. Past it come the drives that can't afford to slip, and then those with no room.
-fn Plan.risks(self) -> [Int; bay_count] {
-  var risks = [0; bay_count]
-  for start in @starts { risks[start.bay] = (-start.leeway).clamp(0, @hoped_for + 1) }
-  for held in @held {
-    risks[held.bay] = if -held.leeway > @hoped_for { @hoped_for + 2 } else { max(-held.leeway, 0) }
-  }
-
-  for bay in @no_room.iter() { risks[bay] = @hoped_for + 2 }
-  risks
-}
-
-fn Plan.at_risk(self) -> Bays { @riskier_than(0) }
-
-// The drives that no stop can make sure of their room.
-fn Plan.past_hope(self) -> Bays { @riskier_than(@hoped_for) }
-
-fn Plan.riskier_than(self, risk: Int) -> Bays {
-  risks = @risks()
-  Bays.whole_shelf().filter(bay => risks[bay] > risk)
-}
-
-// The drives that are less sure of their room than they are in the other plan.
-fn Plan.worse_off_than(self, other: Plan) -> Bays {
-  (risks, other_risks) = (@risks(), other.risks())
-  Bays.whole_shelf().filter(bay => risks[bay] > other_risks[bay])
-}
-
-// A higher score is safer for the earlier groups. It gives how sure each is of its room, up to the
-// first that no stop can make sure, and then how many have room at all.
-fn Plan.safety(self, queue: Queue) -> (List<Int>, Size) {
-  (risks, at_risk) = (@risks(), @at_risk())
-  var by_group = List<Int>()
-  for group in queue.groups {
-    risk = group.bays.intersection(at_risk).iter().map(bay => risks[bay]).max() else 0
-    if risk > @hoped_for { break }
-    by_group.push(-risk)
-  }
-
-  with_room = queue.groups.find_where(group => group.bays.has_any(@no_room)) else queue.groups.size
-  (by_group, with_room)
-}
-
-type Order = favored | arrival
 
 // The order in which this tick's plan would take the groups, and their drives, if nothing were
 // urgent.
@@ -131,16 +86,16 @@ type Mode =
 
 // A plan in the making. A start never moves once it's placed, so a drive can only use the gaps that
 // more favored ones leave.
-type Draft {
-  rack: read Rack,
-  queue: read Queue,
-  plan: Plan,
+pub type Draft {
+  pub readonly rack: read Rack,
+  pub readonly queue: read Queue,
+  pub readonly plan: Plan,
   headroom: Headroom,
   // How many more times each of the queue's groups may be overtaken.
-  allowances: List<Int>,
+  pub readonly allowances: List<Int>,
   // The drives that have no start, and those of them that have yet to be tried.
   unplaced: Bays,
-  untried: Bays,
+  pub readonly untried: Bays,
   // In how many ticks the last spin-up so far is due to end.
   busy_for: Int,
   // In how many ticks a held drive will be ready to be measured. Only earlier starts can pass it.
@@ -175,69 +130,34 @@ fn Draft.new(rack: Rack, queue: Queue, waiting: Bays, stopping: Bays) -> Draft {
   }
 }
 
-fn Draft.has_ended(self) -> Bool { @mode is :ended }
+pub fn Draft.has_ended(self) -> Bool { @mode is :ended }
 
 // A copy that sees past new drives, by supposing that each runs on this current.
-fn Draft.forecast(take self, running: Int) -> Draft {
+pub fn Draft.forecast(take self, running: Int) -> Draft {
   var draft = Draft { ..self, mode: :forecasting(running), held_current: 0 }
   draft.plan.held.clear()
   for held in @plan.held { draft.hold(held.bay, held.leeway) }
   draft
 }
 
-// An urgent group has to allow for new drives that run on anything between these two.
-fn Draft.at_best(take self) -> Draft { @forecast(0) }
-
-fn Draft.at_worst(take self) -> Draft { @forecast(@rack.config.unknown_current / 3) }
-
-fn Draft.has_unknown(self) -> Bool {
+pub fn Draft.has_unknown(self) -> Bool {
   @unplaced.iter().any(bay => @rack.slots[bay].profile is none)
     or @plan.held.any(held => @rack.slots[held.bay].profile is none)
 }
 
 fn Draft.untried_before(self, at: Size) -> Bays { @queue.needed_before(at).intersection(@untried) }
 
-// The plan if no group were urgent from here on, and the order that it takes the groups in.
-fn Draft.finish(self, passed: Bays) -> (Order, Plan) {
-  // An urgent group may have left no room for others to pass too, which a new drive could hide.
-  if not @has_ended() and passed.has_any(@untried) and @has_unknown() {
-    (order, _) = @at_worst().finish_safely()
-    if order is :arrival { return (order, @finish_in(order)) }
-  }
-
-  @finish_safely()
-}
-
-// The same, going by just the risks that this draft can see.
-fn Draft.finish_safely(self) -> (Order, Plan) {
-  favored = @finish_in(:favored)
-  if not favored.at_risk().has_any(@queue.needed()) { return (:favored, favored) }
-
-  // The running current of those who overtake a group could leave it no room at all.
-  fair = @finish_in(:arrival)
-  is_safer = fair.safety(@queue) > favored.safety(@queue)
-  if is_safer { (:arrival, fair) } else { (:favored, favored) }
-}
-
-fn Draft.finish_in(self, order: Order) -> Plan {
-  var draft = copy self
-  while draft.next_group(order, @queue.groups.size) is some(bays) { draft.place_all(bays) }
-  draft.place_all(@untried)
-  draft.place_measurement()
-  take draft.plan
-}
-
 fn Draft.lineup(self, passes: Passes) -> Lineup {
-  (order, _) = @finish(passes.protected_in_usual_order)
+  order = room.complete_protecting(self, passes.protected_in_usual_order).order
   var draft = copy self, turns = List<Bays>(), drives = List<Bay>()
-  while draft.next_group(order, @queue.groups.size) is some(bays) {
+  while order.next_group(draft, @queue.groups.size) is some(bays) {
     turns.push(bays)
     for bay in draft.by_surge(bays) {
       drives.push(bay)
       draft.place(bay)
 
       // A plan may end at a new drive, but the order goes on.
-      if draft.has_ended() { draft = draft.at_best() }
+      if draft.has_ended() { draft = at_best(draft) }
     }
   }
 
@@ -267,7 +187,7 @@ fn Draft.place_urgent_early(take self, passes: Passes, urgent: [Size], lineup: L
 fn Draft.hides_setback(self, passes: Passes, urgent: [Size], lineup: Lineup) -> Bool {
   1 < urgent.size < @queue.groups.size
     and @has_unknown()
-    and @at_best().place_urgent_early(passes, urgent, lineup) is none
+    and at_best(self).place_urgent_early(passes, urgent, lineup) is none
 }
 
 // Places the first of the `urgent` groups. If it has to wait for earlier groups, this places the
@@ -275,8 +195,14 @@ fn Draft.hides_setback(self, passes: Passes, urgent: [Size], lineup: Lineup) -> 
 // lineup lets none go next.
 fn Draft.place_for_urgent(edit self, edit passes: Passes, urgent: [Size], lineup: Lineup) -> Bool {
   groups = @queue.groups
-  (order, finished) = @finish(passes.protected_in_usual_order)
-  usual = if @has_unknown() { @at_worst().finish_in(order) } else { finished }
+  completion = room.complete_protecting(self, passes.protected_in_usual_order)
+  order = completion.order
+  usual = if @has_unknown() {
+    room.complete_in(at_worst(self), order).outlook
+  } else {
+    completion.outlook
+  }
+
   var among = groups.size
   for at in urgent {
     if at >= among { continue }
@@ -304,7 +230,7 @@ fn Draft.place_for_urgent(edit self, edit passes: Passes, urgent: [Size], lineup
 
 // Whether the group at `at` has only urgent ones ahead of it in the lineup, and would take no more
 // room by going next than it usually does.
-fn Draft.is_in_turn(self, at: Size, order: Order, usual: Plan, lineup: Lineup) -> Bool {
+fn Draft.is_in_turn(self, at: Size, order: Order, usual: Outlook, lineup: Lineup) -> Bool {
   bays = @queue.groups[at].bays
   own = lineup.turns.find(bays) else return false
   ahead = @untried.filter(bay => lineup.turns[..own].any(turn => turn.has(bay)))
@@ -312,9 +238,11 @@ fn Draft.is_in_turn(self, at: Size, order: Order, usual: Plan, lineup: Lineup) -
     return false
   }
 
-  var draft = @at_worst()
+  var draft = at_worst(self)
   draft.place_all(bays)
-  not draft.finish_in(order).worse_off_than(usual).has_any(@queue.needed_before(at + 1))
+  not room.complete_in(draft, order).outlook
+    .worse_off_than(usual)
+    .has_any(@queue.needed_before(at + 1))
 }
 
 // The next of the first `among` groups, which the urgent one at `waiter` has to wait for.
@@ -323,7 +251,7 @@ fn Draft.next_ahead_of(
   waiter: Size,
   among: Size,
   order: Order,
-  usual: Plan,
+  usual: Outlook,
   lineup: Lineup,
 ) -> Bays? {
   as_usual = @next_in_line(order, @queue.groups.size, lineup)
@@ -340,7 +268,7 @@ fn Draft.next_ahead_of(
 
   // The usual order may favor others, where a new drive hides the harm in that. So it's the last
   // resort, even if the urgent group's own room depends on it.
-  (seeing_order, _) = @at_best().finish_safely()
+  seeing_order = room.complete_in_safer_order(at_best(self)).order
   @if_harmless(@next_in_line(seeing_order, among, lineup), usual, waiter)
     else @if_harmless(@next_in_line(order, waiter, lineup), usual, waiter)
     else as_usual
@@ -349,7 +277,7 @@ fn Draft.next_ahead_of(
 // The next of the first `among` groups, unless it would pass one in the lineup that it has to let
 // go first. An ordinary group yields to urgent ones, and an urgent one to earlier ones.
 fn Draft.next_in_line(self, order: Order, among: Size, lineup: Lineup) -> Bays? {
-  bays = try @next_group(order, among)
+  bays = try order.next_group(self, among)
   if lineup.turns.first_where(turn => turn.has_any(@untried)) == bays { return bays }
 
   groups = @queue.groups
@@ -366,24 +294,16 @@ fn Draft.next_in_line(self, order: Order, among: Size, lineup: Lineup) -> Bays? 
 
 // The `next` group, unless it would harm one of the first `spared`. A group may owe its room to a
 // later one that shares a drive, and usually goes before it.
-fn Draft.if_harmless(self, next: Bays?, usual: Plan, spared: Size) -> Bays? {
-  harmed = @outlook_after(try next).worse_off_than(usual)
+fn Draft.if_harmless(self, next: Bays?, usual: Outlook, spared: Size) -> Bays? {
+  harmed = room.outlook_after(self, try next).worse_off_than(usual)
   if harmed.has_any(@queue.needed_before(spared)) { none } else { next }
-}
-
-// The room that each drive could count on if these bays went next.
-fn Draft.outlook_after(self, bays: Bays) -> Plan {
-  var draft = @at_worst()
-  draft.place_all(bays)
-  (_, outlook) = draft.finish_safely()
-  outlook
 }
 
 // The last group, up to the one at `passer`, whose room would be put at risk if that one went next.
 // If that one is in turn, only urgent groups count.
-fn Draft.last_short_of_room(self, passer: Size, usual: Plan, is_in_turn: Bool = false) -> Size? {
+fn Draft.last_short_of_room(self, passer: Size, usual: Outlook, is_in_turn: Bool = false) -> Size? {
   bays = @queue.groups[passer].bays
-  outlook = @outlook_after(bays)
+  outlook = room.outlook_after(self, bays)
   harmed = outlook.worse_off_than(usual).union(@left_unsure(outlook, passer))
   if is_in_turn {
     earlier = @queue.groups[..passer]
@@ -396,24 +316,24 @@ fn Draft.last_short_of_room(self, passer: Size, usual: Plan, is_in_turn: Bool = 
 }
 
 // The drives of the groups before `at` that might fit, and aren't sure to in that outlook.
-fn Draft.left_unsure(self, outlook: Plan, at: Size) -> Bays {
+fn Draft.left_unsure(self, outlook: Outlook, at: Size) -> Bays {
   earlier = @untried_before(at)
-  unsure = outlook.at_risk().intersection(earlier)
+  unsure = outlook.at_risk.intersection(earlier)
   if unsure.is_empty() { unsure } else { unsure.difference(@hopeless(earlier)) }
 }
 
 // Which of these drives would be left without room if nothing were urgent, even at best.
 fn Draft.hopeless(self, bays: Bays) -> Bays {
-  var draft = @at_best(), ideal = @at_best(), left = copy bays
+  var draft = at_best(self), ideal = at_best(self), left = copy bays
   ideal.place_all(bays)
-  can_all_fit = not ideal.plan.past_hope().has_any(bays)
+  can_all_fit = not Outlook.of(ideal).past_hope.has_any(bays)
 
   // The order can change after each start, so if there's one that suits them all, it may come up.
   loop {
-    (order, finished) = draft.finish_safely()
-    left = left.intersection(finished.past_hope())
+    room.Completion { order, outlook, .. } = room.complete_in_safer_order(draft)
+    left = left.intersection(outlook.past_hope)
     if left.is_empty() or not can_all_fit { return left }
-    next = draft.next_group(order, @queue.groups.size) else return left
+    next = order.next_group(draft, @queue.groups.size) else return left
     draft.place(draft.by_surge(next)[0])
   }
 }
@@ -430,29 +350,7 @@ fn Draft.last_short_of_overtakes(self, passer: Size) -> Size? {
   last
 }
 
-// Chooses from the first `among` groups. The favored one has the most requests for each drive that
-// it has left to start. It only passes earlier groups if all those drives may, since part of a
-// group serves nobody.
-fn Draft.next_group(self, order: Order, among: Size) -> Bays? {
-  if @has_ended() { return none }
-  var best: Bays? = none
-  var best_requests = 0, best_drives = 1, allowance = Int.max_value()
-  for at, group in @queue.groups[..among] {
-    drives = group.bays.intersection(@untried).count()
-    if drives == 0 { continue }
-    if order is :arrival { return group.bays }
-    if drives <= allowance and group.requests * best_drives > best_requests * drives {
-      (best, best_requests, best_drives) = (group.bays, group.requests, drives)
-    }
-
-    allowance = min(allowance, @allowances[at])
-    if allowance == 0 { break }
-  }
-
-  best
-}
-
-fn Draft.place_all(edit self, bays: Bays) {
+pub fn Draft.place_all(edit self, bays: Bays) {
   if @has_ended() { return }
   for bay in @by_surge(bays) {
     @place(bay)
@@ -568,7 +466,7 @@ fn Draft.hold(edit self, bay: Bay, leeway: Int) {
 
 // The plan ends with the unknown drive that can go soonest. It follows a quiet tick, so this comes
 // after every other start is placed.
-fn Draft.place_measurement(edit self) {
+pub fn Draft.place_measurement(edit self) {
   quiet_in = if @busy_for == 0 and @rack.sensing is :quiet { 0 } else { @busy_for + 1 }
   var choices = List<Start>()
   for at, held in @plan.held {
