@@ -6,9 +6,9 @@ import ../headroom { Headroom }
 import ../profile { Profile }
 import ../queue { Queue }
 import ../rack { Rack }
-import ./order { Order }
-import ./passes { Pass, Passes }
-import ./room { Outlook, at_best, at_worst }
+import ./passes { Passes }
+import ./room
+import ./usual
 
 pub data Start {
   bay: Bay,
@@ -47,31 +47,11 @@ pub fn plan(rack: Rack, queue: Queue, wanted: Bays, stopping: Bays, edit passes:
 
   var draft = Draft.new(rack, queue, waiting, stopping)
   if has_urgent {
-    // The groups take their usual turns until hurrying would set no urgent one back.
-    (urgent, lineup) = (queue.urgent(), draft.lineup(passes))
-    for turn in lineup.turns {
-      if draft.has_ended() { break }
-      is_clear = not draft.hides_setback(passes, urgent, lineup)
-      if is_clear and draft.place_urgent_early(passes, urgent, lineup) is some(hurried) {
-        (draft, passes) = (hurried.draft, hurried.passes)
-        break
-      }
-
-      draft.place_all(turn)
-    }
+    hurried = usual.hurry_without_setback(draft, passes)
+    (draft, passes) = (hurried.draft, hurried.passes)
   }
 
   room.complete_protecting(draft, passes.protected_in_plan).draft.plan
-}
-
-// The order in which this tick's plan would take the groups, and their drives, if nothing were
-// urgent.
-data Lineup { turns: List<Bays>, drives: List<Bay>, no_room: Bays }
-
-// The drives that come before the last of these.
-fn Lineup.ahead_of(self, bays: Bays) -> Bays {
-  last = @drives.find_last_where(bay => bays.has(bay)) else panic("a requested drive has a turn")
-  Bays.of(@drives[..last])
 }
 
 // Nobody knows how long a new drive will take or what it will run on, so no start can be planned
@@ -145,209 +125,8 @@ pub fn Draft.has_unknown(self) -> Bool {
     or @plan.held.any(held => @rack.slots[held.bay].profile is none)
 }
 
-fn Draft.untried_before(self, at: Size) -> Bays { @queue.needed_before(at).intersection(@untried) }
-
-fn Draft.lineup(self, passes: Passes) -> Lineup {
-  order = room.complete_protecting(self, passes.protected_in_usual_order).order
-  var draft = copy self, turns = List<Bays>(), drives = List<Bay>()
-  while order.next_group(draft, @queue.groups.size) is some(bays) {
-    turns.push(bays)
-    for bay in draft.by_surge(bays) {
-      drives.push(bay)
-      draft.place(bay)
-
-      // A plan may end at a new drive, but the order goes on.
-      if draft.has_ended() { draft = at_best(draft) }
-    }
-  }
-
-  Lineup { turns, drives, no_room: draft.plan.no_room }
-}
-
-// A draft with the urgent groups placed, and the record of whom they passed.
-data Hurried { draft: Draft, passes: Passes }
-
-// Places the `urgent` groups as early as they can go from here on. It's none if one would then have
-// to wait for an ordinary group that's behind it in the lineup.
-fn Draft.place_urgent_early(take self, passes: Passes, urgent: [Size], lineup: Lineup) -> Hurried? {
-  from self
-
-  var draft = self, recorded = copy passes
-  while not draft.has_ended() {
-    left = urgent.filter(at => draft.queue.groups[at].bays.has_any(draft.untried))
-    if left.is_empty() { break }
-    if not draft.place_for_urgent(edit recorded, left, lineup) { return none }
-  }
-
-  Hurried { draft, passes: recorded }
-}
-
-// One urgent group may use up the overtakes or the room that another needs to stay ahead of an
-// ordinary one. A plan that ends at a new drive wouldn't show that.
-fn Draft.hides_setback(self, passes: Passes, urgent: [Size], lineup: Lineup) -> Bool {
-  1 < urgent.size < @queue.groups.size
-    and @has_unknown()
-    and at_best(self).place_urgent_early(passes, urgent, lineup) is none
-}
-
-// Places the first of the `urgent` groups. If it has to wait for earlier groups, this places the
-// next of those instead, so that no other gets ahead of it meanwhile. It returns false if the
-// lineup lets none go next.
-fn Draft.place_for_urgent(edit self, edit passes: Passes, urgent: [Size], lineup: Lineup) -> Bool {
-  groups = @queue.groups
-  completion = room.complete_protecting(self, passes.protected_in_usual_order)
-  order = completion.order
-  usual = if @has_unknown() {
-    room.complete_in(at_worst(self), order).outlook
-  } else {
-    completion.outlook
-  }
-
-  var among = groups.size
-  for at in urgent {
-    if at >= among { continue }
-    is_in_turn = @is_in_turn(at, order, usual, lineup)
-    blocker = @last_short_of_overtakes(at) else @last_short_of_room(at, usual, is_in_turn) else {
-      pass: Pass = if not is_in_turn {
-        :out_of_turn
-      } else if @last_short_of_room(at, usual) is none {
-        :in_turn
-      } else {
-        :in_turn_at_their_cost
-      }
-
-      passes.record(pass, @untried_before(at))
-      @place_all(groups[at].bays)
-      return true
-    }
-
-    among = blocker + 1
-  }
-
-  @place_all(@next_ahead_of(urgent[0], among, order, usual, lineup) else return false)
-  true
-}
-
-// Whether the group at `at` has only urgent ones ahead of it in the lineup, and would take no more
-// room by going next than it usually does.
-fn Draft.is_in_turn(self, at: Size, order: Order, usual: Outlook, lineup: Lineup) -> Bool {
-  bays = @queue.groups[at].bays
-  own = lineup.turns.find(bays) else return false
-  ahead = @untried.filter(bay => lineup.turns[..own].any(turn => turn.has(bay)))
-  if @queue.groups.any(group => not group.is_urgent() and group.bays.has_any(ahead)) {
-    return false
-  }
-
-  var draft = at_worst(self)
-  draft.place_all(bays)
-  not room.complete_in(draft, order).outlook
-    .worse_off_than(usual)
-    .has_any(@queue.needed_before(at + 1))
-}
-
-// The next of the first `among` groups, which the urgent one at `waiter` has to wait for.
-fn Draft.next_ahead_of(
-  self,
-  waiter: Size,
-  among: Size,
-  order: Order,
-  usual: Outlook,
-  lineup: Lineup,
-) -> Bays? {
-  as_usual = @next_in_line(order, @queue.groups.size, lineup)
-  unsure = @left_unsure(usual, waiter)
-  if unsure.is_empty() {
-    return @if_harmless(@next_in_line(order, among, lineup), usual, waiter + 1) else as_usual
-  }
-
-  // If it's kept to its usual turn by a group behind it, reordering the others could only do harm.
-  own = @queue.groups[waiter].bays.intersection(@untried)
-  if not lineup.no_room.has_all(own) and not lineup.ahead_of(own).union(own).has_all(unsure) {
-    return as_usual
-  }
-
-  // The usual order may favor others, where a new drive hides the harm in that. So it's the last
-  // resort, even if the urgent group's own room depends on it.
-  seeing_order = room.complete_in_safer_order(at_best(self)).order
-  @if_harmless(@next_in_line(seeing_order, among, lineup), usual, waiter)
-    else @if_harmless(@next_in_line(order, waiter, lineup), usual, waiter)
-    else as_usual
-}
-
-// The next of the first `among` groups, unless it would pass one in the lineup that it has to let
-// go first. An ordinary group yields to urgent ones, and an urgent one to earlier ones.
-fn Draft.next_in_line(self, order: Order, among: Size, lineup: Lineup) -> Bays? {
-  bays = try order.next_group(self, among)
-  if lineup.turns.first_where(turn => turn.has_any(@untried)) == bays { return bays }
-
-  groups = @queue.groups
-  own = groups.find_where(group => group.bays == bays) else panic("a chosen group is waiting")
-  ahead = lineup.ahead_of(bays.intersection(@untried))
-  for at, group in groups {
-    left = group.bays.intersection(@untried)
-    yields = if groups[own].is_urgent() { at < own } else { group.is_urgent() }
-    if yields and ahead.has_all(left) and not lineup.no_room.has_all(left) { return none }
-  }
-
-  bays
-}
-
-// The `next` group, unless it would harm one of the first `spared`. A group may owe its room to a
-// later one that shares a drive, and usually goes before it.
-fn Draft.if_harmless(self, next: Bays?, usual: Outlook, spared: Size) -> Bays? {
-  harmed = room.outlook_after(self, try next).worse_off_than(usual)
-  if harmed.has_any(@queue.needed_before(spared)) { none } else { next }
-}
-
-// The last group, up to the one at `passer`, whose room would be put at risk if that one went next.
-// If that one is in turn, only urgent groups count.
-fn Draft.last_short_of_room(self, passer: Size, usual: Outlook, is_in_turn: Bool = false) -> Size? {
-  bays = @queue.groups[passer].bays
-  outlook = room.outlook_after(self, bays)
-  harmed = outlook.worse_off_than(usual).union(@left_unsure(outlook, passer))
-  if is_in_turn {
-    earlier = @queue.groups[..passer]
-    return earlier.find_last_where(group => group.is_urgent() and group.bays.has_any(harmed))
-  }
-
-  // A guess may put its own drives at risk, but that's better than waiting until it has no room.
-  through = if @has_unknown() and usual.no_room.has_any(bays) { passer - 1 } else { passer }
-  harmed.iter().map(bay => @queue.groups_ahead_of(bay)).filter(at => at <= through).max()
-}
-
-// The drives of the groups before `at` that might fit, and aren't sure to in that outlook.
-fn Draft.left_unsure(self, outlook: Outlook, at: Size) -> Bays {
-  earlier = @untried_before(at)
-  unsure = outlook.at_risk.intersection(earlier)
-  if unsure.is_empty() { unsure } else { unsure.difference(@hopeless(earlier)) }
-}
-
-// Which of these drives would be left without room if nothing were urgent, even at best.
-fn Draft.hopeless(self, bays: Bays) -> Bays {
-  var draft = at_best(self), ideal = at_best(self), left = copy bays
-  ideal.place_all(bays)
-  can_all_fit = not Outlook.of(ideal).past_hope.has_any(bays)
-
-  // The order can change after each start, so if there's one that suits them all, it may come up.
-  loop {
-    room.Completion { order, outlook, .. } = room.complete_in_safer_order(draft)
-    left = left.intersection(outlook.past_hope)
-    if left.is_empty() or not can_all_fit { return left }
-    next = order.next_group(draft, @queue.groups.size) else return left
-    draft.place(draft.by_surge(next)[0])
-  }
-}
-
-// The last group that can't be overtaken as often as it would be if the one at `passer` went next.
-fn Draft.last_short_of_overtakes(self, passer: Size) -> Size? {
-  var overtaking = @queue.groups[passer].bays.intersection(@untried)
-  var last: Size? = none
-  for at, group in @queue.groups[..passer] {
-    overtaking = overtaking.difference(group.bays)
-    if group.bays.has_any(@untried) and overtaking.count() > @allowances[at] { last = at }
-  }
-
-  last
+pub fn Draft.untried_before(self, at: Size) -> Bays {
+  @queue.needed_before(at).intersection(@untried)
 }
 
 pub fn Draft.place_all(edit self, bays: Bays) {
@@ -359,7 +138,7 @@ pub fn Draft.place_all(edit self, bays: Bays) {
 }
 
 // The largest surges go first, since each drive that's running leaves less room for the next.
-fn Draft.by_surge(self, bays: Bays) -> List<Bay> {
+pub fn Draft.by_surge(self, bays: Bays) -> List<Bay> {
   var surges = bays.intersection(@untried).iter().map(bay => (-surge(@rack, bay), bay))
   surges.sort()
   surges.map(((_, bay)) => bay)
@@ -377,7 +156,7 @@ fn Draft.running_current(self, bay: Bay) -> Int {
   if @mode is :forecasting(running) { running } else { @rack.slots[bay].worst_case(@rack.config) }
 }
 
-fn Draft.place(edit self, bay: Bay) {
+pub fn Draft.place(edit self, bay: Bay) {
   @untried.remove(bay)
   earliest = @earliest_turn(bay) else return
   rack = @rack
