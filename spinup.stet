@@ -10,7 +10,8 @@ import ./config
 import ./drift
 import ./event { answers }
 import ./planner/passes { Passes }
-import ./planner/planner { Plan }
+import ./planner/plan { Plan }
+import ./planner/planner
 import ./profile
 import ./queue { Queue }
 import ./rack { Rack }

@@ -2,7 +2,7 @@
 
 import ./bays { Bay, Bays }
 import ./event { Fault }
-import ./planner/planner { Plan }
+import ./planner/plan { Plan }
 import ./rack { Rack, Slot }
 
 pub type Status =

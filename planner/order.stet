@@ -1,7 +1,7 @@
 // The two orders in which groups can take their turns, apart from any hurrying.
 
 import ../bays { Bays }
-import ./planner { Draft }
+import ./draft { Draft }
 
 pub type Order =
   // The favored group has the most requests for each drive that it has left to start, and the

@@ -1,7 +1,9 @@
 import random
 
+import ../bays { Bay }
 import ../config { Config }
 import ../event { Event }
+import ../profile { Profile }
 import ../rack { Learned }
 import ../shelf { Milliamps, Shelf }
 import ../simulator { SimulatedDrive, SimulatedShelf }

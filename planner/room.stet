@@ -3,8 +3,8 @@
 
 import ../bays { Bays, bay_count }
 import ../queue { Queue }
+import ./draft { Draft }
 import ./order { Order }
-import ./planner { Draft }
 
 // How far a drive is from being sure of its room.
 type Risk =
@@ -46,16 +46,16 @@ pub type Outlook {
 
 pub fn Outlook.of(draft: Draft) -> Outlook {
   var risks = [Risk.sure; bay_count]
-  hoped_for = draft.plan.hoped_for
-  for start in draft.plan.starts {
+  hoped_for = draft.hoped_for
+  for start in draft.starts {
     risks[start.bay] = Risk.of(start.leeway, hoped_for, :cannot_slip)
   }
 
-  for held in draft.plan.held { risks[held.bay] = Risk.of(held.leeway, hoped_for, :no_room) }
-  for bay in draft.plan.no_room.iter() { risks[bay] = :no_room }
+  for held in draft.held { risks[held.bay] = Risk.of(held.leeway, hoped_for, :no_room) }
+  for bay in draft.no_room.iter() { risks[bay] = :no_room }
   at_risk = Bays.whole_shelf().filter(bay => risks[bay] is not :sure)
   past_hope = at_risk.filter(bay => risks[bay] is :cannot_slip | :no_room)
-  Outlook { risks, at_risk, past_hope, no_room: draft.plan.no_room }
+  Outlook { risks, at_risk, past_hope, no_room: draft.no_room }
 }
 
 // The drives that are less sure of their room than they are in the other outlook.

@@ -5,7 +5,7 @@
 // Once it has passed a group, passes.stet keeps later ticks from using up the room that it left.
 
 import ../bays { Bays }
-import ./planner { Draft }
+import ./draft { Draft }
 import ./room { Outlook }
 import ./usual { Usual }
 

@@ -2,8 +2,8 @@
 // group's usual place (usual.stet), and the earlier groups' room (sparing.stet).
 
 import ../bays { Bays }
+import ./draft { Draft }
 import ./passes { Pass, Passes }
-import ./planner { Draft }
 import ./sparing { Harm }
 import ./usual { Lineup, Usual }
 
@@ -57,8 +57,8 @@ fn judge(draft: Draft, usual: Usual, at: Size) -> Verdict {
   if last_short_of_overtakes(draft, at) is some(blocker) { return :waits_for(blocker) }
   harm = Harm.of(draft, usual, at)
   if not usual.is_in_turn(draft, at) {
-    blocker = harm.last_group(draft, usual) else return :goes(:out_of_turn)
-    return :waits_for(blocker)
+    if harm.last_group(draft, usual) is some(blocker) { return :waits_for(blocker) }
+    return :goes(:out_of_turn)
   }
 
   // It keeps its usual place whatever that costs an ordinary group, but still spares an urgent one.

@@ -5,9 +5,9 @@
 // - `hurry_without_setback` falls back on the usual turns if that leaves no group to go next.
 
 import ../bays { Bay, Bays }
+import ./draft { Draft }
 import ./order { Order }
 import ./passes { Passes }
-import ./planner { Draft }
 import ./room { Outlook }
 import ./urgent { Hurried }
 
@@ -21,7 +21,9 @@ pub fn hurry_without_setback(take begun: Draft, passes: Passes) -> Hurried {
   for turn in lineup.turns {
     if draft.has_ended() { break }
     if not hides_setback(draft, passes, ranked, lineup) {
-      if take urgent.place_early(draft, passes, ranked, lineup) is some(hurried) { return hurried }
+      if take urgent.place_early(copy draft, passes, ranked, lineup) is some(hurried) {
+        return hurried
+      }
     }
 
     draft.place_all(turn)
@@ -56,7 +58,7 @@ fn Lineup.of(begun: Draft, passes: Passes) -> Lineup {
     }
   }
 
-  Lineup { turns, drives, no_room: draft.plan.no_room }
+  Lineup { turns, drives, no_room: draft.no_room }
 }
 
 // The drives that come before the last of these.
