@@ -14,7 +14,8 @@ import ./planner/plan { Plan }
 import ./planner/planner
 import ./profile
 import ./queue { Queue }
-import ./rack { Rack }
+import ./rack/rack { Rack }
+import ./rack/slot { Slots, State }
 import ./shelf { Shelf }
 import ./timetable
 import ./shelf
@@ -158,10 +159,10 @@ pub fn Driver.forget(edit self, bay: Bay) {
   @rack.forget(bay)
 }
 
-spec fn is_unusable(state: rack.State) -> Bool { state is :empty | :failed(_) }
+spec fn is_unusable(state: State) -> Bool { state is :empty | :failed(_) }
 
 // A group is served if all of it is running, and refused for the bays that can't run.
-spec fn is_right_answer(answer: Event, group: Bays, slots: rack.Slots) -> Bool {
+spec fn is_right_answer(answer: Event, group: Bays, slots: Slots) -> Bool {
   match answer {
     :served(bays) => bays == group and every bay in 0..bay_count {
       if group.has(bay) { slots[bay].state is :running }
@@ -175,7 +176,7 @@ spec fn is_right_answer(answer: Event, group: Bays, slots: rack.Slots) -> Bool {
   }
 }
 
-spec fn has_to_wait(group: Bays, slots: rack.Slots) -> Bool {
+spec fn has_to_wait(group: Bays, slots: Slots) -> Bool {
   (any bay in 0..bay_count { group.has(bay) and slots[bay].state is not :running })
     and every bay in 0..bay_count { not (group.has(bay) and is_unusable(slots[bay].state)) }
 }

@@ -3,7 +3,8 @@
 import ./bays { Bay, Bays }
 import ./event { Fault }
 import ./planner/plan { Plan }
-import ./rack { Rack, Slot }
+import ./rack/rack { Rack }
+import ./rack/slot { Slot }
 
 pub type Status =
   // Nobody has asked for it.

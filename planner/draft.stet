@@ -5,7 +5,7 @@ import ../bays { Bay, Bays }
 import ../headroom { Headroom }
 import ../profile { Profile }
 import ../queue { Queue }
-import ../rack { Rack }
+import ../rack/rack { Rack }
 import ./plan { Held, Plan, Start }
 
 // Nobody knows how long a new drive will take or what it will run on, so no start can be planned

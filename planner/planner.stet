@@ -7,7 +7,7 @@
 
 import ../bays { Bays }
 import ../queue { Queue }
-import ../rack { Rack }
+import ../rack/rack { Rack }
 import ./draft { Draft }
 import ./passes { Passes }
 import ./plan { Plan }

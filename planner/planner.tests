@@ -4,7 +4,7 @@ import ../bays { Bay }
 import ../config { Config }
 import ../event { Event }
 import ../profile { Profile }
-import ../rack { Learned }
+import ../rack/rack { Learned }
 import ../shelf { Milliamps, Shelf }
 import ../simulator { SimulatedDrive, SimulatedShelf }
 

@@ -3,7 +3,7 @@
 import random
 
 import ../bays { Bays }
-import ../rack { Rack }
+import ../rack/rack { Rack }
 import ../shelf { Shelf }
 import ../spinup { Config, Drift, Event }
 import ./hardware { Drive, random_drive }

@@ -1,4 +1,4 @@
-import ./simulator { SimulatedDrive, SimulatedShelf }
+import ../simulator { SimulatedDrive, SimulatedShelf }
 
 const quick_profile = Profile { samples: [150, 2_000, 2_000, 1_200, 400], running: 400 }
 
