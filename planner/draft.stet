@@ -47,8 +47,8 @@ pub type Draft {
 }
 
 pub fn Draft.new(rack: Rack, queue: Queue, waiting: Bays, stopping: Bays) -> Draft {
-  var headroom = Headroom.new(rack.config.budget() - rack.base), busy_for = 0
-  var hoped_for = rack.maybe_freed
+  var headroom = Headroom.new(rack.config.budget() - rack.prediction.base), busy_for = 0
+  var hoped_for = rack.prediction.maybe_freed
   for bay, slot in rack.slots {
     :spinning(profile) = slot.state else continue
     headroom.reserve(rack.curve(bay), -slot.age)
@@ -155,7 +155,7 @@ fn Draft.earliest_turn(self, bay: Bay) -> Size? {
 }
 
 // What should be spare once all the drives so far are running.
-fn Draft.room(self) -> Int { @headroom.settled() + @rack.doubtful() }
+fn Draft.room(self) -> Int { @headroom.settled() + @rack.prediction.doubtful() }
 
 // The least delay at which a drive passes no start that can't spare its running current.
 fn Draft.earliest_for(self, running: Int) -> Size {

@@ -5,7 +5,9 @@ part of rack
 // Begins a tick, by reading the sensor and each bay.
 pub fn Rack.observe(edit self, edit events: List<Event>) {
   claim every bay in 0..bay_count { Rack.notice_change(_, bay, _) called }
-  claim any Shelf.read_current() returned sensed { Rack.update_base(_, sensed, _) called }
+  claim any Shelf.read_current() returned sensed {
+    Prediction.update_base(_, sensed, _, _, _) called
+  }
 
   // Once its time is up, a drive keeps its power only if it says that it's at speed.
   claim every bay in 0..bay_count {
@@ -49,7 +51,8 @@ pub fn Rack.observe(edit self, edit events: List<Event>) {
       @sensing is :stale or @total_ahead(0) >= total
     } else {
       // The prediction keeps all that it had, and gains each drive that has reached speed.
-      @sensing is :stale and @base >= old @base + running_gained(old @slots, @slots, bay_count)
+      @sensing is :stale
+        and @prediction.base >= old @prediction.base + running_gained(old @slots, @slots, bay_count)
     }
   }
 
@@ -65,7 +68,8 @@ pub fn Rack.observe(edit self, edit events: List<Event>) {
   // That goes on while the sensor is down, whichever drives have stuck since the last reading.
   claim if @slots.any(slot => slot.is_starting()) { @covers_sticking(@config.limit) }
   claim any Shelf.read_current() returned sensed {
-    @missed_readings == if sensed is none { old @missed_readings + 1 } else { 0 }
+    @prediction.missed_readings
+      == if sensed is none { old @prediction.missed_readings + 1 } else { 0 }
   }
 
   // It also allows for a stuck drive that the drift of others has hidden from the readings.
@@ -76,23 +80,20 @@ pub fn Rack.observe(edit self, edit events: List<Event>) {
     if sensed is some(total) and total > @config.limit { undone_are_unknown(old @slots, @slots) }
   }
 
-  @ceiling = @next_ceiling()
   @now += 1
   @rests.pass_tick()
-  @settling = 0
   reading = Shelf.read_current()
-  if reading is some(total) { @sensed = total }
-  @missed_readings = if reading is none { @missed_readings + 1 } else { 0 }
+  @prediction.begin_tick(reading, @slots, @config.drift_percent)
   @sensing = if reading is none { :stale } else if @is_busy() { :busy } else { :quiet }
   was_steady = not @slots.any(slot => slot.state is :spinning(_))
   @read_bays(reading, edit events)
-  @update_base(reading, was_steady)
+  @prediction.update_base(reading, was_steady, @slots, @config.drift_percent)
   @shed_load(reading, edit events)
 }
 
 // Notices the drives that have changed or lost speed, and then takes each spin-up a tick further.
 fn Rack.read_bays(edit self, reading: Milliamps?, edit events: List<Event>) {
-  proved require @settling == 0
+  proved require @prediction.settling == 0
 
   claim every bay in 0..bay_count { Rack.notice_change(_, bay, _) called }
   claim every bay in 0..bay_count {
@@ -108,8 +109,8 @@ fn Rack.read_bays(edit self, reading: Milliamps?, edit events: List<Event>) {
   claim @rests_follow_cuts(old @slots, old @rests)
   claim undone_are_unknown(old @slots, @slots)
   claim @sensing == old @sensing or @sensing is :stale
-  claim @base >= old @base + running_gained(old @slots, @slots, bay_count)
-  claim @settling == rise_at_speed(old @slots, @slots, bay_count, @config.drift_percent)
+  claim @prediction.base >= old @prediction.base + running_gained(old @slots, @slots, bay_count)
+  claim @prediction.settling == rise_at_speed(old @slots, @slots, bay_count, @config.drift_percent)
 
   for bay in 0..bay_count {
     invariant every other in bay..bay_count { @slots[other] == (old @slots)[other] }
@@ -119,7 +120,7 @@ fn Rack.read_bays(edit self, reading: Milliamps?, edit events: List<Event>) {
     invariant answers(events) == answers(old events)
     invariant @rests_follow_cuts(old @slots, old @rests)
     invariant undone_are_unknown(old @slots, @slots)
-    invariant @base >= old @base
+    invariant @prediction.base >= old @prediction.base
     invariant @sensing == old @sensing or @sensing is :stale
 
     @notice_change(bay, edit events)
@@ -144,29 +145,12 @@ fn Rack.read_bays(edit self, reading: Milliamps?, edit events: List<Event>) {
       (old @slots)[other].has_power() or not @slots[other].has_power()
     }
 
-    invariant @base >= old @base + running_gained(old @slots, @slots, bay)
-    invariant @settling == rise_at_speed(old @slots, @slots, bay, @config.drift_percent)
+    invariant @prediction.base >= old @prediction.base + running_gained(old @slots, @slots, bay)
+    invariant @prediction.settling == rise_at_speed(old @slots, @slots, bay, @config.drift_percent)
     invariant @sensing == old @sensing or @sensing is :stale
 
     @follow(bay, reading, edit events)
   }
-}
-
-fn Rack.update_base(edit self, reading: Milliamps?, was_steady: Bool) {
-  // However wrong the profiles are, the prediction never sets out from less than the sensor reads.
-  claim if reading is some(total) {
-    @total_ahead(0) >= total + @settling
-  } else {
-    @base == old @base
-  }
-
-  total = reading else return
-  if was_steady { (@steady, @freed, @maybe_freed) = (total, 0, 0) }
-  @base = max(@steady, total - @explained() + @settling)
-}
-
-fn Rack.explained(self) -> Int {
-  @slots.sum(slot => Int(explained(slot, @config.drift_percent)))
 }
 
 fn Rack.notice_change(edit self, bay: Bay, edit events: List<Event>) {
@@ -186,11 +170,11 @@ fn Rack.notice_change(edit self, bay: Bay, edit events: List<Event>) {
   claim cuts_were_made(old @slots, @slots)
   claim answers(events) == answers(old events)
   claim @rests_follow_cuts(old @slots, old @rests)
-  claim @base >= old @base
+  claim @prediction.base >= old @prediction.base
 
   drive = Shelf.drive_in(bay)
   if drive == @slots[bay].drive { return }
-  @keep_hidden_current(bay)
+  @prediction.note_early_end(bay, @slots, @now, @config.drift_percent)
   was_live = @slots[bay].has_power()
   if was_live { @switch_off(bay) }
   @slots[bay] = Slot.new(drive)
@@ -231,14 +215,14 @@ fn Rack.follow(edit self, bay: Bay, reading: Milliamps?, edit events: List<Event
   claim cuts_were_made(old @slots, @slots)
   claim answers(events) == answers(old events)
   claim if old @slots[bay].state is :spinning(profile) and @slots[bay].state is :running {
-    @base == old @base + profile.running
-      and @settling
-        == old @settling + max(
+    @prediction.base == old @prediction.base + profile.running
+      and @prediction.settling
+        == old @prediction.settling + max(
           profile.running - most_drawn(profile, old @slots[bay].age + 1, @config.drift_percent),
           0,
         )
   } else {
-    @base >= old @base and @settling == old @settling
+    @prediction.base >= old @prediction.base and @prediction.settling == old @prediction.settling
   }
 
   claim (old @slots)[bay].has_power() or not @slots[bay].has_power()
@@ -255,7 +239,7 @@ fn Rack.follow(edit self, bay: Bay, reading: Milliamps?, edit events: List<Event
   @slots[bay].age += 1
   is_at_speed = Shelf.is_at_speed(bay)
   if not is_at_speed and @slots[bay].age >= @config.timeout_ticks {
-    @keep_hidden_current(bay)
+    @prediction.note_early_end(bay, @slots, @now, @config.drift_percent)
     @give_up(bay, :no_speed, edit events)
   } else if @slots[bay].state is :spinning(profile) {
     if is_at_speed { @finish(bay, profile, edit events) }
@@ -264,38 +248,11 @@ fn Rack.follow(edit self, bay: Bay, reading: Milliamps?, edit events: List<Event
   }
 }
 
-// A dead motor draws less than its profile, which may have hidden from the last reading that
-// another drive hadn't eased off. So that much stays in the prediction if this bay's spin-up ends
-// early, with no new reading.
-fn Rack.keep_hidden_current(edit self, bay: Bay) {
-  claim @base >= old @base
-
-  if @missed_readings == 0 { return }
-  drift = @config.drift_percent
-  read_at = @now - @missed_readings
-  var own = 0, eased_off = 0
-  for other, slot in @slots {
-    :spinning(profile) = slot.state else continue
-    age = read_at - slot.started_at
-    if other == bay {
-      own = profile.highest_at(age, drift)
-    } else {
-      eased_off += profile.drifted(0, age, drift).highest - profile.highest_at(age, drift)
-    }
-  }
-
-  @base += min(own, eased_off)
-}
-
 // A drive that was late, and took over a quarter longer than its profile, has changed. It's
 // measured again next time.
 fn Rack.finish(edit self, bay: Bay, profile: Profile, edit events: List<Event>) {
   drift = @config.drift_percent
-  @steady += profile.running
-  @base += profile.running  // There may be no reading to show it.
-  @settling += profile.running.saturating_sub(profile.highest_at(@slots[bay].age, drift))
-  @ceiling += growth(@slots[bay], drift)
-  @sensed += rise(@slots[bay], drift)
+  @prediction.note_at_speed(@slots[bay], profile, drift)
   edit slot = @slots[bay]
   slot.state = :running
   was_late = slot.age > profile.due_age(drift)
@@ -327,7 +284,7 @@ fn Rack.measure(
 
 // Undoes the latest starts until the next tick is predicted to be within the limit.
 fn Rack.shed_load(edit self, reading: Milliamps?, edit events: List<Event>) {
-  proved require reading is none or @missed_readings == 0
+  proved require reading is none or @prediction.missed_readings == 0
 
   claim every bay in 0..bay_count { is_kept_or_cut((old @slots)[bay], @slots[bay]) }
   claim every bay in 0..bay_count { @slots[bay].drive == (old @slots)[bay].drive }
@@ -339,8 +296,8 @@ fn Rack.shed_load(edit self, reading: Milliamps?, edit events: List<Event>) {
   }
 
   claim identical(self, old self) or @sensing is :stale
-  claim @base >= old @base
-  claim if @missed_readings == 0 { @total_ahead(0) == (old self).total_ahead(0) }
+  claim @prediction.base >= old @prediction.base
+  claim if @prediction.missed_readings == 0 { @total_ahead(0) == (old self).total_ahead(0) }
   claim if @slots.any(slot => slot.is_starting()) {
     @total_ahead(0) + @rise_ahead() <= @config.limit and @covers_sticking(@config.limit)
   }
@@ -352,7 +309,7 @@ fn Rack.shed_load(edit self, reading: Milliamps?, edit events: List<Event>) {
   }
 
   // With no reading, no drive loses its profile.
-  claim if @missed_readings > 0 and old @sensing is :stale {
+  claim if @prediction.missed_readings > 0 and old @sensing is :stale {
     every bay in 0..bay_count { @slots[bay].profile == (old @slots)[bay].profile }
   }
 
@@ -369,13 +326,11 @@ fn Rack.shed_load(edit self, reading: Milliamps?, edit events: List<Event>) {
     } else {
       // Without this, a drive whose profile is too low could be started and postponed forever.
       // Only a reading can put a profile in doubt, and it can't say which drive caused an overload.
-      if is_overloaded or (starting.size == 1 and @missed_readings == 0) {
+      if is_overloaded or (starting.size == 1 and @prediction.missed_readings == 0) {
         @slots[newest].forget_profile()
       }
 
-      // This drive may be drawing less than its profile says, and another more, so its current
-      // isn't free until the sensor sees it go. So an overload undoes every start.
-      @base += highest(@slots[newest], @missed_readings, 0, @config.drift_percent)
+      @prediction.note_undone(@slots[newest], @config.drift_percent)
       @switch_off(newest)
       events.push(:postponed(newest))
     }

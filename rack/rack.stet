@@ -11,6 +11,7 @@ import ../headroom { Curve }
 import ../profile { Measurement, Profile, draw, most_drawn }
 import ../rests { Rests }
 import ../shelf { DriveId, Milliamps, Shelf }
+import ./prediction { Prediction }
 import ./slot { Slot, Slots, is_late_at }
 
 // A profile, and the drive that it belongs to.
@@ -34,24 +35,7 @@ pub type Rack {
   pub readonly now: Size = 0,
   start_count: Size = 0,
   pub readonly sensing: Sensing = :stale,
-  // For how many ticks in a row the sensor has been down.
-  missed_readings: Size = 0,
-  // The last reading with no known drive spinning up, plus the running current of those that have
-  // reached speed since.
-  steady: Int = 0,
-  // What the running drives that have lost their power since then drew, by their profiles.
-  freed: Size = 0,
-  // The most that those with no profile can have drawn.
-  pub readonly maybe_freed: Size = 0,
-  // How much more the drives that reached speed on this tick will draw on the next.
-  settling: Size = 0,
-  // The current that no spinning drive's profile accounts for, which is predicted to stay as it is.
-  // It's `steady`, or more if the sensor says so.
-  pub readonly base: Int = 0,
-  // The most that this tick could have drawn, as judged before it, and what the sensor last read.
-  // Both allow for the drives that reached speed on this tick to settle.
-  ceiling: Int = 0,
-  sensed: Int = 0,
+  pub readonly prediction: Prediction = Prediction.new(),
 }
   // A drive that's being measured is the only one that's spinning up.
   claim every bay in 0..bay_count {
@@ -76,8 +60,8 @@ pub type Rack {
   }
   // Nor does anything else move the prediction's base, or make a stale reading good.
   claim every pub method except [observe] {
-    @base == old @base
-      and @missed_readings == old @missed_readings
+    @prediction.base == old @prediction.base
+      and @prediction.missed_readings == old @prediction.missed_readings
       and (@sensing == old @sensing or @sensing is :stale)
   }
   // Nothing else lets time pass, and nothing shortens a rest.
@@ -161,97 +145,8 @@ pub fn Rack.rest_left(self, bay: Bay) -> Int {
   @rests.left(@slots[bay].drive else return 0)
 }
 
-// How much of `base` should be gone by the next quiet tick. No start may count on that.
-pub fn Rack.doubtful(self) -> Int { @base - @steady + @freed }
-
-// How much of this tick's reading the profile of this bay's spin-up can account for.
-fn explained(slot: Slot, drift: Drift) -> Milliamps {
-  claim result == draw_ahead(slot, 0, drift)
-
-  if slot.state is :spinning(profile) { profile.highest_at(slot.age, drift) } else { 0 }
-}
-
-// The most that this bay's spin-up draws from `behind` ticks ago through `ahead` ticks from now.
-fn highest(slot: Slot, behind: Size, ahead: Size, drift: Drift) -> Milliamps {
-  spec at_ends = max(draw_ahead(slot, 0, drift), draw_ahead(slot, ahead, drift))
-  claim result >= at_ends
-  claim if behind == 0 and ahead <= 1 { result == at_ends }
-  claim every progress: Int {
-    if is_allowed(progress, slot.age - behind, slot.age + ahead, drift) {
-      draw_at(slot, progress) <= result
-    }
-  }
-
-  :spinning(profile) = slot.state else return 0
-  profile.drifted(slot.age - behind, slot.age + ahead, drift).highest
-}
-
-// The most that its current can rise by at the next tick.
-fn rise(slot: Slot, drift: Drift) -> Milliamps {
-  claim every now: Int {
-    every next: Int {
-      if could_move(slot.age, now, next, drift) {
-        draw_at(slot, next) <= draw_at(slot, now) + result
-      }
-    }
-  }
-
-  if slot.state is :spinning(profile) {
-    profile.drifted(slot.age, slot.age + 1, drift).rise
-  } else {
-    0
-  }
-}
-
-// The most that the next tick adds to all that it could have drawn on this one.
-fn growth(slot: Slot, drift: Drift) -> Milliamps {
-  if slot.state is :spinning(profile) { profile.leading_edge(slot.age, drift).rise } else { 0 }
-}
-
-// The most that the next tick may draw. Any drive may have stuck since the last reading, so none is
-// taken to have eased off.
-fn Rack.highest_next(self) -> Int {
-  claim @covers_sticking(result)
-  claim result >= @total_ahead(0) + @rise_ahead()
-  claim if @missed_readings == 0 { result == @total_ahead(0) + @rise_ahead() }
-
-  @base + @slots.sum(slot => Int(highest(slot, @missed_readings, 1, @config.drift_percent)))
-}
-
-// The same, allowing for what a reading can hide. A drive that's behind draws less than it may, so
-// a stuck one can draw more unnoticed, until the first catches up. Three things each limit that,
-// and headroom.stet plans starts so that one of them always clears healthy drives.
-pub fn Rack.next_ceiling(self) -> Int {
-  claim if @config.drift_percent > 0 { @covers_hiding(result) }
-  claim @covers_sticking(result)
-  claim result >= @total_ahead(0) + @rise_ahead()
-
-  drift = @config.drift_percent
-  if drift == 0 { return @highest_next() }
-  if_none_eased = @base + @slots.sum(slot => Int(highest(slot, slot.age, 1, drift)))
-  by_earlier_readings = @ceiling + @slots.sum(slot => Int(growth(slot, drift)))
-  prove every real: Reality {
-    if @could_be(real) { real.other_load + @drawn_at(real.next) <= if_none_eased }
-  }
-
-  prove every real: Reality {
-    if @could_be(real) {
-      real.other_load + @drawn_at(real.next) <= by_earlier_readings
-    }
-  }
-
-  var most = min(if_none_eased, by_earlier_readings)
-  if @missed_readings == 0 {
-    total_rise = @slots.sum(slot => Int(rise(slot, drift)))
-    prove every real: Reality {
-      if @could_be(real) { @drawn_at(real.next) <= @drawn_at(real.now) + total_rise }
-    }
-
-    most = min(most, @sensed + total_rise)
-  }
-
-  max(@highest_next(), most)
-}
+// The most that the next tick may draw.
+pub fn Rack.next_ceiling(self) -> Int { @prediction.next_ceiling(@slots, @config.drift_percent) }
 
 fn Rack.switch_off(edit self, bay: Bay) {
   claim before Shelf.power_off(switched) { switched == bay }
@@ -260,14 +155,7 @@ fn Rack.switch_off(edit self, bay: Bay) {
   claim if (old @slots)[bay].has_power() { @rests_follow_cuts(old @slots, old @rests) }
 
   Shelf.power_off(bay)
-  if @slots[bay].state is :running {
-    if @slots[bay].profile is some(profile) {
-      @freed += profile.running
-    } else {
-      @maybe_freed += @slots[bay].worst_case(@config)
-    }
-  }
-
+  if @slots[bay].state is :running { @prediction.note_running_cut(@slots[bay], @config) }
   @slots[bay].state = :off
   @begin_rest(bay)
   @sensing = :stale
@@ -292,62 +180,15 @@ pub fn Rack.can_start(self, bay: Bay) -> Bool {
   }
 
   if @slots[bay].state is not :off or @sensing is :stale or @is_unpredictable() { return false }
-  if @slots[bay].profile is some(profile) { return @has_room_for(profile) }
+  if @slots[bay].profile is some(profile) {
+    return @prediction.has_room_for(profile, @slots, @config)
+  }
+
   @is_quiet() and @rest_left(bay) == 0 and @has_room_to_measure(bay)
 }
 
 pub fn Rack.has_room_to_measure(self, bay: Bay) -> Bool {
-  @base + @slots[bay].worst_case(@config) <= @config.budget()
-}
-
-// This looks past the drive's own spin-up, since its running current has to fit under the peaks of
-// slower drives.
-fn Rack.has_room_for(self, profile: Profile) -> Bool {
-  claim if result {
-    @next_ceiling() + most_drawn(profile, 1, @config.drift_percent) <= @config.budget()
-  }
-
-  claim if result {
-    every ahead: Size {
-      ahead == 0
-        or @total_ahead(ahead) + most_drawn(profile, ahead, @config.drift_percent)
-          <= @config.budget()
-    }
-  }
-
-  drift = @config.drift_percent
-  var horizon = profile.settled_age(drift)
-  for bay, slot in @slots {
-    invariant has_settled(profile, horizon, drift)
-    invariant every done in @slots[..bay] {
-      if done.state is :spinning(other) { has_settled(other, done.age + horizon, drift) }
-    }
-
-    if slot.state is :spinning(other) {
-      horizon = max(horizon, other.settled_age(drift) - slot.age)
-    }
-  }
-
-  // Past the horizon, nothing changes.
-  prove every ahead: Size {
-    if ahead >= horizon { @total_ahead(ahead) == @total_ahead(horizon) }
-  }
-
-  var totals = profile.reserved(0, horizon, drift)
-  if @next_ceiling() + totals[0] > @config.budget() { return false }
-  for bay, slot in @slots {
-    invariant totals.size == horizon
-    invariant every at in 0..horizon {
-      totals[at]
-        >= most_drawn(profile, at + 1, drift)
-          + @slots[..bay].sum(done => draw_ahead(done, at + 1, drift))
-    }
-
-    :spinning(other) = slot.state else continue
-    for at, amount in other.reserved(slot.age, horizon, drift) { totals[at] += amount }
-  }
-
-  totals.all(total => @base + total <= @config.budget())
+  @prediction.base + @slots[bay].worst_case(@config) <= @config.budget()
 }
 
 pub fn Rack.start(edit self, bay: Bay) {
@@ -383,11 +224,13 @@ pub fn Rack.start(edit self, bay: Bay) {
   // It has room for all of the profile that it lost. If it lost none, or has failed since, it has
   // room for `unknown_current`.
   claim if was.profile is none and was.former is some(former) {
-    every age: Size { @base + draw(former, age) <= @config.limit - @config.margin }
+    every age: Size {
+      @prediction.base + draw(former, age) <= @config.limit - @config.margin
+    }
   }
 
   claim if was.profile is none and (was.former is none or was.has_failed) {
-    @base + @config.unknown_current <= @config.limit - @config.margin
+    @prediction.base + @config.unknown_current <= @config.limit - @config.margin
   }
 
   Shelf.power_on(bay)
@@ -396,7 +239,7 @@ pub fn Rack.start(edit self, bay: Bay) {
   slot.state = if slot.profile is some(profile) {
     :spinning(profile)
   } else {
-    :measuring(Measurement.new(u32(@base)))
+    :measuring(Measurement.new(u32(@prediction.base)))
   }
 
   slot.started_at = @now

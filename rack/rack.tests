@@ -121,7 +121,7 @@ test "known drives start together if their peaks fit, to the milliamp" {
   expect tight.start(0) and not tight.start(1)
   expect enough.start(0) and enough.start(1) and not enough.start(2)
   expect enough.run(5) == [:at_speed(0), :at_speed(1)]
-  expect enough.shelf.highest_current == 4_500 and enough.rack.base == 1_300
+  expect enough.shelf.highest_current == 4_500 and enough.rack.prediction.base == 1_300
 }
 
 test "a drive wakes while the one before it is tapering off" {
@@ -205,8 +205,8 @@ test "current that no profile explains still counts while the sensor is down" {
   rig.shelf.other_load += 700
   _ = rig.run(1)
   rig.shelf.is_sensor_broken = true
-  expect rig.run(3) == [] and rig.rack.base == 1_200
-  expect rig.run(1) == [:at_speed(0)] and rig.rack.base == rig.shelf.current()
+  expect rig.run(3) == [] and rig.rack.prediction.base == 1_200
+  expect rig.run(1) == [:at_speed(0)] and rig.rack.prediction.base == rig.shelf.current()
 }
 
 test "a start is undone in time though another drive reached speed while the sensor was down" {
