@@ -104,11 +104,7 @@ fn Rack.read_bays(edit self, reading: Milliamps?, edit events: List<Event>) {
   claim every bay in 0..bay_count { has_moved_on((old @slots)[bay], @slots[bay]) }
   claim every bay in 0..bay_count { has_own_profile((old @slots)[bay], @slots[bay]) }
   claim every bay in 0..bay_count { (old @slots)[bay].has_power() or not @slots[bay].has_power() }
-  claim cuts_were_made(old @slots, @slots)
-  claim answers(events) == answers(old events)
-  claim @rests_follow_cuts(old @slots, old @rests)
-  claim undone_are_unknown(old @slots, @slots)
-  claim @sensing == old @sensing or @sensing is :stale
+  claim @accounts_for_cuts(old self, old events, events)
   claim @prediction.base >= old @prediction.base + running_gained(old @slots, @slots, bay_count)
   claim @prediction.settling == rise_at_speed(old @slots, @slots, bay_count, @config.drift_percent)
 
@@ -116,12 +112,8 @@ fn Rack.read_bays(edit self, reading: Milliamps?, edit events: List<Event>) {
     invariant every other in bay..bay_count { @slots[other] == (old @slots)[other] }
     invariant every other in 0..bay { is_kept_or_cut((old @slots)[other], @slots[other]) }
     invariant every other in 0..bay { is_confirmed(other, @slots[other]) }
-    invariant cuts_were_made(old @slots, @slots)
-    invariant answers(events) == answers(old events)
-    invariant @rests_follow_cuts(old @slots, old @rests)
-    invariant undone_are_unknown(old @slots, @slots)
+    invariant @accounts_for_cuts(old self, old events, events)
     invariant @prediction.base >= old @prediction.base
-    invariant @sensing == old @sensing or @sensing is :stale
 
     @notice_change(bay, edit events)
     @check_speed(bay, edit events)
@@ -137,17 +129,13 @@ fn Rack.read_bays(edit self, reading: Milliamps?, edit events: List<Event>) {
     invariant every other in 0..bay_count { is_confirmed(other, @slots[other]) }
     invariant every other in 0..bay { has_moved_on((old @slots)[other], @slots[other]) }
     invariant every other in 0..bay { has_own_profile((old @slots)[other], @slots[other]) }
-    invariant cuts_were_made(old @slots, @slots)
-    invariant answers(events) == answers(old events)
-    invariant @rests_follow_cuts(old @slots, old @rests)
-    invariant undone_are_unknown(old @slots, @slots)
+    invariant @accounts_for_cuts(old self, old events, events)
     invariant every other in 0..bay {
       (old @slots)[other].has_power() or not @slots[other].has_power()
     }
 
     invariant @prediction.base >= old @prediction.base + running_gained(old @slots, @slots, bay)
     invariant @prediction.settling == rise_at_speed(old @slots, @slots, bay, @config.drift_percent)
-    invariant @sensing == old @sensing or @sensing is :stale
 
     @follow(bay, reading, edit events)
   }
@@ -164,12 +152,8 @@ fn Rack.notice_change(edit self, bay: Bay, edit events: List<Event>) {
   }
 
   claim is_kept_or_cut((old @slots)[bay], @slots[bay])
-  claim undone_are_unknown(old @slots, @slots)
-  claim @sensing == old @sensing or @sensing is :stale
-  claim every other in 0..bay_count { other == bay or @slots[other] == (old @slots)[other] }
-  claim cuts_were_made(old @slots, @slots)
-  claim answers(events) == answers(old events)
-  claim @rests_follow_cuts(old @slots, old @rests)
+  claim differ_only_in(bay, old @slots, @slots)
+  claim @accounts_for_cuts(old self, old events, events)
   claim @prediction.base >= old @prediction.base
 
   drive = Shelf.drive_in(bay)
@@ -186,13 +170,9 @@ fn Rack.notice_change(edit self, bay: Bay, edit events: List<Event>) {
 // chance, as an unknown drive, so that a dying one isn't restarted forever.
 fn Rack.check_speed(edit self, bay: Bay, edit events: List<Event>) {
   claim is_confirmed(bay, @slots[bay])
-  claim @rests_follow_cuts(old @slots, old @rests)
   claim is_kept_or_cut((old @slots)[bay], @slots[bay])
-  claim undone_are_unknown(old @slots, @slots)
-  claim @sensing == old @sensing or @sensing is :stale
-  claim every other in 0..bay_count { other == bay or @slots[other] == (old @slots)[other] }
-  claim cuts_were_made(old @slots, @slots)
-  claim answers(events) == answers(old events)
+  claim differ_only_in(bay, old @slots, @slots)
+  claim @accounts_for_cuts(old self, old events, events)
 
   if @slots[bay].state is not :running or Shelf.is_at_speed(bay) { return }
   if @slots[bay].has_lost_speed { return @give_up(bay, :unsteady, edit events) }
@@ -208,12 +188,9 @@ fn Rack.follow(edit self, bay: Bay, reading: Milliamps?, edit events: List<Event
   claim has_moved_on((old @slots)[bay], @slots[bay])
   claim old @slots[bay].state is :running or is_confirmed(bay, @slots[bay])
   claim has_own_profile((old @slots)[bay], @slots[bay])
-  claim undone_are_unknown(old @slots, @slots)
-  claim @sensing == old @sensing or @sensing is :stale
-  claim @rests_follow_cuts(old @slots, old @rests) and @slots[bay].drive == old @slots[bay].drive
-  claim every other in 0..bay_count { other == bay or @slots[other] == (old @slots)[other] }
-  claim cuts_were_made(old @slots, @slots)
-  claim answers(events) == answers(old events)
+  claim @slots[bay].drive == old @slots[bay].drive
+  claim differ_only_in(bay, old @slots, @slots)
+  claim @accounts_for_cuts(old self, old events, events)
   claim if old @slots[bay].state is :spinning(profile) and @slots[bay].state is :running {
     @prediction.base == old @prediction.base + profile.running
       and @prediction.settling

@@ -196,7 +196,7 @@ pub fn Rack.start(edit self, bay: Bay) {
 
   claim before Shelf.power_on(switched) { switched == bay }
   claim Shelf.power_on(bay) called and @slots[bay].age == 0
-  claim every other in 0..bay_count { other == bay or @slots[other] == (old @slots)[other] }
+  claim differ_only_in(bay, old @slots, @slots)
 
   // At every coming tick, the predicted total with this drive is within the limit, less the margin.
   claim if old @slots[bay].profile is some(profile) {

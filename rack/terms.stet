@@ -68,6 +68,21 @@ spec fn undone_are_unknown(was: Slots, now: Slots) -> Bool {
   }
 }
 
+// What each step of reading the bays has to keep true. Every cut is really made, begins a rest, and
+// costs a drive that was spinning up its profile. No stale reading is made good, and no request is
+// answered.
+spec fn Rack.accounts_for_cuts(self, was: Rack, old_events: [Event], events: [Event]) -> Bool {
+  cuts_were_made(was.slots, @slots)
+    and @rests_follow_cuts(was.slots, was.rests)
+    and undone_are_unknown(was.slots, @slots)
+    and (@sensing == was.sensing or @sensing is :stale)
+    and answers(events) == answers(old_events)
+}
+
+spec fn differ_only_in(bay: Bay, was: Slots, now: Slots) -> Bool {
+  every other in 0..bay_count { other == bay or now[other] == was[other] }
+}
+
 // The profile of this bay's drive, if it's a known one that has just reached speed.
 spec fn just_finished(was: Slots, now: Slots, bay: Int) -> Profile? {
   if not 0 <= bay < bay_count or now[bay].state is not :running { return none }
