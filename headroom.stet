@@ -4,21 +4,23 @@ import ./drift { Drift }
 import ./profile { Profile }
 
 // One tick's current. `reserved` is for drives within the allowance. The others are the most that
-// each of the bounds in `Rack.next_ceiling` can make of those, not knowing that none has stuck.
+// each of the three bounds in `Prediction.next_ceiling` can make of those, not knowing that none
+// has stuck.
 data Load {
   reserved: Int = 0,
   if_none_eased: Int = 0,
-  by_reading: Int = 0,
-  // A running total. What an earlier reading allows goes up by as much as this has since.
-  growth: Int = 0,
+  by_latest_reading: Int = 0,
+  // This bound can begin at any reading, so it's kept as a running total of its growth. What an
+  // earlier reading allows goes up by as much as this has since.
+  by_earlier_readings: Int = 0,
 }
 
 fn Load.less(self, other: Load) -> Load {
   Load {
     reserved: @reserved - other.reserved,
     if_none_eased: @if_none_eased - other.if_none_eased,
-    by_reading: @by_reading - other.by_reading,
-    growth: @growth - other.growth,
+    by_latest_reading: @by_latest_reading - other.by_latest_reading,
+    by_earlier_readings: @by_earlier_readings - other.by_earlier_readings,
   }
 }
 
@@ -36,8 +38,8 @@ pub fn Curve.of(profile: Profile, drift: Drift) -> Curve {
     amounts.push(Load {
       reserved: next.highest,
       if_none_eased: if age < due_age { peak } else { next.highest },
-      by_reading: Int(now.highest) + next.rise,
-      growth,
+      by_latest_reading: Int(now.highest) + next.rise,
+      by_earlier_readings: growth,
     })
   }
 
@@ -50,7 +52,7 @@ fn Curve.running(self) -> Load { @amounts[@amounts.size - 1] }
 pub type Headroom { spare: List<Load>, beyond: Load }
 
 pub fn Headroom.new(settled: Int) -> Headroom {
-  beyond = Load { reserved: settled, if_none_eased: settled, by_reading: settled }
+  beyond = Load { reserved: settled, if_none_eased: settled, by_latest_reading: settled }
   Headroom { spare: [beyond], beyond }
 }
 
@@ -70,7 +72,7 @@ pub simd fn Headroom.reserve(edit self, curve: Curve, delay: Int) {
 }
 
 // Notes what the real readings leave spare at the next tick, beside the curves so far.
-pub fn Headroom.set_sensed(edit self, spare: Int) { @spare[0].by_reading = spare }
+pub fn Headroom.set_sensed(edit self, spare: Int) { @spare[0].by_latest_reading = spare }
 
 // What a start in `delay` ticks would leave spare at the tick `at`.
 fn Headroom.left(self, curve: Curve, delay: Int, at: Int) -> Load {
@@ -86,13 +88,14 @@ fn Headroom.left(self, curve: Curve, delay: Int, at: Int) -> Load {
 fn Headroom.fits_at(self, curve: Curve, delay: Int, at: Int) -> Bool {
   left = @left(curve, delay, at)
   if left.reserved < 0 { return false }
-  if left.if_none_eased >= 0 or left.by_reading >= 0 { return true }
+  if left.if_none_eased >= 0 or left.by_latest_reading >= 0 { return true }
 
   // Any earlier reading would do. Trying them ever further apart keeps long profiles cheap.
   var back = 1
   loop {
     then = @left(curve, delay, max(at - back, 0))
-    if then.by_reading >= then.growth - left.growth { return true }
+    growth = then.by_earlier_readings - left.by_earlier_readings
+    if then.by_latest_reading >= growth { return true }
     if back >= at { return false }
     back *= 2
   }

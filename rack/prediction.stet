@@ -136,8 +136,11 @@ fn Prediction.highest_next(self, slots: Slots, drift: Drift) -> Int {
 }
 
 // The same, allowing for what a reading can hide. A drive that's behind draws less than it may, so
-// a stuck one can draw more unnoticed, until the first catches up. Three things each limit that,
-// and headroom.stet plans starts so that one of them always clears healthy drives.
+// a stuck one can draw more unnoticed, until the first catches up. Three bounds each limit that:
+// - `if_none_eased` takes each spin-up to stay at the most that it has drawn so far.
+// - `by_latest_reading` adds to this tick's reading the most that each can rise by.
+// - `by_earlier_readings` adds to this tick's ceiling the most that each can newly reach.
+// headroom.stet plans starts so that one of them always clears healthy drives.
 pub fn Prediction.next_ceiling(self, slots: Slots, drift: Drift) -> Int {
   claim if drift > 0 { @covers_hiding(result, slots, drift) }
   claim @covers_sticking(result, slots, drift)
@@ -167,7 +170,8 @@ pub fn Prediction.next_ceiling(self, slots: Slots, drift: Drift) -> Int {
       }
     }
 
-    most = min(most, @sensed + total_rise)
+    by_latest_reading = @sensed + total_rise
+    most = min(most, by_latest_reading)
   }
 
   max(@highest_next(slots, drift), most)

@@ -1,5 +1,7 @@
 // Keeps track of each bay, and is the only code that switches power. It decides whether a drive may
 // start, and leaves it to others to say which one should.
+//
+// observe.stet reads the shelf as each tick begins, and prediction.stet says what it will draw.
 
 part observe, terms
 
