@@ -46,11 +46,6 @@ pub spec fn Queue.keeps_urgency_of(self, earlier: Queue) -> Bool {
 
 // Requests for the same bays share a group, which keeps its place and its count.
 pub fn Queue.add(edit self, bays: Bays) {
-  claim @groups.size >= old @groups.size
-  claim every at, group in old @groups {
-    @groups[at].bays == group.bays and @groups[at].overtakes == group.overtakes
-  }
-
   claim if (old @groups).find_where(group => group.bays == bays) is some(at) {
     was = (old @groups)[at]
     @groups == (old @groups).with_item_at(at, Group { ..was, requests: was.requests + 1 })

@@ -18,7 +18,6 @@ import ./rack/rack { Rack }
 import ./rack/slot { Slots, State }
 import ./shelf { Shelf }
 import ./timetable
-import ./shelf
 
 pub type Drift = drift.Drift
 pub type Timeout = config.Timeout
@@ -66,7 +65,7 @@ pub unique type Driver {
 
 // Takes charge of the shelf. Pass what `learned` returned in an earlier run, so that its drives
 // don't have to be measured again.
-pub fn Driver.new(settings: Config, learned: [Learned] = []) -> Driver uses shelf.Shelf {
+pub fn Driver.new(settings: Config, learned: [Learned] = []) -> Driver uses Shelf {
   claim result.rack.config == settings and result.stopping.is_empty()
   claim never uses Shelf.power_on
 
@@ -198,7 +197,7 @@ spec fn Driver.forgot_nobody(self, asked: Queue, given: [Event]) -> Bool {
 }
 
 // Reads the shelf, switches the bays that are due, and returns what happened.
-pub fn Driver.tick(edit self) -> List<Event> uses shelf.Shelf {
+pub fn Driver.tick(edit self) -> List<Event> uses Shelf {
   claim Rack.observe called
   claim Rack.observe.calls.size <= 1
 
