@@ -1,6 +1,7 @@
 // The two orders in which groups can take their turns, apart from any hurrying.
 
 import ../bays { Bays }
+import ../queue { Group }
 import ./draft { Draft }
 
 pub type Order =
@@ -9,21 +10,28 @@ pub type Order =
   | favored
   | arrival
 
-// Chooses from the first `among` groups. One only passes earlier groups if all its drives may,
-// since part of a group serves nobody.
+// Chooses from the first `among` groups.
 pub fn Order.next_group(self, draft: Draft, among: Size) -> Bays? {
   if draft.has_ended() { return none }
+  groups = draft.queue.groups[..among]
+  match self {
+    :favored => favored_group(groups, draft.allowances[..among], draft.untried)
+    :arrival => groups.first_where(group => group.bays.has_any(draft.untried))?.bays
+  }
+}
+
+// A group only passes earlier ones if all its drives may, since part of a group serves nobody.
+fn favored_group(groups: [Group], allowances: [Int], untried: Bays) -> Bays? {
   var best: Bays? = none
   var best_requests = 0, best_drives = 1, allowance = Int.max_value()
-  for at, group in draft.queue.groups[..among] {
-    drives = group.bays.intersection(draft.untried).count()
+  for at, group in groups {
+    drives = group.bays.intersection(untried).count()
     if drives == 0 { continue }
-    if self is :arrival { return group.bays }
     if drives <= allowance and group.requests * best_drives > best_requests * drives {
       (best, best_requests, best_drives) = (group.bays, group.requests, drives)
     }
 
-    allowance = min(allowance, draft.allowances[at])
+    allowance = min(allowance, allowances[at])
     if allowance == 0 { break }
   }
 
