@@ -8,7 +8,8 @@ pub type Timeout = u16 where it > 0
 pub data Config {
   // The most that the supply can deliver.
   limit: Milliamps,
-  // Starts are planned to stay this far under the limit, to allow for noise and for busy drives.
+  // Starts are planned to stay this far under the limit, to allow for noise and for busy drives. It
+  // has to be well above the sensor's noise.
   margin: Milliamps = 250,
   // The most that a new or failed drive may draw. Take it from the hungriest drive's label.
   unknown_current: Milliamps = 3_000,

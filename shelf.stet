@@ -10,7 +10,8 @@ pub type Milliamps = u32
 pub type DriveId = u64
 
 pub port Shelf {
-  // Which drive is in the bay, if any. It has to answer while the bay has no power.
+  // Which drive is in the bay, if any. It has to answer while the bay has no power. One missed
+  // answer cuts the drive and wipes its profile, so filter a signal that glitches.
   drive_in(bay: Bay) readonly -> DriveId?
 
   // Whether the bay has power and its drive is at speed. Each tick asks this of every powered bay.

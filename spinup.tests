@@ -222,7 +222,7 @@ fn boot_slower_drives(
   (slower.highest_current, undone)
 }
 
-// README.md quotes these numbers.
+// README.md quotes some of these numbers.
 test "slower drives can pass the limit until the next reading, even with a wider margin" {
   expect boot_slower_drives(wake_ticks: 7) == (13_750, 7)
   expect boot_slower_drives(wake_ticks: 7, margin: 750) == (13_550, 3)
