@@ -49,7 +49,7 @@ internal spec fn Prediction.covers_sticking(self, amount: Int, slots: Slots, dri
 // Whether `amount` is enough for the next tick, however long ago any drives stuck. It supposes that
 // the rest of the load is within `base`, that `sensed` isn't too low, and that `ceiling` was
 // enough.
-spec fn Prediction.covers_hiding(self, amount: Int, slots: Slots, drift: Drift) -> Bool {
+internal spec fn Prediction.covers_hiding(self, amount: Int, slots: Slots, drift: Drift) -> Bool {
   every real: Reality {
     if @could_be(real, slots, drift) { real.other_load + drawn_at(slots, real.next) <= amount }
   }

@@ -148,7 +148,14 @@ pub fn Rack.rest_left(self, bay: Bay) -> Int {
 }
 
 // The most that the next tick may draw.
-pub fn Rack.next_ceiling(self) -> Int { @prediction.next_ceiling(@slots, @config.drift_percent) }
+pub fn Rack.next_ceiling(self) -> Int {
+  spec drift = @config.drift_percent
+  claim if drift > 0 { @prediction.covers_hiding(result, @slots, drift) }
+  claim @covers_sticking(result)
+  claim result >= @total_ahead(0) + @rise_ahead()
+
+  @prediction.next_ceiling(@slots, @config.drift_percent)
+}
 
 fn Rack.switch_off(edit self, bay: Bay) {
   claim before Shelf.power_off(switched) { switched == bay }
