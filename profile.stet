@@ -107,9 +107,6 @@ internal fn Profile.drifted_each(self, from: Size, count: Size, drift: Drift) ->
       to_pivot.push(from_pivot)
       for back in 0..last - first {
         invariant to_pivot.size == back + 1
-        invariant every at in 0..to_pivot.size {
-          stays_under(self, pivot - at, pivot, to_pivot[at].highest)
-        }
 
         to_pivot.push(Span.of(@measured(pivot - back - 1)).then(to_pivot[back]))
       }

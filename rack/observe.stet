@@ -292,6 +292,7 @@ fn Rack.shed_load(edit self, reading: Milliamps?, edit events: List<Event>) {
 
   is_overloaded = reading is some(total) and total > @config.limit
   while @next_ceiling() > @config.limit {
+    // Each pass cuts one drive, and leaves the others as they were.
     invariant every bay in 0..bay_count { is_kept_or_cut((old @slots)[bay], @slots[bay]) }
 
     starting = List.filled_by(bay_count, bay => bay).filter(bay => @slots[bay].is_starting())
